@@ -1,0 +1,63 @@
+// Decides whether a board's taps agree, and what they say about its stiffness if they do.
+
+// Young's modulus along the grain. Whole numbers keep the sorting rules exact, and the limit is
+// far above any wood.
+pub type Megapascals = Int where 1 <= it <= 1_000_000
+
+pub const taps_needed = 3
+const agreement_percent = 2
+
+// Sets of agreeing taps that are further apart than this can't all be right.
+const conflict_percent = 10
+
+// The error of the tape and the scale, which is the same for every tap and so isn't in the spread.
+const allowance_percent = 3
+
+// A summary of the taps that agree.
+pub data Estimate { taps: Size, lowest: Megapascals, median: Megapascals, highest: Megapascals }
+
+pub type Consensus = agreed(Estimate) | too_few | conflicting
+
+// The two ends of the uncertainty, in megapascals. Each is rounded outward.
+pub fn Estimate.at_least(self) -> Int { @lowest * (100 - allowance_percent) / 100 }
+pub fn Estimate.at_most(self) -> Int { (@highest * (100 + allowance_percent)).ceil_div(100) }
+
+pub fn Estimate.spread_percent(self) -> F64 { 100.0 * F64(@highest - @lowest) / F64(@lowest) }
+
+// Whether `low` is one of the readings, and at least three lie between it and 2% above it.
+pub spec fn three_agree_from(readings: [Megapascals], low: Megapascals) -> Bool {
+  readings.has(low) and readings.count(other => low <= other and other * 100 <= low * 102) >= 3
+}
+
+fn is_just_above(reading: Megapascals, low: Megapascals) -> Bool {
+  low <= reading and reading * 100 <= low * (100 + agreement_percent)
+}
+
+// Returns each reading that belongs to a set of three or more that all agree with one another.
+fn agreeing(readings: [Megapascals]) -> List<Megapascals> {
+  lows = readings.filter(low => readings.count(other => is_just_above(other, low)) >= taps_needed)
+  readings.filter(reading => lows.any(low => is_just_above(reading, low)))
+}
+
+pub fn consensus(readings: [Megapascals]) -> Consensus {
+  // There are too few only if no three taps agree.
+  claim if result is :too_few {
+    every low in readings { not three_agree_from(readings, low) }
+  }
+
+  // An estimate starts from three taps that agree, and no three agree on anything lower.
+  claim if result is :agreed(estimate) {
+    three_agree_from(readings, estimate.lowest) and every low in readings {
+      if three_agree_from(readings, low) { estimate.lowest <= low }
+    }
+  }
+
+  claim if result is :agreed(estimate) { estimate.lowest <= estimate.median <= estimate.highest }
+
+  kept = agreeing(readings).sorted()
+  if kept.is_empty() { return :too_few }
+
+  (lowest, highest) = (kept[0], kept[kept.size - 1])
+  if highest * 100 > lowest * (100 + conflict_percent) { return :conflicting }
+  :agreed(Estimate { taps: kept.size, lowest, median: kept[(kept.size - 1) / 2], highest })
+}
