@@ -3,19 +3,19 @@ import math { tau }
 
 pub data Complex { real: F64, imaginary: F64 = 0.0 }
 
-Complex is vector
+pub Complex is vector
 
 const zero = Complex { real: 0.0 }
 const one = Complex { real: 1.0 }
 
-fn Complex.times(self, other: Complex) -> Complex {
+pub fn Complex.times(self, other: Complex) -> Complex {
   Complex {
     real: @real * other.real - @imaginary * other.imaginary,
     imaginary: @real * other.imaginary + @imaginary * other.real,
   }
 }
 
-fn Complex.over(self, other: Complex) -> Complex {
+pub fn Complex.over(self, other: Complex) -> Complex {
   self * other.conjugate() / other.squared_magnitude()
 }
 

@@ -1,0 +1,106 @@
+// Fits decaying sine waves to a signal by Prony's method, in its least-squares form:
+// 1. Find the weights that best predict each sample from the ones before it.
+// 2. The roots of the polynomial with those weights give each wave's frequency and decay.
+// 3. Fit those waves to the signal to learn how strong each is.
+import math { tau }
+import ./least_squares
+import ./polynomial { Complex }
+
+// This is far more than two for each tone that's wanted. The spare roots soak up noise and the
+// board's other vibrations, which would otherwise pull the real tones off pitch.
+pub const order = 64
+pub const min_samples = 3 * order
+
+// A wave that's fitted to pure noise gets the energy of a few noise samples, and never this many.
+const min_energy_in_noise_samples = 50.0
+
+// A root that grows by more than this over the signal is no part of a ring, and could overflow.
+const max_growth = 100.0
+
+// The frequency is in hertz, and the amplitude after t seconds has fallen by e^(-decay t). The
+// energy is the sum of the squares of the tone's samples.
+pub data Tone { frequency: F64, decay: F64, energy: F64 }
+
+pub fn Tone.damping_ratio(self) -> F64 { @decay / (tau * @frequency) }
+
+// The weights of the `order` samples before the one that's predicted, oldest first.
+pub type Predictor { weights: List<F64> }
+
+// Returns none if the signal is silent, or too short to fit.
+pub fn Predictor.fit(signal: [F64]) -> Predictor? {
+  if signal.size < min_samples { return none }
+  rows = signal.size - order
+  delayed = List.filled_by(order, first => copy signal[first..first + rows])
+  Predictor { weights: try least_squares.solve(delayed, signal[order..]) }
+}
+
+// Returns the tones that stand out from the signal's noise, lowest first, or none if the fit fails.
+pub fn Predictor.tones(self, signal: [F64], sample_rate: F64) -> List<Tone>? {
+  roots = try polynomial.roots(@weights.reversed().map(weight => -weight))
+
+  // A wave has two conjugate roots, so keep the upper one. A real root is a drift, with no pitch.
+  poles = roots.filter(root => {
+    root.imaginary > 1e-6 and root.magnitude().powi(signal.size) < max_growth
+  })
+
+  modes = try significant(poles.map(pole => Mode.new(pole, signal.size)), signal)
+  amplitudes = try least_squares.solve(waves_of(modes), signal)
+  tones = List.filled_by(modes.size, i => Tone {
+    frequency: modes[i].pole.angle() / tau * sample_rate,
+    decay: -modes[i].pole.magnitude().ln() * sample_rate,
+    energy: modes[i].energy(amplitudes[2 * i..2 * i + 2]),
+  })
+
+  tones.sorted_by(tone => tone.frequency)
+}
+
+// A root, with the decaying cosine and sine that its powers trace out.
+type Mode { pole: Complex, waves: List<List<F64>> }
+
+fn Mode.new(pole: Complex, size: Size) -> Mode {
+  var cosine = List<F64>(), sine = List<F64>(), power = Complex { real: 1.0 }
+  for _ in 0..size {
+    cosine.push(power.real)
+    sine.push(power.imaginary)
+    power = power * pole
+  }
+
+  Mode { pole, waves: [cosine, sine] }
+}
+
+fn Mode.energy(self, amplitudes: [F64]) -> F64 {
+  var energy = 0.0
+  for i, wave in @waves {
+    for j, other in @waves {
+      energy += amplitudes[i] * amplitudes[j] * math.dot(wave, other)
+    }
+  }
+
+  energy
+}
+
+// Returns how much of the signal's energy this mode can account for alone.
+fn Mode.energy_in(self, signal: [F64]) -> F64 {
+  @energy(least_squares.solve(@waves, signal) else panic("neither of a pole's waves is zero"))
+}
+
+fn waves_of(modes: [Mode]) -> List<List<F64>> { modes.flat_map(mode => mode.waves) }
+
+fn unexplained(modes: [Mode], signal: [F64]) -> List<F64>? {
+  waves = waves_of(modes)
+  least_squares.residual(waves, try least_squares.solve(waves, signal), signal)
+}
+
+// Picks modes one at a time, for as long as the next explains more than noise would. If all were
+// fitted together, spare ones could get large amplitudes that cancel, and pass for loud tones.
+fn significant(take candidates: List<Mode>, signal: [F64]) -> List<Mode>? {
+  noise = try unexplained(candidates, signal)
+  min_energy = min_energy_in_noise_samples * math.dot(noise, noise) / F64(noise.size)
+  var chosen = List<Mode>()
+  loop {
+    left = try unexplained(chosen, signal)
+    best = candidates.find_max_by(mode => mode.energy_in(left)) else return chosen
+    if candidates[best].energy_in(left) <= min_energy { return chosen }
+    chosen.push(candidates.swap_remove(best))
+  }
+}

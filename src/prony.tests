@@ -1,0 +1,36 @@
+import ./synthetic { Wave, add_ring, noise }
+
+const rate = 12_000.0
+
+fn tones_of(waves: [Wave], noise_level: F64, seed: u32 = 1) -> List<Tone> {
+  var signal = noise(600, noise_level, seed)
+  add_ring(edit signal, rate, 0, waves)
+  predictor = Predictor.fit(signal) else panic("the signal isn't silent")
+  predictor.tones(signal, rate) else panic("the fit succeeds")
+}
+
+expect Predictor.fit(List.filled(600, 0.0)) is none
+expect Predictor.fit(noise(min_samples - 1, 0.1)) is none
+
+test "recovers a clean tone's frequency, decay and energy" {
+  tones = tones_of([Wave { frequency: 1_000.0, amplitude: 0.5, damping_ratio: 0.02 }], 0.0)
+  [tone] = tones.filter(each => each.energy > 1e-6) else panic("there's one tone")
+  expect (tone.frequency - 1_000.0).abs() < 1e-4
+  expect (tone.damping_ratio() - 0.02).abs() < 1e-7
+  expect (tone.energy - 0.25 * rate / (4.0 * tone.decay)).abs() < 0.01
+}
+
+test "separates three tones in noise, and invents none" (seed: u32) {
+  waves = [
+    Wave { frequency: 840.0, amplitude: 0.1 },
+    Wave { frequency: 1_030.0, amplitude: 0.5 },
+    Wave { frequency: 2_055.0, amplitude: 0.2 },
+  ]
+  tones = tones_of(waves, 0.003, seed)
+  expect tones.size == 3
+  for i, wave in waves {
+    expect (tones[i].frequency / wave.frequency - 1.0).abs() < 0.002
+  }
+}
+
+test "noise has no tones" (seed: u32) { expect tones_of([], 0.1, seed).is_empty() }
