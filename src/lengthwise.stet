@@ -1,0 +1,102 @@
+// Picks out a board's lengthwise vibration from among the tones of a ring.
+//
+// A pulse that runs from end to end rings at speed / (2 × length), and at two and three times that.
+// The board's bending has no such pattern, so it's the overtones that identify the vibration. The
+// loudest tone alone wouldn't do, since that's often an overtone.
+import ./prony { Tone }
+
+// The speed of sound along the grain of any sound wood, in meters a second.
+const slowest_sound = 2_000.0
+const fastest_sound = 7_000.0
+
+const harmonics = 3
+
+// Knots and the board's width move an overtone off its whole multiple by up to this fraction.
+const tuning_tolerance = 0.03
+
+// A tone that's damped less than this is a motor or a hum, and one that's damped more is a thud.
+const min_damping_ratio = 0.001
+const max_damping_ratio = 0.08
+
+// The best reading of the tones must have this many times the support of any other.
+const winning_margin = 4.0
+
+// The highest frequency that matters for a board of this length, in meters.
+pub fn highest_overtone(length: F64) -> F64 { F64(harmonics) * fastest_sound / (2.0 * length) }
+
+// A tone, taken to be this multiple of the fundamental.
+data Partial { harmonic: Int, tone: Tone }
+
+// One reading of the tones, as a fundamental and its overtones, lowest first. One of them may be
+// missing, even the fundamental, which a small microphone can lose.
+data Series { partials: List<Partial> } where partials.size >= 2
+
+fn Series.near(fundamental: F64, tones: [Tone]) -> Series? {
+  var partials = List<Partial>()
+  for harmonic in 1..=harmonics {
+    pitch = fundamental * F64(harmonic)
+    in_tune = tones.filter(tone => is_in_tune(tone.frequency, pitch))
+    if in_tune.max_by(tone => tone.energy) is some(tone) {
+      partials.push(Partial { harmonic, tone })
+    }
+  }
+
+  if partials.size >= 2 { Series { partials } } else { none }
+}
+
+fn is_in_tune(frequency: F64, pitch: F64) -> Bool {
+  (frequency - pitch).abs() <= tuning_tolerance * pitch
+}
+
+fn Series.fundamental(self) -> F64 { @partials[0].tone.frequency / F64(@partials[0].harmonic) }
+fn Series.energy(self) -> F64 { @partials.sum(partial => partial.tone.energy) }
+
+// The evidence for a series lies in its pairs of tones. Multiplying their energies keeps a loud
+// tone from winning with the help of a faint one that happens to be in tune.
+fn Series.support(self) -> F64 {
+  var support = 0.0
+  for i, partial in @partials {
+    for lower in @partials[..i] { support += partial.tone.energy * lower.tone.energy }
+  }
+
+  support
+}
+
+fn Series.casts_doubt_on(self, best: Series) -> Bool {
+  if is_in_tune(@fundamental(), best.fundamental()) { return false }
+
+  // The supports can muffle the odd harmonics and leave the even ones loud. So however faint this
+  // series is, it counts if it's whole and has the other's fundamental as an overtone.
+  lies_beneath = @partials.size == harmonics
+    and @partials[1..].any(partial => is_in_tune(partial.tone.frequency, best.fundamental()))
+  lies_beneath or @support() * winning_margin > best.support()
+}
+
+fn every_series(tones: [Tone], anchors: [Tone]) -> List<Series> {
+  var found = List<Series>()
+  for anchor in anchors {
+    for harmonic in 1..=harmonics {
+      if Series.near(anchor.frequency / F64(harmonic), tones) is some(series) { found.push(series) }
+    }
+  }
+
+  found
+}
+
+// Returns the frequency of the lengthwise vibration, or none if the tones leave it in doubt.
+pub fn fundamental(tones: [Tone], length: F64) -> F64? {
+  (lowest, highest) = (slowest_sound / (2.0 * length), fastest_sound / (2.0 * length))
+  ringing = tones.filter(tone => min_damping_ratio <= tone.damping_ratio() <= max_damping_ratio)
+  in_band = ringing.filter(tone => lowest <= tone.frequency <= highest_overtone(length))
+
+  // A series that's too slow for sound wood still competes. Otherwise a rotten board's overtones
+  // would win, and pass for a stiff board's ring.
+  candidates = every_series(ringing, anchors: in_band)
+  best = try candidates.max_by(series => series.support())
+  frequency = best.fundamental()
+  has_rival = candidates.any(other => other.casts_doubt_on(best))
+
+  // A tap on the end puts most of its sound into the lengthwise vibration.
+  is_dominant = 2.0 * best.energy() >= in_band.sum(tone => tone.energy)
+  if is_dominant and not has_rival and lowest <= frequency <= highest { frequency } else { none }
+}

@@ -1,0 +1,65 @@
+import math { tau }
+
+fn tone(frequency: F64, energy: F64, damping_ratio: F64 = 0.01) -> Tone {
+  Tone { frequency, energy, decay: damping_ratio * tau * frequency }
+}
+
+// A board of 2.5 m can ring at 400 to 1,400 Hz.
+fn pitch(tones: [Tone]) -> F64? { fundamental(tones, 2.5) }
+
+expect pitch([]) is none
+
+test "a tone needs an overtone" {
+  expect pitch([tone(1_000.0, 1.0)]) is none
+  expect pitch([tone(1_000.0, 1.0), tone(2_100.0, 0.1)]) is none
+  expect pitch([tone(1_000.0, 1.0), tone(1_960.0, 0.1)]) == 1_000.0
+  expect pitch([tone(1_000.0, 1.0), tone(3_020.0, 0.1)]) == 1_000.0
+}
+
+test "a loud overtone isn't taken for the fundamental" {
+  tones = [tone(650.0, 0.2), tone(1_300.0, 1.0), tone(1_950.0, 0.3), tone(2_600.0, 0.1)]
+  expect pitch(tones) == 650.0
+}
+
+test "loud even harmonics don't pass for a series of their own" {
+  faint: List<Tone> = [tone(400.0, 1.0), tone(800.0, 1.0), tone(1_200.0, 1.0)]
+  expect pitch(faint + [tone(1_600.0, 6.0), tone(2_400.0, 1.0)]) is none
+}
+
+test "the overtones give a fundamental that wasn't heard" {
+  expect pitch([tone(1_300.0, 1.0), tone(1_950.0, 0.3)]) == 650.0
+}
+
+test "a faint tone an octave down is ignored, and a stronger one leaves a doubt" {
+  expect pitch([tone(600.0, 0.01), tone(1_200.0, 1.0), tone(2_400.0, 0.2)]) == 1_200.0
+  expect pitch([tone(600.0, 0.2), tone(1_200.0, 1.0), tone(2_400.0, 0.2)]) is none
+}
+
+test "loud bending below the band is ignored, though two of its tones are an octave apart" {
+  tones = [tone(93.0, 9.0), tone(183.0, 9.0), tone(1_000.0, 1.0), tone(2_000.0, 0.2)]
+  expect pitch(tones) == 1_000.0
+}
+
+test "a tap that mostly bends the board has no answer" {
+  tones = [tone(452.0, 1.0), tone(840.0, 1.0), tone(1_000.0, 0.1), tone(2_000.0, 0.1)]
+  expect pitch(tones) is none
+}
+
+test "a motor's steady whine is ignored" {
+  whine: List<Tone> = [tone(1_200.0, 5.0, 0.0), tone(2_400.0, 2.0, 0.0)]
+  expect pitch(whine) is none
+  expect pitch(whine + [tone(900.0, 1.0), tone(1_800.0, 0.2)]) == 900.0
+}
+
+test "a board that's too slow or too fast for sound wood has no answer" {
+  expect pitch([tone(350.0, 1.0), tone(700.0, 0.5), tone(1_400.0, 0.2)]) is none
+  expect pitch([tone(1_500.0, 1.0), tone(3_000.0, 0.5)]) is none
+}
+
+// Whichever is loudest, and even where the answer is a doubt.
+test "no mix of the first six harmonics gives an overtone" (levels: [u8; 6], step: u8) {
+  frequency = 400.0 + F64(step)
+  tones = List.filled_by(6, i => tone(frequency * F64(i + 1), 1.0 + F64(levels[i])))
+  found = pitch(tones)
+  expect found is none or found == frequency
+}
