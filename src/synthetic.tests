@@ -20,3 +20,29 @@ pub fn noise(size: Size, level: F64, seed: u32 = 1) -> List<F64> {
   var rng = random.new(seed)
   List.filled_by(size, _ => level * rng.normal())
 }
+
+pub fn chunk(name: Str, body: [u8]) -> List<u8> {
+  concat([name, u32(body.size).le_bytes(), body, List.filled(body.size % 2, u8(0))])
+}
+
+pub fn format_fields(tag: u16, bits: u16, channels: u16 = 1, rate: u32 = 8_000) -> List<u8> {
+  frame_size = channels * bits / 8
+  var fields = List<u8>()
+  fields.put_le16(tag)
+  fields.put_le16(channels)
+  fields.put_le32(rate)
+  fields.put_le32(rate * u32(frame_size))
+  fields.put_le16(frame_size)
+  fields.put_le16(bits)
+  fields
+}
+
+// The file has a chunk of odd size to skip, as those from real recorders often do.
+pub fn wav_file(format: [u8], frames: [u8]) -> List<u8> {
+  chunk("RIFF", concat([
+    "WAVE",
+    chunk("fmt ", format),
+    chunk("LIST", "odd"),
+    chunk("data", frames),
+  ]))
+}

@@ -1,0 +1,38 @@
+import ./synthetic { format_fields, wav_file }
+
+test "reads each encoding" {
+  expected = Sound { rate: 8_000, samples: [0.5, -1.0] }
+  expect decode(wav_file(format_fields(1, 16), [0, 0x40, 0, 0x80])) == expected
+  expect decode(wav_file(format_fields(1, 24), [0, 0, 0x40, 0, 0, 0x80])) == expected
+  expect decode(wav_file(format_fields(1, 32), [0, 0, 0, 0x40, 0, 0, 0, 0x80])) == expected
+  expect decode(wav_file(format_fields(3, 32), [0, 0, 0, 0x3f, 0, 0, 0x80, 0xbf])) == expected
+}
+
+test "reads the extensible format" {
+  format = format_fields(0xfffe, 16) + [22, 0, 16, 0, 4, 0, 0, 0, 1, 0] + List.filled(14, u8(0))
+  expect decode(wav_file(format, [0, 0x40])).samples == [0.5]
+}
+
+test "takes the loudest channel" {
+  stereo = format_fields(1, 16, channels: 2)
+  expect decode(wav_file(stereo, [0, 0x10, 0, 0xc0])).samples == [-0.5]
+  expect decode(wav_file(stereo, [0, 0x40, 0, 0x10])).samples == [0.5]
+}
+
+test "refuses what it can't read" {
+  good = wav_file(format_fields(1, 16), [0, 0, 0, 0])
+  expect decode("RIFF") fails :not_wav
+  expect decode(good[..good.size - 2]) fails :damaged
+  expect decode(wav_file(format_fields(1, 16), [0, 0, 0])) fails :damaged
+  expect decode(wav_file(format_fields(1, 16, channels: 0), [])) fails :damaged
+  expect decode(wav_file(format_fields(1, 16, rate: 0), [])) fails :damaged
+  expect decode(wav_file(format_fields(3, 32), [0, 0, 0xc0, 0x7f])) fails :damaged
+  expect decode(wav_file(format_fields(7, 8), [0])) fails :unsupported
+}
+
+test "a file with a damaged byte is read or refused" (position: u8, byte: u8) {
+  var file = wav_file(format_fields(3, 32, channels: 2), List.filled(16, u8(0x3f)))
+  file[Int(position) % file.size] = byte
+  sound = decode(file) catch _ { return }
+  expect sound.samples.all(sample => sample.is_finite())
+}
