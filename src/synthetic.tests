@@ -1,6 +1,7 @@
 // Makes up sounds whose tones are known, for the other tests.
 import math { tau }
 import random
+import ./wav { Sound }
 
 pub data Wave { frequency: F64, amplitude: F64, damping_ratio: F64 = 0.01 }
 
@@ -45,4 +46,26 @@ pub fn wav_file(format: [u8], frames: [u8]) -> List<u8> {
     chunk("LIST", "odd"),
     chunk("data", frames),
   ]))
+}
+
+// Returns a recording of a board that rings at `frequency`, with two overtones and some bending.
+// Each hit is its time in seconds and its strength, and one of strength 3 is clipped.
+pub fn recording(frequency: F64, hits: [(F64, F64)], rate: Int = 22_050, seed: u32 = 1) -> Sound {
+  last_hit = hits.map(((time, _)) => time).max() else 0.0
+  var samples = noise(sample_at(last_hit + 0.3, rate), 0.0005, seed)
+  for (time, strength) in hits {
+    add_ring(edit samples, F64(rate), sample_at(time, rate), [
+      Wave { frequency, amplitude: 0.4 * strength },
+      Wave { frequency: 1.99 * frequency, amplitude: 0.2 * strength },
+      Wave { frequency: 2.97 * frequency, amplitude: 0.08 * strength },
+      Wave { frequency: 0.18 * frequency, amplitude: 0.04 * strength, damping_ratio: 0.02 },
+      Wave { frequency: 0.82 * frequency, amplitude: 0.04 * strength },
+    ])
+  }
+
+  Sound { rate, samples: samples.map(sample => sample.clamp(-1.0, 1.0)) }
+}
+
+fn sample_at(seconds: F64, rate: Int) -> Int {
+  (seconds * F64(rate)).to_int() else panic("a test's times are finite")
 }

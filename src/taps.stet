@@ -1,0 +1,118 @@
+// Finds the hammer taps in a recording, and marks those that are clipped or hit twice.
+import ./wav { Sound }
+
+// The samples from a hit to the end of its ring. The hit is in the first millisecond.
+pub data Span { start: Int, end: Int }
+
+pub type Tap = ring(Span) | clipped | double_hit
+
+// Loudness is measured in blocks of a millisecond, so these counts are also milliseconds.
+const blocks_per_second = 1_000
+const attack_blocks = 3
+const memory_blocks = 10
+const double_hit_blocks = 150
+const ring_blocks = 250
+
+// A hit is this many times as loud as the moment before it.
+pub const hit_rise = 2.0
+
+// Beside a louder hit, anything under this fraction of it is an echo or a rattle.
+pub const faintest_hit = 0.2
+
+// A hit must also be this many times as loud as the background, and reach -60 dB of full scale.
+const rise_over_background = 4.0
+const min_swing = 0.002
+
+pub fn isolate(sound: Sound) -> List<Tap> {
+  block_size = sound.rate.ceil_div(blocks_per_second)
+  groups = group_hits(find_hits(sound.samples.chunks(block_size).map(block => swing(block))))
+  var taps = List<Tap>()
+  for i, hits in groups {
+    var end_block = hits[hits.size - 1] + ring_blocks
+    if groups.get(i + 1) is some(next) { end_block = min(end_block, next[0]) }
+    span = Span {
+      start: hits[0] * block_size,
+      end: min(end_block * block_size, sound.samples.size),
+    }
+
+    taps.push(classify(sound.samples, span, hits.size))
+  }
+
+  taps
+}
+
+fn classify(samples: [F64], span: Span, hits: Int) -> Tap {
+  if is_clipped(samples[span.start..span.end]) { return :clipped }
+  if hits > 1 { :double_hit } else { :ring(span) }
+}
+
+// Measuring from peak to peak leaves out any steady offset, and most of a low rumble.
+fn swing(block: [F64]) -> F64 {
+  (bottom, top) = extremes(block)
+  top - bottom
+}
+
+fn extremes(samples: [F64]) -> (F64, F64) {
+  var bottom = samples[0], top = samples[0]
+  for sample in samples { (bottom, top) = (min(bottom, sample), max(top, sample)) }
+  (bottom, top)
+}
+
+// Returns the largest magnitude among the values from `from` up to `to`. The range may run past
+// either end, where there's silence.
+pub fn peak(values: [F64], from: Int, to: Int) -> F64 {
+  var highest = 0.0
+  for at in max(from, 0)..min(to, values.size) { highest = max(highest, values[at].abs()) }
+  highest
+}
+
+// Returns the blocks in which the sound jumps.
+fn find_hits(levels: [F64]) -> List<Int> {
+  // Rings may fill most of a short recording, so the background is its quietest tenth.
+  background = levels.sorted().get(levels.size / 10) else return []
+  threshold = max(min_swing, rise_over_background * background)
+  var hits = List<Int>()
+  for at, level in levels {
+    if level < threshold or (hits.last() is some(last) and at - last < attack_blocks) { continue }
+
+    // The block just before is left out, since the hit may have begun at its end.
+    before = peak(levels, at - 1 - memory_blocks, at - 1)
+    if level < hit_rise * before { continue }
+    nearby = peak(levels, at - double_hit_blocks, at + double_hit_blocks + 1)
+    if level >= faintest_hit * nearby { hits.push(at) }
+  }
+
+  hits
+}
+
+// Hits that follow one another closely belong to one swing of the hammer.
+fn group_hits(hits: [Int]) -> List<List<Int>> {
+  var groups = List<List<Int>>()
+  for i, hit in hits {
+    if i == 0 or hit - hits[i - 1] > double_hit_blocks { groups.push([]) }
+    groups[groups.size - 1].push(hit)
+  }
+
+  groups
+}
+
+const full_scale = 0.99
+
+// A rounded peak can also have three equal samples, but only if it's so gentle that the sample
+// before them is within a few 16-bit steps.
+const sharp_corner = 8.0 / 32_768.0
+
+// A flat top below full scale means that the sound was clipped and then turned down.
+fn is_clipped(samples: [F64]) -> Bool {
+  (bottom, top) = extremes(samples)
+  max(top, -bottom) >= full_scale or is_flat_at(samples, top) or is_flat_at(samples, bottom)
+}
+
+fn is_flat_at(samples: [F64], level: F64) -> Bool {
+  for at in 1..samples.size - 2 {
+    is_flat = samples[at..at + 3].all(sample => sample == level)
+    if is_flat and (samples[at - 1] - level).abs() > sharp_corner { return true }
+  }
+
+  false
+}

@@ -1,0 +1,56 @@
+import math { tau }
+import ./synthetic { noise, recording }
+
+fn kinds(sound: Sound) -> Text {
+  isolate(sound)
+    .map(tap => match tap {
+      :ring(_) => "ring"
+      :clipped => "clipped"
+      :double_hit => "double"
+    })
+    .join(" ")
+}
+
+test "silence and noise have no taps" {
+  expect kinds(Sound { rate: 8_000, samples: [] }) == ""
+  expect kinds(Sound { rate: 8_000, samples: noise(8_000, each(0.0, 0.1)) }) == ""
+}
+
+test "each ring runs from its hit to the next" {
+  [:ring(first), :ring(second)] = isolate(recording(1_000.0, [(0.0, 1.0), (0.2005, 0.1)], 20_000))
+    else panic("there are two rings")
+  expect first == Span { start: 0, end: 4_000 }
+  expect second == Span { start: 4_000, end: 9_000 }
+}
+
+test "bad taps are marked, and leave their neighbors alone" {
+  hits = [(0.1, 1.0), (0.4, 3.0), (0.7, 1.0), (1.0, 1.0), (1.06, 0.4), (1.3, 0.5)]
+  expect kinds(recording(1_000.0, hits)) == "ring clipped ring double ring"
+}
+
+expect kinds(recording(1_000.0, [(0.1, 0.3), (0.11, 1.0)])) == "double"
+expect kinds(recording(1_000.0, [(0.1, 1.0), (0.2, 0.6), (0.3, 0.4)])) == "double"
+expect kinds(recording(1_000.0, [(0.1, 3.0), (0.2, 1.0)])) == "clipped"
+
+test "a faint echo isn't a second hit" {
+  expect kinds(recording(1_000.0, [(0.1, 1.0), (0.2, 0.1)])) == "ring"
+}
+
+test "clipping shows even if the sound was turned down afterward" {
+  var sound = recording(1_000.0, [(0.1, 3.0), (0.4, 1.0)])
+  for edit sample in sound.samples { sample *= 0.5 }
+  expect kinds(sound) == "clipped ring"
+}
+
+test "a quiet, rounded peak isn't clipping" {
+  expect not is_clipped([96.0, 99.0, 100.0, 100.0, 100.0, 99.0].map(step => step / 32_768.0))
+}
+
+test "an offset and a hum don't hide a tap" {
+  var sound = recording(1_000.0, [(0.1, 0.3)])
+  for at in 0..sound.samples.size {
+    sound.samples[at] += 0.3 + 0.1 * (tau * 60.0 * F64(at) / F64(sound.rate)).sin()
+  }
+
+  expect kinds(sound) == "ring"
+}
