@@ -1,0 +1,76 @@
+// Measures the frequency of the lengthwise vibration in each tap of a recording.
+import math { pi }
+import ./lengthwise
+import ./prony { Predictor }
+import ./taps { Span }
+import ./wav { Sound }
+
+// What came of one tap. It's unclear if it was cleanly hit, but has no lengthwise vibration that
+// can be identified.
+pub type Reading = hertz(F64) | clipped | double_hit | unclear
+
+// Returns a reading for each tap on a board of this length, in meters.
+pub fn readings(sound: Sound, length: F64) -> List<Reading> {
+  taps.isolate(sound).map(tap => match tap {
+    :ring(span) => measure(sound, span, length)
+    :clipped => :clipped
+    :double_hit => :double_hit
+  })
+}
+
+// By this long after the start of its span, the hammer has left and the board rings freely.
+const contact_micros = 1_500
+
+// After thinning, this is some 60 cycles of a usual board, by when little of the ring is left.
+const fitted_samples = 768
+
+fn measure(sound: Sound, span: Span, length: F64) -> Reading {
+  step = thinning_step(sound.rate, span, length) else return :unclear
+  free_from = span.start + sound.rate * contact_micros / 1_000_000 + filter_reach * step
+  thinned = thin(sound.samples, free_from, span.end, step)
+  signal = thinned.first_items(fitted_samples)
+  predictor = Predictor.fit(signal) else return :unclear
+  tones = predictor.tones(signal, F64(sound.rate) / F64(step)) else return :unclear
+  :hertz(lengthwise.fundamental(tones, length) else return :unclear)
+}
+
+// Prony's roots spread over all the frequencies that a sample rate can carry. To keep them among
+// the board's tones, the ring is thinned to about this many samples for a cycle of the highest.
+const samples_per_cycle = 2.6
+
+// The low-pass filter looks this many thinned samples to each side.
+const filter_reach = 12
+
+// Returns how many samples to merge into one, or none if the ring is too short for such a board.
+fn thinning_step(rate: Int, span: Span, length: F64) -> Int? {
+  ideal = F64(rate) / (samples_per_cycle * lengthwise.highest_overtone(length))
+  step = try max(ideal, 1.0).to_int()
+  if step <= (span.end - span.start) / prony.min_samples { step } else { none }
+}
+
+// Filters the samples, and keeps the one at `first` and each `step` after it. Nothing is read from
+// `end` on. The filter changes the strength of a decaying tone, but not its frequency or its decay.
+fn thin(samples: [F64], first: Int, end: Int, step: Int) -> List<F64> {
+  weights = low_pass(step)
+  start = first - filter_reach * step
+
+  // Before the recording begins, the sound is taken to be at rest.
+  padded = List.filled(max(-start, 0), samples[0]) + samples[min(max(start, 0), end)..end]
+  var thinned = List<F64>()
+  for at in 0..=padded.size - weights.size by step {
+    thinned.push(math.dot(weights, padded[at..at + weights.size]))
+  }
+
+  thinned
+}
+
+// A sinc in a Blackman window, which cuts off at half the thinned sample rate.
+fn low_pass(step: Int) -> List<F64> {
+  reach = filter_reach * step
+  List.filled_by(2 * reach + 1, at => {
+    angle = pi * F64(at - reach) / F64(step)
+    sinc = if at == reach { 1.0 } else { angle.sin() / angle }
+    turn = angle / F64(filter_reach)
+    sinc * (0.42 + 0.5 * turn.cos() + 0.08 * (2.0 * turn).cos()) / F64(step)
+  })
+}

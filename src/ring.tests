@@ -1,0 +1,47 @@
+import random
+import ./synthetic { Wave, add_ring, noise, recording }
+
+fn rings_at(sound: Sound, length: F64, expected: F64) -> Bool {
+  readings(sound, length) is [:hertz(frequency)] and (frequency / expected - 1.0).abs() < 0.001
+}
+
+test "measures boards of any length and speed to 0.1%" (seed: u32) {
+  var rng = random.new(seed)
+  length = 0.6 + 5.4 * rng.float()
+  frequency = (2_100.0 + 4_800.0 * rng.float()) / (2.0 * length)
+  rate = [44_100, 48_000, 96_000][rng.below(3)]
+  hit = (0.02 * rng.float(), 0.1 + rng.float())
+  expect rings_at(recording(frequency, [hit], rate, seed), length, frequency)
+}
+
+test "the hammer's own high ping doesn't fold down among the board's tones" {
+  var sound = recording(1_000.0, [(0.1, 0.3)], 48_000)
+  add_ring(edit sound.samples, 48_000.0, 4_800, [
+    Wave { frequency: 10_990.0, amplitude: 0.6, damping_ratio: 0.001 },
+  ])
+  expect rings_at(sound, 2.4, 1_000.0)
+}
+
+test "a burst of noise is unclear" (seed: u32) {
+  var samples = noise(6_000, 0.0005, seed)
+  for at, sample in noise(3_000, 0.2, seed +% 1) {
+    samples[1_000 + at] += sample * (-F64(at) / 100.0).exp()
+  }
+
+  expect readings(Sound { rate: 22_050, samples }, 2.4) == [:unclear]
+}
+
+test "a ring that's cut off is unclear" {
+  var sound = recording(1_000.0, [(0.1, 1.0)])
+  sound.samples.truncate(each(2_210, 2_410))
+  expect readings(sound, 2.4) == [:unclear]
+}
+
+test "a ring that doesn't suit the length is unclear" {
+  expect readings(recording(1_000.0, [(0.1, 1.0)]), each(1e-300, 0.24, 24.0, 1e300)) == [:unclear]
+}
+
+test "bad taps give no frequency" {
+  sound = recording(1_000.0, [(0.1, 3.0), (0.4, 1.0), (0.5, 1.0)])
+  expect readings(sound, 2.4) == [:clipped, :double_hit]
+}
