@@ -11,6 +11,9 @@ import ./polynomial { Complex }
 pub const order = 64
 pub const min_samples = 3 * order
 
+// If more than this share of a sound's energy can't be predicted, it's a scrape and not a ring.
+const max_noise_share = 0.25
+
 // A wave that's fitted to pure noise gets the energy of a few noise samples, and never this many.
 const min_energy_in_noise_samples = 50.0
 
@@ -26,12 +29,25 @@ pub fn Tone.damping_ratio(self) -> F64 { @decay / (tau * @frequency) }
 // The weights of the `order` samples before the one that's predicted, oldest first.
 pub type Predictor { weights: List<F64> }
 
-// Returns none if the signal is silent, or too short to fit.
+// Returns none if the signal is silent, is mostly noise, or is too short to fit.
 pub fn Predictor.fit(signal: [F64]) -> Predictor? {
   if signal.size < min_samples { return none }
   rows = signal.size - order
   delayed = List.filled_by(order, first => copy signal[first..first + rows])
-  Predictor { weights: try least_squares.solve(delayed, signal[order..]) }
+  target = signal[order..]
+  predictor = Predictor { weights: try least_squares.solve(delayed, target) }
+  errors = predictor.errors(signal)
+  if math.dot(errors, errors) > max_noise_share * math.dot(target, target) { return none }
+  predictor
+}
+
+// Returns how far off the prediction is for each sample after the first `order`.
+pub fn Predictor.errors(self, signal: [F64]) -> List<F64> {
+  require signal.size >= order
+
+  List.filled_by(signal.size - order, at => {
+    signal[at + order] - math.dot(@weights, signal[at..at + order])
+  })
 }
 
 // Returns the tones that stand out from the signal's noise, lowest first, or none if the fit fails.

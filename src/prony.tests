@@ -33,4 +33,4 @@ test "separates three tones in noise, and invents none" (seed: u32) {
   }
 }
 
-test "noise has no tones" (seed: u32) { expect tones_of([], 0.1, seed).is_empty() }
+test "noise is refused" (seed: u32) { expect Predictor.fit(noise(600, 0.1, seed)) is none }

@@ -1,5 +1,6 @@
 // Measures the frequency of the lengthwise vibration in each tap of a recording.
 import math { pi }
+import ./bounce
 import ./lengthwise
 import ./prony { Predictor }
 import ./taps { Span }
@@ -27,9 +28,16 @@ const fitted_samples = 768
 fn measure(sound: Sound, span: Span, length: F64) -> Reading {
   step = thinning_step(sound.rate, span, length) else return :unclear
   free_from = span.start + sound.rate * contact_micros / 1_000_000 + filter_reach * step
-  thinned = thin(sound.samples, free_from, span.end, step)
-  signal = thinned.first_items(fitted_samples)
+
+  // The fit leaves out the hit itself, but the search for a second hit starts before it.
+  lead_in = prony.order + filter_reach + (free_from - span.start) / step
+  thinned = thin(sound.samples, free_from - lead_in * step, span.end, step)
+  if thinned.size < lead_in { return :unclear }
+
+  signal = thinned[lead_in..].first_items(fitted_samples)
   predictor = Predictor.fit(signal) else return :unclear
+  if bounce.is_in(thinned[..lead_in + signal.size], lead_in, predictor) { return :double_hit }
+
   tones = predictor.tones(signal, F64(sound.rate) / F64(step)) else return :unclear
   :hertz(lengthwise.fundamental(tones, length) else return :unclear)
 }

@@ -45,3 +45,23 @@ test "bad taps give no frequency" {
   sound = recording(1_000.0, [(0.1, 3.0), (0.4, 1.0), (0.5, 1.0)])
   expect readings(sound, 2.4) == [:clipped, :double_hit]
 }
+
+test "a bounce is caught while the first ring still hides it" (seed: u32) {
+  var rng = random.new(seed)
+  length = 1.2 + 3.7 * rng.float()
+  frequency = (3_000.0 + 3_000.0 * rng.float()) / (2.0 * length)
+  bounce = (0.016 + 0.04 * rng.float(), 0.3 + 0.4 * rng.float())
+  expect readings(recording(frequency, [(0.01, 0.7), bounce], 44_100, seed), length)
+    == [:double_hit]
+}
+
+test "an echo from the floor isn't a bounce" {
+  sound = recording(1_000.0, [(0.1, 1.0), (each(0.103, 0.108), 0.12)])
+
+  // The echo is part of what's fitted, so it does move the pitch a little.
+  expect readings(sound, 2.4) is [:hertz(frequency)] and (frequency - 1_000.0).abs() < 2.0
+}
+
+test "a deep ring that takes some milliseconds to build up is one hit" {
+  expect rings_at(recording(206.6087, [(0.019786, 0.1419)], 96_000, 1010734970), 5.6573, 206.6087)
+}

@@ -8,7 +8,7 @@ pub type Tap = ring(Span) | clipped | double_hit
 
 // Loudness is measured in blocks of a millisecond, so these counts are also milliseconds.
 const blocks_per_second = 1_000
-const attack_blocks = 3
+const attack_blocks = 6
 const memory_blocks = 10
 const double_hit_blocks = 150
 const ring_blocks = 250
@@ -17,7 +17,7 @@ const ring_blocks = 250
 pub const hit_rise = 2.0
 
 // Beside a louder hit, anything under this fraction of it is an echo or a rattle.
-pub const faintest_hit = 0.2
+const faintest_hit = 0.2
 
 // A hit must also be this many times as loud as the background, and reach -60 dB of full scale.
 const rise_over_background = 4.0
@@ -46,9 +46,12 @@ fn classify(samples: [F64], span: Span, hits: Int) -> Tap {
   if hits > 1 { :double_hit } else { :ring(span) }
 }
 
-// Measuring from peak to peak leaves out any steady offset, and most of a low rumble.
+// Measures from peak to peak, about the line that joins the block's ends. That leaves out an
+// offset, a hum, and the slow bending that goes on long after a tap and would otherwise pass for
+// another.
 fn swing(block: [F64]) -> F64 {
-  (bottom, top) = extremes(block)
+  slope = (block[block.size - 1] - block[0]) / F64(max(block.size - 1, 1))
+  (bottom, top) = extremes(List.filled_by(block.size, at => block[at] - slope * F64(at)))
   top - bottom
 }
 

@@ -1,5 +1,5 @@
 import math { tau }
-import ./synthetic { noise, recording }
+import ./synthetic { Wave, add_ring, noise, recording }
 
 fn kinds(sound: Sound) -> Text {
   isolate(sound)
@@ -53,4 +53,11 @@ test "an offset and a hum don't hide a tap" {
   }
 
   expect kinds(sound) == "ring"
+}
+
+test "a board's slow bending isn't another tap" {
+  var sound = recording(1_000.0, [(0.1, 0.5), (1.5, 0.5)])
+  bending = [Wave { frequency: 9.0, amplitude: 0.2 }, Wave { frequency: 25.0, amplitude: 0.1 }]
+  add_ring(edit sound.samples, 22_050.0, 2_205, bending)
+  expect kinds(sound) == "ring ring"
 }
