@@ -62,14 +62,19 @@ fn Series.support(self) -> F64 {
   support
 }
 
-fn Series.casts_doubt_on(self, best: Series) -> Bool {
-  if is_in_tune(@fundamental(), best.fundamental()) { return false }
+// Whether this series is whole, and has the other's fundamental as one of its overtones.
+fn Series.lies_beneath(self, other: Series) -> Bool {
+  @partials.size == harmonics
+    and @partials[1..].any(partial => is_in_tune(partial.tone.frequency, other.fundamental()))
+}
 
-  // The supports can muffle the odd harmonics and leave the even ones loud. So however faint this
-  // series is, it counts if it's whole and has the other's fundamental as an overtone.
-  lies_beneath = @partials.size == harmonics
-    and @partials[1..].any(partial => is_in_tune(partial.tone.frequency, best.fundamental()))
-  lies_beneath or @support() * winning_margin > best.support()
+fn Series.casts_doubt_on(self, best: Series) -> Bool {
+  // The best series' own overtones form a series too, which is no evidence against it.
+  if is_in_tune(@fundamental(), best.fundamental()) or best.lies_beneath(self) { return false }
+
+  // The supports can muffle the odd harmonics and leave the even ones loud, so a series that lies
+  // beneath counts however faint it is.
+  @lies_beneath(best) or @support() * winning_margin > best.support()
 }
 
 fn every_series(tones: [Tone], anchors: [Tone]) -> List<Series> {

@@ -63,3 +63,7 @@ test "no mix of the first six harmonics gives an overtone" (levels: [u8; 6], ste
   found = pitch(tones)
   expect found is none or found == frequency
 }
+
+test "a bright ring's higher overtones leave no doubt" {
+  expect pitch(List.filled_by(6, i => tone(600.0 * F64(i + 1), 1.0 - 0.1 * F64(i)))) == 600.0
+}
