@@ -1,0 +1,31 @@
+const stud = Board { length: 2.5, width: 0.1, thickness: 0.04, weight: 4.8 }
+
+fn verdict_for(readings: [Reading]) -> Verdict { judge(stud, readings, bins.shop_bins) }
+fn taps_at(frequencies: [F64]) -> List<Reading> { frequencies.map(frequency => :hertz(frequency)) }
+
+test "three good taps sort a board" {
+  :sorted(placement) = verdict_for(taps_at([1_000.0, 999.0, 1_001.0])) else panic("it's sorted")
+  expect placement.bin.name == "stiff"
+  expect placement.estimate == Estimate { taps: 3, lowest: 11_976, median: 12_000, highest: 12_024 }
+}
+
+test "each reason for a retest" {
+  two = taps_at([1_000.0, 1_000.0])
+  expect verdict_for([]) == :retest(:too_few_taps)
+  expect verdict_for(two + [:clipped, :double_hit]) == :retest(:too_few_taps)
+  expect verdict_for(two + [:unclear]) == :retest(:unclear_taps)
+  expect verdict_for(two + taps_at([1_011.0])) == :retest(:taps_disagree)
+  expect verdict_for(two + taps_at([1_000.0, 900.0, 900.0, 900.0])) == :retest(:taps_conflict)
+}
+
+test "a slipped decimal point doesn't make a board stiff" {
+  board = Board { ..stud, weight: each(48.0, 0.48, F64.infinity(), F64.nan()) }
+  expect judge(board, taps_at([1e3, 1e3, 1e3]), bins.shop_bins) is :retest(:odd_density(_))
+}
+
+test "discarded taps are counted, and change nothing else" {
+  good = taps_at([1_000.0, 999.0, 1_001.0])
+  mixed = good + [:clipped, :double_hit, :clipped]
+  expect verdict_for(mixed) == verdict_for(good)
+  expect Tally.of(mixed) == Tally { measured: 3, clipped: 2, double_hits: 1 }
+}
