@@ -1,0 +1,132 @@
+// Reads the clerk's sheet, which is a CSV file with a row for each board.
+import csv
+import unicode
+import ./board { Board }
+
+// A row that's wrong doesn't stop the others, so it carries what's wrong with it.
+pub type Details = measured(board: Board, recordings: List<Text>) | invalid(Text)
+pub data Entry { label: Text, line: Int, details: Details }
+
+// A mistake that leaves it unclear which boards the sheet lists.
+pub data Unreadable { message: Text }
+
+data BadCell { message: Text }
+
+const columns: List<Text> = ["board", "length", "width", "thickness", "weight", "recordings"]
+
+// Returns one entry for each label, in the sheet's order.
+pub fn parse(text: Str) -> List<Entry> {
+  claim if succeeds {
+    every i in 0..result.size {
+      every j in 0..i { result[i].label != result[j].label }
+    }
+  }
+
+  merge_repeats(read_rows(text) catch csv.ParseError(e) { fail Unreadable { message: "{e}" } })
+}
+
+fn read_rows(text: Str) -> List<Entry> {
+  var reader = csv.named_reader(text, ',')
+  reader.rename_columns(name => name.trim().lower_ascii())
+  for column in columns {
+    if not reader.names.has(column) { fail Unreadable { message: "there's no {column} column" } }
+  }
+
+  var rows = List<Entry>()
+  while reader.next() {
+    if reader.row.all(value => value.is_blank()) { continue }
+    label = cell(reader, "board")
+    if label.is_empty() {
+      fail Unreadable { message: "line {reader.line}: the board has no label" }
+    }
+
+    details = read_details(reader) catch e { Details.invalid(e.message) }
+    rows.push(Entry { label, line: reader.line, details })
+  }
+
+  rows
+}
+
+// Nobody could tell which of two boards with one label a result is for, so neither gets one.
+fn merge_repeats(rows: [Entry]) -> List<Entry> {
+  claim every i in 0..result.size {
+    every j in 0..i { result[i].label != result[j].label }
+  }
+
+  claim every row in rows { result.any(entry => entry.label == row.label) }
+
+  var by_label = Map<Text, Entry>()
+  for at, row in rows {
+    invariant every label, entry in by_label { entry.label == label }
+    invariant every earlier in rows[..at] { by_label.has(earlier.label) }
+
+    if edit by_label.get(row.label) is some(first) {
+      first.details = :invalid("lines {first.line} and {row.line} both have this label")
+    } else {
+      by_label[row.label] = row
+    }
+  }
+
+  by_label.values()
+}
+
+fn cell(reader: csv.Reader, column: Str) -> Text {
+  unicode.trim(reader.get(column) else panic("the header has been checked"))
+}
+
+fn read_details(reader: csv.Reader) -> Details {
+  board = Board {
+    length: read_quantity(reader, "length", lengths),
+    width: read_quantity(reader, "width", lengths),
+    thickness: read_quantity(reader, "thickness", lengths),
+    weight: read_quantity(reader, "weight", weights),
+  }
+
+  if board.length <= max(board.width, board.thickness) {
+    fail BadCell { message: "the length isn't the longest side" }
+  }
+
+  var recordings = List<Text>()
+  for name in cell(reader, "recordings").split(';') {
+    if not name.is_blank() { recordings.push(name.trim()) }
+  }
+
+  if recordings.is_empty() { fail BadCell { message: "no recording is named" } }
+  :measured(board, recordings)
+}
+
+// The size is in meters or kilograms.
+data Unit { name: Text, size: F64 }
+
+const lengths: List<Unit> = [
+  Unit { name: "mm", size: 0.001 },
+  Unit { name: "cm", size: 0.01 },
+  Unit { name: "m", size: 1.0 },
+  Unit { name: "in", size: 0.0254 },
+  Unit { name: "ft", size: 0.3048 },
+]
+
+const weights: List<Unit> = [
+  Unit { name: "g", size: 0.001 },
+  Unit { name: "kg", size: 1.0 },
+  Unit { name: "lb", size: 0.45359237 },
+]
+
+fn read_quantity(reader: csv.Reader, column: Str, units: [Unit]) -> F64 {
+  text = cell(reader, column)
+  parse_quantity(text.lower_ascii(), units) else {
+    names = units.map(unit => unit.name).join(", ")
+    fail BadCell { message: "the {column} \"{text}\" needs a number above 0 and a unit ({names})" }
+  }
+}
+
+// There's no default unit, since a wrong guess at one could still give a believable stiffness.
+fn parse_quantity(text: Str, units: [Unit]) -> F64? {
+  for unit in units {
+    digits = text.strip_suffix(unit.name) else continue
+    quantity = (digits.trim().to_float() else continue) * unit.size
+    if quantity > 0.0 and quantity.is_finite() { return quantity }
+  }
+
+  none
+}

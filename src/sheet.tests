@@ -1,0 +1,46 @@
+const header = "board,length,width,thickness,weight,recordings\n"
+
+fn details_of(row: Str) -> Details { parse("{header}{row}")[0].details }
+
+test "reads a sheet as a spreadsheet or a person writes it" {
+  text = "Weight, Board,note,length,width,thickness,recordings\r\n"
+    + "4.5 kg, A1 ,knotty,2.5m,10 CM,40 mm,a.wav; b c.wav\r\n,,,,,,\r\n"
+  board = Board { length: 2.5, width: 0.1, thickness: 0.04, weight: 4.5 }
+  expect parse(text)
+    == [Entry { label: "A1", line: 2, details: :measured(board, ["a.wav", "b c.wav"]) }]
+}
+
+test "converts units" {
+  expect parse_quantity(each("8 ft", "96in"), lengths) is some(meters)
+    and meters.is_near(2.4384, 1e-12)
+  expect parse_quantity(each("10 lb", "4535.9237 g"), weights) is some(kg)
+    and kg.is_near(4.5359237, 1e-12)
+}
+
+test "refuses a quantity that isn't a positive number and a unit" {
+  text = each("", "8", "ft", "0 m", "-1 m", "1e999 m", "nan m", "8 kg", "2,4 m", "8 ft 2 in")
+  expect parse_quantity(text, lengths) is none
+}
+
+test "a bad row says what's wrong with it" {
+  expect details_of("A,2m,9cm,4cm,4,a.wav")
+    == :invalid(`the weight "4" needs a number above 0 and a unit (g, kg, lb)`)
+  expect details_of("A,9cm,2m,4cm,4kg,a.wav") == :invalid("the length isn't the longest side")
+  expect details_of("A,2m,9cm,4cm,4kg, ; ") == :invalid("no recording is named")
+}
+
+test "a repeated label gives one entry" {
+  entries = parse(header + ["A", "B", "A "].map(label => "{label},2m,9cm,4cm,4kg,a.wav\n").join(""))
+  expect entries.map(entry => entry.label) == ["A", "B"]
+  expect entries[0].details == :invalid("lines 2 and 4 both have this label")
+}
+
+test "a sheet is refused if it's unclear which boards it lists" {
+  expect parse("") fails Unreadable { message: "there's no board column" }
+  expect details_of(",2m,9cm,4cm,4kg,a.wav") fails Unreadable {
+    message: "line 2: the board has no label",
+  }
+
+  expect details_of("A,2m\n") fails Unreadable { .. }
+  expect details_of("\"A,2m,9cm,4cm,4kg,a.wav\nB,2m,9cm,4cm,4kg,b.wav") fails Unreadable { .. }
+}
