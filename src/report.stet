@@ -1,0 +1,130 @@
+// Lays out the sorted boards and the retest list.
+import unicode { Align }
+import ./verdict { Placement, Reason, Tally, Verdict }
+
+pub data Outcome { label: Text, verdict: Verdict, tally: Tally = Tally {} }
+
+data Row { label: Text, cells: List<Text> }
+data Tables { sorted: List<Row> = [], retest: List<Row> = [] }
+
+pub fn render(outcomes: [Outcome]) -> Text {
+  Tables { sorted, retest } = tabulate(outcomes)
+  section("SORTED, stiffest first", sorted_columns, sorted)
+    + section("RETEST", retest_columns, retest)
+    + "{outcomes.size.with_noun("board", "boards")}: {sorted.size} sorted, {retest.size} to retest\n"
+    + tap_totals(outcomes.map(outcome => outcome.tally))
+}
+
+spec fn Tables.rows_for(self, label: Text) -> Int {
+  @sorted.count(row => row.label == label) + @retest.count(row => row.label == label)
+}
+
+fn tabulate(outcomes: [Outcome]) -> Tables {
+  // Each board gets one row, in one table or the other.
+  claim every label: Text {
+    result.rows_for(label) == outcomes.count(outcome => outcome.label == label)
+  }
+
+  ranked = outcomes.sorted_by(outcome => rank(outcome.verdict))
+  var tables = Tables {}
+  for at, outcome in ranked {
+    invariant every label: Text {
+      tables.rows_for(label) == ranked[..at].count(done => done.label == label)
+    }
+
+    Outcome { label, tally, .. } = outcome
+    match outcome.verdict {
+      :sorted(placement) => tables.sorted.push(Row { label, cells: sorted_cells(placement, tally) })
+      :retest(reason) => tables.retest.push(Row { label, cells: retest_cells(reason, tally) })
+    }
+  }
+
+  tables
+}
+
+// Boards that rank the same stay in the sheet's order.
+fn rank(verdict: Verdict) -> (Int, Int) {
+  match verdict {
+    :sorted(placement) => (-placement.bin.floor, -placement.estimate.median)
+    :retest(_) => (0, 0)
+  }
+}
+
+data Column { heading: Text, align: Align = :right }
+
+const discard_columns: List<Column> = [
+  Column { heading: "Clipped" },
+  Column { heading: "Double" },
+  Column { heading: "Unclear" },
+]
+
+fn discard_cells(tally: Tally) -> List<Text> {
+  ["{tally.clipped}", "{tally.double_hits}", "{tally.unclear}"]
+}
+
+const estimate_columns: List<Column> = [
+  Column { heading: "Bin", align: :left },
+  Column { heading: "GPa" },
+  Column { heading: "Uncertainty" },
+  Column { heading: "Spread" },
+  Column { heading: "Hz" },
+  Column { heading: "kg/m3" },
+  Column { heading: "Agree" },
+]
+
+const sorted_columns = estimate_columns + discard_columns
+
+fn sorted_cells(placement: Placement, tally: Tally) -> List<Text> {
+  Placement { bin, estimate, board } = placement
+  cells: List<Text> = [
+    bin.name,
+    gigapascals(estimate.median, :half_up),
+    "{gigapascals(estimate.at_least(), :down)}-{gigapascals(estimate.at_most(), :up)}",
+    "{estimate.spread_percent().to_fixed(1)}%",
+    board.frequency_at(estimate.median).to_fixed(0),
+    board.density().to_fixed(0),
+    "{estimate.taps}/{tally.total()}",
+  ]
+  cells + discard_cells(tally)
+}
+
+type Hundredths = Decimal(2)
+
+fn gigapascals(megapascals: Int, rounding: Round) -> Text {
+  "{Hundredths.units(megapascals).div(10, rounding)}"
+}
+
+const retest_columns: List<Column> =
+  [Column { heading: "Taps" }] + discard_columns + [Column { heading: "Why", align: :left }]
+
+fn retest_cells(reason: Reason, tally: Tally) -> List<Text> {
+  ["{tally.total()}"] + discard_cells(tally) + [explain(reason)]
+}
+
+fn explain(reason: Reason) -> Text {
+  match reason {
+    :bad_input(message) => message
+    :odd_density(density) => "no wood is {density.to_fixed(0)} kg/m3; check the size and weight"
+    :too_few_taps => "fewer than three clean taps"
+    :unclear_taps => "no clear lengthwise ring; check the length, and tap the end"
+    :taps_disagree => "no three taps agree"
+    :taps_conflict => "sets of taps give different answers"
+  }
+}
+
+fn section(title: Str, columns: [Column], rows: [Row]) -> Text {
+  if rows.is_empty() { return "" }
+  all_columns = [Column { heading: "Board", align: :left }] + columns
+  lines = [all_columns.map(column => column.heading)] + rows.map(row => [row.label] + row.cells)
+  "{title}\n{unicode.format_table(lines, all_columns.map(column => column.align))}\n"
+}
+
+fn tap_totals(tallies: [Tally]) -> Text {
+  counts = [
+    "{tallies.sum(tally => tally.measured)} measured",
+    "{tallies.sum(tally => tally.clipped)} clipped",
+    tallies.sum(tally => tally.double_hits).with_noun("double hit", "double hits"),
+    "{tallies.sum(tally => tally.unclear)} unclear",
+  ]
+  "{tallies.sum(tally => tally.total()).with_noun("tap", "taps")}: {counts.join(", ")}\n"
+}

@@ -1,0 +1,44 @@
+import ./bins
+import ./board { Board }
+import ./ring { Reading }
+
+fn outcome(label: Str, frequencies: [F64], discarded: [Reading] = []) -> Outcome {
+  board = Board { length: 2.5, width: 0.1, thickness: 0.04, weight: 4.8 }
+  readings = frequencies.map(frequency => Reading.hertz(frequency)) + discarded
+  Outcome {
+    label,
+    verdict: verdict.judge(board, readings, bins.shop_bins),
+    tally: Tally.of(readings),
+  }
+}
+
+expect render([])
+  == "0 boards: 0 sorted, 0 to retest\n0 taps: 0 measured, 0 clipped, 0 double hits, 0 unclear\n"
+
+test "lists the stiffest first, and then the retests in order" {
+  text = render([
+    outcome("D", [1_000.0], [:clipped, :clipped]),
+    outcome("A", [999.0, 1_000.0, 1_001.0], [:double_hit]),
+    outcome("B", [1_100.0, 1_100.0, 1_100.0, 700.0]),
+    outcome("C", [900.0, 1_000.0, 1_100.0], [:unclear]),
+  ])
+  expect text == """
+    SORTED, stiffest first
+    Board  Bin       GPa  Uncertainty  Spread    Hz  kg/m3  Agree  Clipped  Double  Unclear
+    B      select  14.52  14.08-14.96    0.0%  1100    480    3/4        0       0        0
+    A      stiff   12.00  11.61-12.39    0.4%  1000    480    3/4        0       1        0
+
+    RETEST
+    Board  Taps  Clipped  Double  Unclear  Why
+    D         3        2       0        0  fewer than three clean taps
+    C         4        0       0        1  no three taps agree
+
+    4 boards: 2 sorted, 2 to retest
+    15 taps: 11 measured, 2 clipped, 1 double hit, 1 unclear
+
+    """
+}
+
+test "a label can't add a line of its own" {
+  expect render([outcome("A\nB", [])]).lines().size == render([outcome("A", [])]).lines().size
+}
