@@ -69,3 +69,12 @@ pub fn recording(frequency: F64, hits: [(F64, F64)], rate: Int = 22_050, seed: u
 fn sample_at(seconds: F64, rate: Int) -> Int {
   (seconds * F64(rate)).to_int() else panic("a test's times are finite")
 }
+
+pub fn wav_of(sound: Sound) -> List<u8> {
+  var frames = List<u8>()
+  for sample in sound.samples {
+    frames.put_le16(u16.wrap((sample * 32_768.0).round().to_int_clamped(-32_768, 32_767)))
+  }
+
+  wav_file(format_fields(1, 16, rate: u32(sound.rate)), frames)
+}
