@@ -58,6 +58,21 @@ test "a bad recording sends just its own board to be retested" with scenarios {
   })
 }
 
+test "a recording that's listed twice sorts no board" with scenarios {
+  with_tool(() => {
+    write_sheet([("A", "a.wav;a.wav;a.wav"), ("B", "b.wav"), ("C", "copy.wav")])
+    write_taps("a.wav", 1_000.0, [(0.1, 1.0)])
+    for name in ["b.wav", "copy.wav"] { write_taps(name, 1_000.0, three_taps) }
+    expect report_lines()[..5].join("\n") == """
+      RETEST
+      Board Taps Clipped Double Unclear Why
+      A 3 0 0 0 a.wav: the same recording is listed more than once
+      B 3 0 0 0 b.wav: the same recording is listed more than once
+      C 3 0 0 0 copy.wav: the same recording is listed more than once
+      """
+  })
+}
+
 table Label | text: Str {
   a         | "a"
   b         | "b"
