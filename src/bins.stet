@@ -4,6 +4,7 @@ import ./agreement { Estimate, Megapascals }
 // A bin promises that its boards are at least as stiff as its floor, which is in megapascals.
 pub data Bin { name: Text, floor: Int }
 
+// These are used unless the command line gives others.
 pub const shop_bins: List<Bin> = [
   Bin { name: "select", floor: 14_000 },
   Bin { name: "stiff", floor: 11_000 },
@@ -12,6 +13,36 @@ pub const shop_bins: List<Bin> = [
 
 // This takes the boards that reach no other bin.
 pub const bottom_bin = Bin { name: "utility", floor: 0 }
+
+// Stiffness as people type and read it.
+pub type Gigapascals = Decimal(2)
+
+pub fn gigapascals(megapascals: Int, rounding: Round) -> Gigapascals {
+  Gigapascals.units(megapascals).div(10, rounding)
+}
+
+pub Bin is Shown {
+  fn text(self) -> Text { "{@name}={gigapascals(@floor, :down)}" }
+}
+
+pub Bin is FromText {
+  misfit = "must be a name and a stiffness above 0 in GPa, such as boat=12.5"
+
+  fn read(text: Str) -> Bin? {
+    (name, number) = text.cut('=')
+    floor = try Gigapascals.read(try number)
+    if name.is_blank() or floor <= 0 { return none }
+    Bin { name: name.trim(), floor: try floor.units.checked_mul(10) }
+  }
+}
+
+// Whether each bin has a name and a floor of its own.
+pub fn are_distinct(bins: [Bin]) -> Bool {
+  bins.all(bin => {
+    bin.name != bottom_bin.name
+      and bins.count(other => other.name == bin.name or other.floor == bin.floor) == 1
+  })
+}
 
 // Returns the best bin whose floor is cleared by the whole of the estimate's uncertainty.
 pub fn bin_for(bins: [Bin], estimate: Estimate) -> Bin {

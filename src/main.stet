@@ -1,4 +1,4 @@
-// taptest FOLDER
+// taptest FOLDER [--bin NAME=GPA]...
 import cli
 import io
 import system
@@ -14,9 +14,12 @@ import ./yard
 //   board,length,width,thickness,weight,recordings
 //   A1,8 ft,3.5 in,1.5 in,9.4 lb,a1.wav
 //   A2,2.4 m,140 mm,19 mm,3.1 kg,a2.wav;a2-again.wav
-data Options { folder: cli.File }
+data Options {
+  folder: cli.File,
+  own_bins: List<bins.Bin>,  // a bin and its least GPa, as in boat=12.5; replaces the usual bins
+} where bins.are_distinct(own_bins), "two bins have the same name or stiffness"
 
-Options is cli.Cli { folder as "FOLDER" }
+Options is cli.Cli { folder as "FOLDER", own_bins as "--bin BIN" }
 
 fn main() -> u8 {
   options = cli.read<Options>("taptest") catch e { return cli.report(e) }
@@ -26,7 +29,8 @@ fn main() -> u8 {
     return io.report(2, "taptest: boards.csv: {system.unquoted_line(e.message)}")
   }
 
-  output = report.render(yard.assess_all(folder, entries, bins.shop_bins))
+  shop = if options.own_bins.is_empty() { bins.shop_bins } else { options.own_bins }
+  output = report.render(yard.assess_all(folder, entries, shop))
   io.with_stdout(add => add(output)) catch e {
     return io.report(3, "taptest: the report is incomplete: {e}")
   }

@@ -116,3 +116,28 @@ test "a sheet that can't be read stops the run" with scenarios {
       == CommandResult { exit_code: 2, stderr: "taptest: boards.csv: there's no length column\n" }
   })
 }
+
+test "the shop can name its own bins" with scenarios {
+  with_tool(() => {
+    write_sheet([("A", "a.wav")])
+    write_taps("a.wav", 1_000.0, three_taps)
+    expect report_lines("yard --bin shelf=9 --bin boat=11.5")[2].starts_with("A boat 12.00")
+    expect report_lines("yard --bin boat=11.9 --bin shelf=9")[2].starts_with("A shelf 12.00")
+    expect report_lines("yard --bin boat=13")[2].starts_with("A utility 12.00")
+  })
+}
+
+test "bins that make no sense are refused" with scenarios {
+  with_tool(() => {
+    write_sheet([])
+    for bin in ["boat", "=9", "boat=0", "boat=-1", "boat=x", "boat=90000000000000000"] {
+      run = run_command("yard --bin {bin}")
+      expect run.exit_code == 2 and run.stderr.contains("such as boat=12.5")
+    }
+
+    for clash in ["a=9 --bin a=10", "a=9 --bin b=9.0", "utility=5"] {
+      run = run_command("yard --bin {clash}")
+      expect run.exit_code == 2 and run.stderr.contains("the same name or stiffness")
+    }
+  })
+}

@@ -1,5 +1,6 @@
 // Lays out the sorted boards and the retest list.
 import unicode { Align }
+import ./bins { gigapascals }
 import ./verdict { Placement, Reason, Tally, Verdict }
 
 pub data Outcome { label: Text, verdict: Verdict, tally: Tally = Tally {} }
@@ -78,7 +79,7 @@ fn sorted_cells(placement: Placement, tally: Tally) -> List<Text> {
   Placement { bin, estimate, board } = placement
   cells: List<Text> = [
     bin.name,
-    gigapascals(estimate.median, :half_up),
+    "{gigapascals(estimate.median, :half_up)}",
     "{gigapascals(estimate.at_least(), :down)}-{gigapascals(estimate.at_most(), :up)}",
     "{estimate.spread_percent().to_fixed(1)}%",
     board.frequency_at(estimate.median).to_fixed(0),
@@ -86,12 +87,6 @@ fn sorted_cells(placement: Placement, tally: Tally) -> List<Text> {
     "{estimate.taps}/{tally.total()}",
   ]
   cells + discard_cells(tally)
-}
-
-type Hundredths = Decimal(2)
-
-fn gigapascals(megapascals: Int, rounding: Round) -> Text {
-  "{Hundredths.units(megapascals).div(10, rounding)}"
 }
 
 const retest_columns: List<Column> =
