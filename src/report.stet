@@ -12,7 +12,8 @@ pub fn render(outcomes: [Outcome]) -> Text {
   Tables { sorted, retest } = tabulate(outcomes)
   section("SORTED, stiffest first", sorted_columns, sorted)
     + section("RETEST", retest_columns, retest)
-    + "{outcomes.size.with_noun("board", "boards")}: {sorted.size} sorted, {retest.size} to retest\n"
+    + "{outcomes.size.with_noun("board", "boards")}: {sorted.size.with_commas()} sorted, "
+    + "{retest.size.with_commas()} to retest\n"
     + tap_totals(outcomes.map(outcome => outcome.tally))
 }
 
@@ -116,10 +117,10 @@ fn section(title: Str, columns: [Column], rows: [Row]) -> Text {
 
 fn tap_totals(tallies: [Tally]) -> Text {
   counts = [
-    "{tallies.sum(tally => tally.measured)} measured",
-    "{tallies.sum(tally => tally.clipped)} clipped",
+    "{tallies.sum(tally => tally.measured).with_commas()} measured",
+    "{tallies.sum(tally => tally.clipped).with_commas()} clipped",
     tallies.sum(tally => tally.double_hits).with_noun("double hit", "double hits"),
-    "{tallies.sum(tally => tally.unclear)} unclear",
+    "{tallies.sum(tally => tally.unclear).with_commas()} unclear",
   ]
   "{tallies.sum(tally => tally.total()).with_noun("tap", "taps")}: {counts.join(", ")}\n"
 }
