@@ -65,3 +65,26 @@ test "an echo from the floor isn't a bounce" {
 test "a deep ring that takes some milliseconds to build up is one hit" {
   expect rings_at(recording(206.6087, [(0.019786, 0.1419)], 96_000, 1010734970), 5.6573, 206.6087)
 }
+
+test "measures a ring that has no noise at all" (step: u8) {
+  frequency = 450.0 + 3.0 * F64(step)
+  var samples = List.filled(9_000, 0.0)
+  waves = [Wave { frequency, amplitude: 0.3 }, Wave { frequency: 2.0 * frequency, amplitude: 0.5 }]
+  add_ring(edit samples, 44_100.0, 500, waves)
+  expect rings_at(Sound { rate: 44_100, samples }, 2.4, frequency)
+}
+
+test "clicks and steps give no frequency, at any rate or size" (seed: u32) {
+  var rng = random.new(seed)
+  var samples = List.filled(rng.below(3_000) + 1, 0.0)
+  for _ in 0..rng.below(4) {
+    start = rng.below(samples.size)
+    end = if rng.chance(0.5) { start + 1 } else { samples.size }
+    level = [0.5, -0.01, 3e38][rng.below(3)]
+    for edit sample in samples[start..end] { sample += level }
+  }
+
+  rate = [1, 1_001, 3_000, 8_000, 44_100, 0xffff_ffff][rng.below(6)]
+  length = [1e-9, 0.3, 2.4, 12.0][rng.below(4)]
+  expect readings(Sound { rate, samples }, length).all(reading => reading is not :hertz(_))
+}
