@@ -45,6 +45,13 @@ pub fn consensus(readings: [Megapascals]) -> Consensus {
     every low in readings { not three_agree_from(readings, low) }
   }
 
+  // They conflict only if two of them are more than 10% apart.
+  claim if result is :conflicting {
+    any low in readings {
+      any high in readings { high * 10 > low * 11 }
+    }
+  }
+
   // An estimate starts from three taps that agree, and no three agree on anything lower.
   claim if result is :agreed(estimate) {
     three_agree_from(readings, estimate.lowest) and every low in readings {

@@ -57,6 +57,12 @@ pub fn judge(board: Board, readings: [Reading], shop: [Bin]) -> Verdict {
     }
   }
 
+  // A board isn't retested without cause.
+  claim if board.has_density_of_wood()
+      and agreement.consensus(stiffnesses(board, readings)) is :agreed(_) {
+    result is :sorted(_)
+  }
+
   claim if result is :sorted(placement) { placement.bin == bin_for(shop, placement.estimate) }
 
   if not board.has_density_of_wood() { return :retest(:odd_density(board.density())) }
