@@ -13,3 +13,15 @@
 4. Double hits and clipped taps are counted, and never help to sort a board.
 5. No board is sold as stiffer than any three agreeing taps say it is.
 6. An overtone isn't taken for the lengthwise vibration, which would make a board look four times as stiff.
+
+## Other rules
+- A tap agrees if it's one of any three that are all within 2% of their lowest. The median of an even number is the lower middle one.
+- Hits within 150 ms of one another are one double hit, unless the weaker is under about a fifth of the stronger.
+- A tap is clipped if it reaches 99% of full scale or has a flat top, so normalizing a recording costs its loudest tap. One that's also a double hit is counted as clipped.
+- A sound under -60 dB of full scale, or under four times the background, isn't a tap.
+- The lengthwise vibration needs two of its first three harmonics, in tune within 3%, with at least half the energy of the tones in its range, and a speed of sound from 2,000 to 7,000 m/s. Steady tones are ignored. If two readings of the tones compete, the tap is unclear.
+- Only the loudest channel of a recording is used.
+- A board is retested if its row has a bad cell, its length isn't its longest side, its density is outside 80 to 1,400 kg/m³, or any of its recordings can't be read or is outside the folder.
+- A label on several rows appears once, on the retest list. Labels that differ in case are different boards.
+- A recording that's listed twice, even as a copy under another name, sends each board that lists it to be retested.
+- Malformed CSV, a missing column or a row with no label stops the run, since a board could otherwise go missing. Empty rows and extra columns are ignored.
