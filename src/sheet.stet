@@ -56,9 +56,8 @@ fn merge_repeats(rows: [Entry]) -> List<Entry> {
   claim every row in rows { result.any(entry => entry.label == row.label) }
 
   var by_label = Map<Text, Entry>()
-  for at, row in rows {
+  for row in rows {
     invariant every label, entry in by_label { entry.label == label }
-    invariant every earlier in rows[..at] { by_label.has(earlier.label) }
 
     if edit by_label.get(row.label) is some(first) {
       first.details = :invalid("lines {first.line} and {row.line} both have this label")
