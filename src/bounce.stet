@@ -15,21 +15,22 @@ const attack = 6
 const memory = 16
 
 // The signal starts `order` samples before the first hit, and rings freely from `free_from` on.
-pub fn is_in(signal: [F64], free_from: Int, predictor: Predictor) -> Bool {
-  require order <= free_from and free_from + order < signal.size
+// The predictor was fitted to the part from there up to `fitted_to`.
+pub fn is_in(signal: [F64], free_from: Int, fitted_to: Int, predictor: Predictor) -> Bool {
+  require order <= free_from and free_from + order < fitted_to <= signal.size
 
   // The padding lines each error up with its sample.
   errors = List.filled(order, 0.0) + predictor.errors(signal)
 
   // The first hit's own burst lasts for as long as the predictor can look back to it.
   settled_from = free_from + order
-  settled = errors[settled_from..]
-  median = settled.map(error => error.abs()).sorted()[settled.size / 2]
+  fitted = errors[settled_from..fitted_to]
+  median = fitted.map(error => error.abs()).sorted()[fitted.size / 2]
   threshold = max(faintest_burst * peak(errors, 0, free_from), burst_over_median * median)
   for at in free_from..settled_from {
     before = peak(errors, at - attack - memory, at - attack)
     if errors[at].abs() > max(threshold, hit_rise * before) { return true }
   }
 
-  settled.any(error => error.abs() > threshold)
+  errors[settled_from..].any(error => error.abs() > threshold)
 }

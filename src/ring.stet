@@ -36,7 +36,11 @@ fn measure(sound: Sound, span: Span, length: F64) -> Reading {
 
   signal = thinned[lead_in..].first_items(fitted_samples)
   predictor = Predictor.fit(signal) else return :unclear
-  if bounce.is_in(thinned[..lead_in + signal.size], lead_in, predictor) { return :double_hit }
+
+  // A short board's fit covers only some 17 ms, and its ring can hide a second hit for far longer.
+  double_hit_samples = sound.rate * taps.double_hit_millis / (1_000 * step)
+  searched = thinned.first_items(lead_in + max(signal.size, double_hit_samples))
+  if bounce.is_in(searched, lead_in, lead_in + signal.size, predictor) { return :double_hit }
 
   tones = predictor.tones(signal, F64(sound.rate) / F64(step)) else return :unclear
   :hertz(lengthwise.fundamental(tones, length) else return :unclear)

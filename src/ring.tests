@@ -1,5 +1,5 @@
 import random
-import ./synthetic { Wave, add_ring, noise, recording }
+import ./synthetic { Wave, add_ring, harmonics, noise, recording, recording_of }
 
 fn rings_at(sound: Sound, length: F64, expected: F64) -> Bool {
   readings(sound, length) is [:hertz(frequency)] and (frequency / expected - 1.0).abs() < 0.001
@@ -53,6 +53,28 @@ test "a bounce is caught while the first ring still hides it" (seed: u32) {
   bounce = (0.016 + 0.04 * rng.float(), 0.3 + 0.4 * rng.float())
   expect readings(recording(frequency, [(0.01, 0.7), bounce], 44_100, seed), length)
     == [:double_hit]
+}
+
+test "a short board's second hit is caught after the part of the ring that's fitted" {
+  waves = harmonics(2_000.0, [0.3, 0.15, 0.07], 0.004)
+  hits = [(0.1, 1.0), (0.1 + each(0.0203, 0.0303), 0.5)]
+  expect readings(recording_of(waves, hits), 1.2) == [:double_hit]
+}
+
+test "a second hit from 15 to 150 ms is caught, however long the board rings" (seed: u32) {
+  var rng = random.new(seed)
+  length = 0.6 * 10.0.pow(rng.float())
+  frequency = (2_500.0 + 4_000.0 * rng.float()) / (2.0 * length)
+  waves = harmonics(frequency, [0.3, 0.15, 0.07], 0.002 * 10.0.pow(rng.float()))
+  rate = [44_100, 48_000, 96_000][rng.below(3)]
+  second = (0.01 + 0.015 * 10.0.pow(rng.float()), 0.3 + 0.6 * rng.float())
+  expect readings(recording_of(waves, [(0.01, 1.0), second], rate, seed), length) == [:double_hit]
+}
+
+test "a hit that the ring hides is a double hit for 150 ms, and no longer" {
+  waves = harmonics(500.0, [0.3, 0.15, 0.07], 0.002)
+  expect readings(recording_of(waves, [(0.1, 1.0), (0.25, 0.3)]), 4.0) == [:double_hit]
+  expect rings_at(recording_of(waves, [(0.1, 1.0), (0.26, 0.3)]), 4.0, 500.0)
 }
 
 test "an echo from the floor isn't a bounce" {

@@ -51,16 +51,30 @@ pub fn wav_file(format: [u8], frames: [u8]) -> List<u8> {
 // Returns a recording of a board that rings at `frequency`, with two overtones and some bending.
 // Each hit is its time in seconds and its strength, and one of strength 3 is clipped.
 pub fn recording(frequency: F64, hits: [(F64, F64)], rate: Int = 22_050, seed: u32 = 1) -> Sound {
+  waves = [
+    Wave { frequency, amplitude: 0.4 },
+    Wave { frequency: 1.99 * frequency, amplitude: 0.2 },
+    Wave { frequency: 2.97 * frequency, amplitude: 0.08 },
+    Wave { frequency: 0.18 * frequency, amplitude: 0.04, damping_ratio: 0.02 },
+    Wave { frequency: 0.82 * frequency, amplitude: 0.04 },
+  ]
+  recording_of(waves, hits, rate, seed)
+}
+
+// Returns a wave for each amplitude, at one, two, three and more times `frequency`.
+pub fn harmonics(frequency: F64, amplitudes: [F64], damping_ratio: F64) -> List<Wave> {
+  List.filled_by(amplitudes.size, i => {
+    Wave { frequency: frequency * F64(i + 1), amplitude: amplitudes[i], damping_ratio }
+  })
+}
+
+// Returns a recording in which each hit sets off these waves, over faint noise.
+pub fn recording_of(waves: [Wave], hits: [(F64, F64)], rate: Int = 44_100, seed: u32 = 1) -> Sound {
   last_hit = hits.map(((time, _)) => time).max() else 0.0
   var samples = noise(sample_at(last_hit + 0.3, rate), 0.0005, seed)
   for (time, strength) in hits {
-    add_ring(edit samples, F64(rate), sample_at(time, rate), [
-      Wave { frequency, amplitude: 0.4 * strength },
-      Wave { frequency: 1.99 * frequency, amplitude: 0.2 * strength },
-      Wave { frequency: 2.97 * frequency, amplitude: 0.08 * strength },
-      Wave { frequency: 0.18 * frequency, amplitude: 0.04 * strength, damping_ratio: 0.02 },
-      Wave { frequency: 0.82 * frequency, amplitude: 0.04 * strength },
-    ])
+    struck = waves.map(wave => Wave { ..wave, amplitude: wave.amplitude * strength })
+    add_ring(edit samples, F64(rate), sample_at(time, rate), struck)
   }
 
   Sound { rate, samples: samples.map(sample => sample.clamp(-1.0, 1.0)) }

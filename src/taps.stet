@@ -6,11 +6,14 @@ pub data Span { start: Int, end: Int }
 
 pub type Tap = ring(Span) | clipped | double_hit
 
+// Hits that are no further apart than this are one double hit.
+pub const double_hit_millis = 150
+
 // Loudness is measured in blocks of a millisecond, so these counts are also milliseconds.
 const blocks_per_second = 1_000
 const attack_blocks = 6
 const memory_blocks = 10
-const double_hit_blocks = 150
+const double_hit_blocks = double_hit_millis
 const ring_blocks = 250
 
 // A hit is this many times as loud as the moment before it.
