@@ -5,6 +5,7 @@
 - **How close must taps be to agree?** Within 2% in stiffness, which is 1% in frequency.
 - **How good are the tape and the scale?** Together they're taken to be good to 3% of the stiffness. So the uncertainty runs from 3% under the lowest agreeing tap to 3% over the highest.
 - **What if two sets of three taps agree on different answers?** Both count, so the lower one picks the bin. If the agreeing taps span more than 10%, the board is retested.
+- **Is a needless retest better than a limp board in a stiff bin?** A faint tone an octave under the ring could be bending, or the true vibration with its odd harmonics muffled. The board is retested. If that happens too often with real boards, rule 6 would have to give way.
 
 ## Rules that must always hold
 1. Every board appears once, in a bin or on the retest list.
@@ -20,6 +21,7 @@
 - A tap is clipped if it reaches 99% of full scale or has a flat top, so normalizing a recording costs its loudest tap. One that's also a double hit is counted as clipped.
 - A sound under -60 dB of full scale, or under four times the background, isn't a tap.
 - The lengthwise vibration needs two of its first three harmonics, in tune within 3%, with at least half the energy of the tones in its range, and a speed of sound from 2,000 to 7,000 m/s. Steady tones are ignored. If two readings of the tones compete, the tap is unclear.
+- A tap is also unclear if any ringing tone, however faint, lies at 1/2, 3/2 or 5/2 of the pitch that was found. So is one with a tone at 1/3, 2/3, 4/3, 5/3, 7/3 or 8/3 of it, if sound wood could ring at a third of that pitch.
 - Only the loudest channel of a recording is used.
 - A board is retested if its row has a bad cell, its length isn't its longest side, its density is outside 80 to 1,400 kg/m³, or any of its recordings can't be read or is outside the folder.
 - A label on several rows appears once, on the retest list. Labels that differ in case are different boards.

@@ -77,6 +77,18 @@ fn Series.casts_doubt_on(self, best: Series) -> Bool {
   @lies_beneath(best) or @support() * winning_margin > best.support()
 }
 
+// Whether the series could be every second or third harmonic, as `multiple` says, of a lower
+// vibration. The supports can muffle all the harmonics in between, so one faint one is enough.
+fn Series.may_be_overtones(self, multiple: Int, tones: [Tone]) -> Bool {
+  lower = @fundamental() / F64(multiple)
+  for harmonic in 1..harmonics * multiple {
+    if harmonic % multiple == 0 { continue }
+    if tones.any(tone => is_in_tune(tone.frequency, lower * F64(harmonic))) { return true }
+  }
+
+  false
+}
+
 fn every_series(tones: [Tone], anchors: [Tone]) -> List<Series> {
   var found = List<Series>()
   for anchor in anchors {
@@ -100,6 +112,13 @@ pub fn fundamental(tones: [Tone], length: F64) -> F64? {
   best = try candidates.max_by(series => series.support())
   frequency = best.fundamental()
   has_rival = candidates.any(other => other.casts_doubt_on(best))
+
+  // Bending falls in tune with the many thirds too easily, so they count only where sound wood
+  // could ring that low.
+  if best.may_be_overtones(2, ringing) { return none }
+  if frequency / 3.0 >= lowest * (1.0 - tuning_tolerance) and best.may_be_overtones(3, ringing) {
+    return none
+  }
 
   // A tap on the end puts most of its sound into the lengthwise vibration.
   is_dominant = 2.0 * best.energy() >= in_band.sum(tone => tone.energy)

@@ -30,9 +30,19 @@ test "the overtones give a fundamental that wasn't heard" {
   expect pitch([tone(1_300.0, 1.0), tone(1_950.0, 0.3)]) == 650.0
 }
 
-test "a faint tone an octave down is ignored, and a stronger one leaves a doubt" {
-  expect pitch([tone(600.0, 0.01), tone(1_200.0, 1.0), tone(2_400.0, 0.2)]) == 1_200.0
-  expect pitch([tone(600.0, 0.2), tone(1_200.0, 1.0), tone(2_400.0, 0.2)]) is none
+test "one odd harmonic of the octave below leaves a doubt, however faint" {
+  odd = tone(each(600.0, 1_800.0, 3_000.0), each(1e-6, 0.01, 0.2))
+  expect pitch([odd, tone(1_200.0, 1.0), tone(2_400.0, 0.2)]) is none
+}
+
+test "a faint tone that's steady, or is no such harmonic, leaves no doubt" {
+  other = each(tone(600.0, 0.01, 0.0), tone(620.0, 0.01), tone(1_740.0, 0.01))
+  expect pitch([other, tone(1_200.0, 1.0), tone(2_400.0, 0.2)]) == 1_200.0
+}
+
+test "a tone at a third of the pitch leaves a doubt if sound wood could ring that low" {
+  expect pitch([tone(400.0, 0.01), tone(1_200.0, 1.0), tone(2_400.0, 0.2)]) is none
+  expect pitch([tone(380.0, 0.01), tone(1_140.0, 1.0), tone(2_280.0, 0.2)]) == 1_140.0
 }
 
 test "loud bending below the band is ignored, though two of its tones are an octave apart" {
@@ -62,6 +72,19 @@ test "no mix of the first six harmonics gives an overtone" (levels: [u8; 6], ste
   tones = List.filled_by(6, i => tone(frequency * F64(i + 1), 1.0 + F64(levels[i])))
   found = pitch(tones)
   expect found is none or found == frequency
+}
+
+test "nor does a mix in which any of them are faint or missing" {
+  frequency = each(400.0, 460.0, 650.0)
+  energies = [0.0, 1e-4, 0.1, 1.0]
+  for mix in 0..4.pow(6) {
+    all = List.filled_by(6, i => tone(frequency * F64(i + 1), energies[mix / 4.pow(i) % 4]))
+    heard = all.filter(harmonic => harmonic.energy > 0.0)
+    found = pitch(heard) else continue
+
+    // If every tone is a harmonic of the answer, a stiffer board would sound just the same.
+    expect found >= frequency and heard.all(harmonic => harmonic.frequency % found == 0.0)
+  }
 }
 
 test "a bright ring's higher overtones leave no doubt" {

@@ -1,6 +1,6 @@
 // These tests run the real main on a simulated machine.
 import server/scenarios { CommandResult, run_command, write_file }
-import ./synthetic { recording, wav_of }
+import ./synthetic { harmonics, recording, recording_of, wav_of }
 
 fn with_tool(scene: fn()) { scenarios.run(main, autostart: false, scene) }
 
@@ -43,6 +43,16 @@ test "sorts boards from their recordings" with scenarios {
       3 boards: 2 sorted, 1 to retest
       11 taps: 8 measured, 2 clipped, 1 double hit, 0 unclear
       """
+  })
+}
+
+test "a limp board whose odd harmonics are faint isn't sold as select" with scenarios {
+  amplitudes = each([0.025, 0.3, 0.0, 0.15], [0.0, 0.3, 0.04, 0.15])
+  sound = recording_of(harmonics(650.0, amplitudes, 0.008), three_taps + [(0.7, 1.0)])
+  with_tool(() => {
+    write_sheet([("A", "a.wav")])
+    write_file("yard/a.wav", wav_of(sound))
+    expect report_lines()[2].starts_with("A 4 0 0 4 no clear lengthwise ring")
   })
 }
 

@@ -22,6 +22,17 @@ test "the hammer's own high ping doesn't fold down among the board's tones" {
   expect rings_at(sound, 2.4, 1_000.0)
 }
 
+test "loud even harmonics with one faint odd one aren't read an octave high" (seed: u32) {
+  var rng = random.new(seed)
+  length = 1.2 + 3.7 * rng.float()
+  frequency = (1_500.0 + 2_000.0 * rng.float()) / (2.0 * length)
+  var amplitudes = [0.0, 0.3, 0.0, 0.15, 0.0, 0.05 * rng.float()]
+  amplitudes[2 * rng.below(3)] = 0.01 + 0.04 * rng.float()
+  waves = harmonics(frequency, amplitudes, 0.004 + 0.016 * rng.float())
+  sound = recording_of(waves, [(0.01, 1.0)], seed: seed)
+  expect readings(sound, length) == [:unclear]
+}
+
 test "a burst of noise is unclear" (seed: u32) {
   var samples = noise(6_000, 0.0005, seed)
   for at, sample in noise(3_000, 0.2, seed +% 1) {
