@@ -1,6 +1,6 @@
 // These tests run the real main on a simulated machine.
 import server/scenarios { CommandResult, run_command, write_file }
-import ./synthetic { harmonics, recording, recording_of, wav_of }
+import ./synthetic { harmonics, recording, recording_of, through_recorder, wav_of }
 
 fn with_tool(scene: fn()) { scenarios.run(main, autostart: false, scene) }
 
@@ -53,6 +53,15 @@ test "a limp board whose odd harmonics are faint isn't sold as select" with scen
     write_sheet([("A", "a.wav")])
     write_file("yard/a.wav", wav_of(sound))
     expect report_lines()[2].starts_with("A 4 0 0 4 no clear lengthwise ring")
+  })
+}
+
+test "taps that were clipped and then filtered are counted, and sort no board" with scenarios {
+  sound = recording(1_000.0, [(0.1, 2.0), (0.3, 0.8), (0.5, 2.5), (0.7, 0.9)], 44_100)
+  with_tool(() => {
+    write_sheet([("A", "a.wav")])
+    write_file("yard/a.wav", wav_of(through_recorder(sound, ceiling: 0.6, cutoff: 20.0, poles: 1)))
+    expect report_lines()[2] == "A 4 2 0 0 fewer than three clean taps"
   })
 }
 

@@ -1,17 +1,25 @@
 import random
-import ./synthetic { Wave, add_ring, harmonics, noise, recording, recording_of }
+import ./synthetic { Wave, add_ring, harmonics, noise, recording, recording_of, through_recorder }
 
 fn rings_at(sound: Sound, length: F64, expected: F64) -> Bool {
   readings(sound, length) is [:hertz(frequency)] and (frequency / expected - 1.0).abs() < 0.001
 }
 
-test "measures boards of any length and speed to 0.1%" (seed: u32) {
+fn expect_drawn_board_measured(seed: u32) {
   var rng = random.new(seed)
   length = 0.6 + 5.4 * rng.float()
   frequency = (2_100.0 + 4_800.0 * rng.float()) / (2.0 * length)
   rate = [44_100, 48_000, 96_000][rng.below(3)]
   hit = (0.02 * rng.float(), 0.1 + rng.float())
   expect rings_at(recording(frequency, [hit], rate, seed), length, frequency)
+}
+
+test "measures boards of any length and speed to 0.1%" (seed: u32) {
+  expect_drawn_board_measured(seed)
+}
+
+test "a deep ring isn't clipped, though undoing a strong filter would flatten its crest" {
+  expect_drawn_board_measured(7)
 }
 
 test "the hammer's own high ping doesn't fold down among the board's tones" {
@@ -55,6 +63,15 @@ test "a ring that doesn't suit the length is unclear" {
 test "bad taps give no frequency" {
   sound = recording(1_000.0, [(0.1, 3.0), (0.4, 1.0), (0.5, 1.0)])
   expect readings(sound, 2.4) == [:clipped, :double_hit]
+}
+
+test "clipping that's too light to show after a filter doesn't move the pitch" (seed: u32) {
+  var rng = random.new(seed)
+  length = 1.2 + 3.7 * rng.float()
+  frequency = (3_000.0 + 3_000.0 * rng.float()) / (2.0 * length)
+  loud = recording(frequency, [(0.01, 1.1 + 0.5 * rng.float())], 44_100, seed)
+  sound = through_recorder(loud, ceiling: 0.6, cutoff: 20.0, poles: 1 + rng.below(2))
+  expect readings(sound, length) == [:clipped] or rings_at(sound, length, frequency)
 }
 
 test "a bounce is caught while the first ring still hides it" (seed: u32) {

@@ -1,5 +1,5 @@
 // Makes up sounds whose tones are known, for the other tests.
-import math { tau }
+import math { pi, tau }
 import random
 import ./wav { Sound }
 
@@ -78,6 +78,29 @@ pub fn recording_of(waves: [Wave], hits: [(F64, F64)], rate: Int = 44_100, seed:
   }
 
   Sound { rate, samples: samples.map(sample => sample.clamp(-1.0, 1.0)) }
+}
+
+// Returns the sound as a recorder would store it that clips at `ceiling`, and then has a
+// Butterworth high-pass filter of one or two poles.
+pub fn through_recorder(sound: Sound, ceiling: F64, cutoff: F64, poles: Int) -> Sound {
+  require 1 <= poles <= 2
+
+  k = (pi * cutoff / F64(sound.rate)).tan()
+  damping = 2.0.sqrt() * k
+  (forward, back) = if poles == 1 {
+    ([1.0, -1.0, 0.0], [1.0 + k, k - 1.0, 0.0])
+  } else {
+    ([1.0, -2.0, 1.0], [1.0 + damping + k * k, 2.0 * (k * k - 1.0), 1.0 - damping + k * k])
+  }
+
+  var inputs = [0.0; 3], outputs = [0.0; 2], samples = List<F64>()
+  for sample in sound.samples {
+    inputs = [sample.clamp(-ceiling, ceiling), inputs[0], inputs[1]]
+    outputs = [(math.dot(forward, inputs) - math.dot(back[1..], outputs)) / back[0], outputs[0]]
+    samples.push(outputs[0])
+  }
+
+  Sound { rate: sound.rate, samples }
 }
 
 fn sample_at(seconds: F64, rate: Int) -> Int {

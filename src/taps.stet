@@ -1,4 +1,5 @@
 // Finds the hammer taps in a recording, and marks those that are clipped or hit twice.
+import ./clipping
 import ./wav { Sound }
 
 // The samples from a hit to the end of its ring. The hit is in the first millisecond.
@@ -45,7 +46,9 @@ pub fn isolate(sound: Sound) -> List<Tap> {
 }
 
 fn classify(samples: [F64], span: Span, hits: Int) -> Tap {
-  if is_clipped(samples[span.start..span.end]) { return :clipped }
+  ring = samples[span.start..span.end]
+  (bottom, top) = extremes(ring)
+  if clipping.is_in(ring, bottom, top) { return :clipped }
   if hits > 1 { :double_hit } else { :ring(span) }
 }
 
@@ -100,25 +103,4 @@ fn group_hits(hits: [Int]) -> List<List<Int>> {
   }
 
   groups
-}
-
-const full_scale = 0.99
-
-// A rounded peak can also have three equal samples, but only if it's so gentle that the sample
-// before them is within a few 16-bit steps.
-const sharp_corner = 8.0 / 32_768.0
-
-// A flat top below full scale means that the sound was clipped and then turned down.
-fn is_clipped(samples: [F64]) -> Bool {
-  (bottom, top) = extremes(samples)
-  max(top, -bottom) >= full_scale or is_flat_at(samples, top) or is_flat_at(samples, bottom)
-}
-
-fn is_flat_at(samples: [F64], level: F64) -> Bool {
-  for at in 1..samples.size - 2 {
-    is_flat = samples[at..at + 3].all(sample => sample == level)
-    if is_flat and (samples[at - 1] - level).abs() > sharp_corner { return true }
-  }
-
-  false
 }

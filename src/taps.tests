@@ -42,10 +42,6 @@ test "clipping shows even if the sound was turned down afterward" {
   expect kinds(sound) == "clipped ring"
 }
 
-test "a quiet, rounded peak isn't clipping" {
-  expect not is_clipped([96.0, 99.0, 100.0, 100.0, 100.0, 99.0].map(step => step / 32_768.0))
-}
-
 test "an offset and a hum don't hide a tap" {
   var sound = recording(1_000.0, [(0.1, 0.3)])
   for at in 0..sound.samples.size {

@@ -1,0 +1,54 @@
+import random
+import ./synthetic { recording, through_recorder, wav_of }
+import ./wav { Sound }
+
+fn is_clipped(samples: [F64]) -> Bool {
+  (some(bottom), some(top)) = (samples.min(), samples.max()) else panic("there are samples")
+  is_in(samples, bottom, top)
+}
+
+test "one sample at full scale is clipping, on either side" {
+  side = each(1.0, -1.0)
+  expect is_clipped([0.0, 0.99 * side, 0.0])
+  expect not is_clipped([0.0, 0.98 * side, 0.0])
+}
+
+test "so are three equal samples after a corner" {
+  top = each(0.5, -0.5)
+  expect is_clipped([0.0, top, top, top])
+  expect not is_clipped([0.0, top, top, 0.0])
+}
+
+test "a quiet, rounded peak isn't clipping" {
+  expect not is_clipped([96.0, 99.0, 100.0, 100.0, 100.0, 99.0].map(step => step / 32_768.0))
+}
+
+test "nor is a faint ring on a large offset" {
+  expect not is_clipped(recording(1_000.0, [(0.0, 0.01)]).samples.map(sample => sample + 0.5))
+}
+
+// Returns a tap on a drawn board, as a drawn recorder that clips at 0.6 would store it. `drive` is
+// how many times that ceiling the tap's peak would have reached.
+fn filtered_tap(seed: u32, drive: F64) -> List<F64> {
+  var rng = random.new(seed)
+  frequency = 300.0 * 8.0.pow(rng.float())
+  Sound { rate, samples } =
+    recording(frequency, [(0.0, 1.0)], [44_100, 48_000, 96_000][rng.below(3)], seed)
+  gain = drive * 0.6 / (samples.map(sample => sample.abs()).max() else panic("there are samples"))
+  sound = Sound { rate, samples: samples[..rate / 20].map(sample => gain * sample) }
+  stored = through_recorder(sound, 0.6, cutoff: 5.0 + 95.0 * rng.float(), poles: 1 + rng.below(2))
+  wav.decode(wav_of(stored)).samples
+}
+
+test "clipping shows after a high-pass filter" (seed: u32) {
+  for drive in [2.0, 4.0] { expect is_clipped(filtered_tap(seed, drive)) }
+}
+
+// About one such tap in 300 is missed, which is a known limit, so these are the same in every run.
+test "so does clipping that's lighter, or far heavier" {
+  expect is_clipped(filtered_tap(u32(each(0..50)), each(1.5, 20.0)))
+}
+
+test "the filter alone doesn't look like clipping" (seed: u32) {
+  for drive in [0.02, 0.3, 0.99] { expect not is_clipped(filtered_tap(seed, drive)) }
+}
