@@ -14,23 +14,54 @@ const burst_over_median = 9.0
 const attack = 6
 const memory = 16
 
-// The signal starts `order` samples before the first hit, and rings freely from `free_from` on.
-// The predictor was fitted to the part from there up to `fitted_to`.
-pub fn is_in(signal: [F64], free_from: Int, fitted_to: Int, predictor: Predictor) -> Bool {
-  require order <= free_from and free_from + order < fitted_to <= signal.size
+// Places in a signal that starts `order` samples before the first hit.
+pub data Marks {
+  free_from: Int,     // The board rings freely from here on.
+  rebound_from: Int,  // Anything sooner may be part of one soft hit.
+  fitted_to: Int,     // The predictor was fitted to the free ring up to here.
+} where order <= free_from <= rebound_from and free_from + order < fitted_to
 
+pub fn is_in(signal: [F64], marks: Marks, predictor: Predictor) -> Bool {
+  require marks.fitted_to <= signal.size
+
+  shows_forward(signal, marks, predictor) or shows_backward(signal, marks)
+}
+
+fn shows_forward(signal: [F64], marks: Marks, predictor: Predictor) -> Bool {
   // The padding lines each error up with its sample.
   errors = List.filled(order, 0.0) + predictor.errors(signal)
 
   // The first hit's own burst lasts for as long as the predictor can look back to it.
-  settled_from = free_from + order
-  fitted = errors[settled_from..fitted_to]
+  settled_from = marks.free_from + order
+  threshold = burst_threshold(errors[..marks.free_from], errors[settled_from..marks.fitted_to])
+  jumps(errors, marks.free_from, settled_from, threshold)
+    or errors[settled_from..].any(error => error.abs() > threshold)
+}
+
+// A quick bounce can hide in the first hit's burst. With the sound played backward, the bounce
+// comes first, and so stands alone.
+fn shows_backward(signal: [F64], marks: Marks) -> Bool {
+  settled_from = marks.free_from + order
+  end = min(settled_from + prony.min_samples, marks.fitted_to)
+  backward = signal[..end].reversed()
+  fitted_size = end - settled_from
+  predictor = Predictor.fit(backward[..fitted_size]) else return false
+  errors = List.filled(order, 0.0) + predictor.errors(backward)
+  threshold = burst_threshold(errors[end - marks.free_from..], errors[order..fitted_size])
+  jumps(errors, fitted_size, end - marks.rebound_from, threshold)
+}
+
+fn burst_threshold(first_burst: [F64], fitted: [F64]) -> F64 {
   median = fitted.map(error => error.abs()).sorted()[fitted.size / 2]
-  threshold = max(faintest_burst * peak(errors, 0, free_from), burst_over_median * median)
-  for at in free_from..settled_from {
+  max(faintest_burst * peak(first_burst, 0, first_burst.size), burst_over_median * median)
+}
+
+// Whether an error from `from` up to `to` is over the threshold, and well above those before it.
+fn jumps(errors: [F64], from: Int, to: Int, threshold: F64) -> Bool {
+  for at in from..to {
     before = peak(errors, at - attack - memory, at - attack)
     if errors[at].abs() > max(threshold, hit_rise * before) { return true }
   }
 
-  errors[settled_from..].any(error => error.abs() > threshold)
+  false
 }

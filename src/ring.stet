@@ -22,6 +22,9 @@ pub fn readings(sound: Sound, length: F64) -> List<Reading> {
 // By this long after the start of its span, the hammer has left and the board rings freely.
 const contact_micros = 1_500
 
+// A soft mallet can go on pushing for about this long.
+const rebound_micros = 4_000
+
 // After thinning, this is some 60 cycles of a usual board, by when little of the ring is left.
 const fitted_samples = 768
 
@@ -40,7 +43,14 @@ fn measure(sound: Sound, span: Span, length: F64) -> Reading {
   // A short board's fit covers only some 17 ms, and its ring can hide a second hit for far longer.
   double_hit_samples = sound.rate * taps.double_hit_millis / (1_000 * step)
   searched = thinned.first_items(lead_in + max(signal.size, double_hit_samples))
-  if bounce.is_in(searched, lead_in, lead_in + signal.size, predictor) { return :double_hit }
+  rebound_from = span.start + sound.rate * rebound_micros / 1_000_000
+  marks = bounce.Marks {
+    free_from: lead_in,
+    rebound_from: lead_in + max(rebound_from - free_from, 0) / step,
+    fitted_to: lead_in + signal.size,
+  }
+
+  if bounce.is_in(searched, marks, predictor) { return :double_hit }
 
   tones = predictor.tones(signal, F64(sound.rate) / F64(step)) else return :unclear
   :hertz(lengthwise.fundamental(tones, length) else return :unclear)

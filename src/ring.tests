@@ -83,19 +83,24 @@ test "a bounce is caught while the first ring still hides it" (seed: u32) {
     == [:double_hit]
 }
 
+test "a quick bounce on a long board is caught inside the first hit's burst" {
+  sound = recording(544.898, [(0.01, 0.7), (0.016602, 0.6359)], 44_100, 1991760891)
+  expect readings(sound, 4.8991) == [:double_hit]
+}
+
 test "a short board's second hit is caught after the part of the ring that's fitted" {
   waves = harmonics(2_000.0, [0.3, 0.15, 0.07], 0.004)
   hits = [(0.1, 1.0), (0.1 + each(0.0203, 0.0303), 0.5)]
   expect readings(recording_of(waves, hits), 1.2) == [:double_hit]
 }
 
-test "a second hit from 15 to 150 ms is caught, however long the board rings" (seed: u32) {
+test "a second hit from 5 to 150 ms is caught, however long the board rings" (seed: u32) {
   var rng = random.new(seed)
   length = 0.6 * 10.0.pow(rng.float())
   frequency = (2_500.0 + 4_000.0 * rng.float()) / (2.0 * length)
   waves = harmonics(frequency, [0.3, 0.15, 0.07], 0.002 * 10.0.pow(rng.float()))
   rate = [44_100, 48_000, 96_000][rng.below(3)]
-  second = (0.01 + 0.015 * 10.0.pow(rng.float()), 0.3 + 0.6 * rng.float())
+  second = (0.01 + 0.005 * 30.0.pow(rng.float()), 0.3 + 0.6 * rng.float())
   expect readings(recording_of(waves, [(0.01, 1.0), second], rate, seed), length) == [:double_hit]
 }
 
