@@ -21,6 +21,11 @@ const max_damping_ratio = 0.08
 // The best reading of the tones must have this many times the support of any other.
 const winning_margin = 4.0
 
+// The fit turns an early echo into false tones. Most have less than this share of the ring's
+// energy, and are also damped more than this.
+const echo_share = 0.001
+const echo_damping_ratio = 0.025
+
 // The highest frequency that matters for a board of this length, in meters.
 pub fn highest_overtone(length: F64) -> F64 { F64(harmonics) * fastest_sound / (2.0 * length) }
 
@@ -81,9 +86,13 @@ fn Series.casts_doubt_on(self, best: Series) -> Bool {
 // vibration. The supports can muffle all the harmonics in between, so one faint one is enough.
 fn Series.may_be_overtones(self, multiple: Int, tones: [Tone]) -> Bool {
   lower = @fundamental() / F64(multiple)
+  heard = tones.filter(tone => {
+    tone.energy >= echo_share * @energy() or tone.damping_ratio() <= echo_damping_ratio
+  })
+
   for harmonic in 1..harmonics * multiple {
     if harmonic % multiple == 0 { continue }
-    if tones.any(tone => is_in_tune(tone.frequency, lower * F64(harmonic))) { return true }
+    if heard.any(tone => is_in_tune(tone.frequency, lower * F64(harmonic))) { return true }
   }
 
   false

@@ -40,6 +40,12 @@ test "a faint tone that's steady, or is no such harmonic, leaves no doubt" {
   expect pitch([other, tone(1_200.0, 1.0), tone(2_400.0, 0.2)]) == 1_200.0
 }
 
+test "a tone that dies fast leaves a doubt unless it's as faint as an echo's" {
+  ring: List<Tone> = [tone(1_200.0, 0.8), tone(2_400.0, 0.2)]
+  expect pitch(ring + [tone(600.0, 0.0011, 0.05)]) is none
+  expect pitch(ring + [tone(600.0, 0.0009, 0.05)]) == 1_200.0
+}
+
 test "a tone at a third of the pitch leaves a doubt if sound wood could ring that low" {
   expect pitch([tone(400.0, 0.01), tone(1_200.0, 1.0), tone(2_400.0, 0.2)]) is none
   expect pitch([tone(380.0, 0.01), tone(1_140.0, 1.0), tone(2_280.0, 0.2)]) == 1_140.0

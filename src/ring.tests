@@ -117,6 +117,11 @@ test "an echo from the floor isn't a bounce" {
   expect readings(sound, 2.4) is [:hertz(frequency)] and (frequency - 1_000.0).abs() < 2.0
 }
 
+test "the false tones that an echo leaves aren't taken for odd harmonics" {
+  sound = recording(500.0, [(0.01, 1.0), (each(0.015, 0.0155, 0.016), 0.12)], 44_100)
+  expect readings(sound, 4.0) is [:hertz(frequency)] and (frequency - 500.0).abs() < 1.0
+}
+
 test "a deep ring that takes some milliseconds to build up is one hit" {
   expect rings_at(recording(206.6087, [(0.019786, 0.1419)], 96_000, 1010734970), 5.6573, 206.6087)
 }
