@@ -49,6 +49,7 @@ test "matches a search of every trio" (steps: List<u8>) {
     :agreed(estimate) => {
       expect estimate.taps == trios.size and estimate.spread_percent() <= 10.0
       expect trios.first() == estimate.lowest and trios.last() == estimate.highest
+      expect estimate.median == trios.reversed()[trios.size / 2]
     }
   }
 }
