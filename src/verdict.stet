@@ -19,8 +19,11 @@ pub type Verdict = sorted(Placement) | retest(Reason)
 pub data Tally { measured: Size = 0, clipped: Size = 0, double_hits: Size = 0, unclear: Size = 0 }
 
 pub fn Tally.of(readings: [Reading]) -> Tally {
-  // Every tap is counted once.
+  // Every tap is counted once, as what it is.
   claim result.measured + result.clipped + result.double_hits + result.unclear == readings.size
+  claim result.clipped == readings.count(reading => reading is :clipped)
+  claim result.double_hits == readings.count(reading => reading is :double_hit)
+  claim result.unclear == readings.count(reading => reading is :unclear)
 
   Tally {
     measured: readings.count(reading => reading is :hertz(_)),
@@ -33,37 +36,67 @@ pub fn Tally.of(readings: [Reading]) -> Tally {
 pub fn Tally.total(self) -> Int { @measured + @clipped + @double_hits + @unclear }
 
 pub fn stiffnesses(board: Board, readings: [Reading]) -> List<Megapascals> {
-  // A discarded tap has no say.
+  // A discarded tap has no say, and each measured one gives its own stiffness.
   claim result.size == readings.count(reading => reading is :hertz(_))
+  claim every i, reading in readings.filter(each => each is :hertz(_)) {
+    reading is :hertz(frequency) and result[i] == board.stiffness_at(frequency)
+  }
 
-  readings.filter_map(reading => {
-    if reading is :hertz(frequency) { some(board.stiffness_at(frequency)) } else { none }
-  })
+  var found = List<Megapascals>()
+  for at, reading in readings {
+    invariant found.size == readings[..at].count(each => each is :hertz(_))
+    invariant every i, done in readings[..at].filter(each => each is :hertz(_)) {
+      done is :hertz(frequency) and found[i] == board.stiffness_at(frequency)
+    }
+
+    if reading is :hertz(frequency) { found.push(board.stiffness_at(frequency)) }
+  }
+
+  found
+}
+
+spec fn are_enough_to_sort(taps: [Megapascals]) -> Bool {
+  taps.any(low => three_agree_from(taps, low)) and not agreement.conflict(taps)
+}
+
+// Whether this is the placement that the sorting rules give for a board's measured taps.
+spec fn Placement.follows_from(self, taps: [Megapascals], shop: [Bin]) -> Bool {
+  // The bin never promises more than any three agreeing taps show, less 3%.
+  is_safe = every low in taps {
+    if three_agree_from(taps, low) { @bin.floor * 100 <= low * 97 }
+  }
+
+  // Any better bin of the shop's would promise too much.
+  is_best = every other in shop {
+    if other.floor > @bin.floor { other.floor * 100 > @estimate.lowest * 97 }
+  }
+
+  three_agree_from(taps, @estimate.lowest)
+    and @estimate.summarizes(taps)
+    and (shop.has(@bin) or @bin == bins.bottom_bin)
+    and is_safe
+    and is_best
+}
+
+// Whether the verdict keeps every sorting rule, for a board whose measured taps are these.
+pub spec fn Verdict.is_right_for(self, board: Board, taps: [Megapascals], shop: [Bin]) -> Bool {
+  match self {
+    :sorted(placement) => are_enough_to_sort(taps)
+      and placement.follows_from(taps, shop)
+      and identical(placement.board, board)
+    :retest(_) => not are_enough_to_sort(taps)
+  }
 }
 
 pub fn judge(board: Board, readings: [Reading], shop: [Bin]) -> Verdict {
-  // A board is sorted only when three taps agree, none of them clipped or a double hit.
-  claim if result is :sorted(placement) {
-    three_agree_from(stiffnesses(board, readings), placement.estimate.lowest)
-      and readings.count(reading => reading is :hertz(_)) >= 3
+  claim if 80.0 <= board.density() <= 1_400.0 {
+    result.is_right_for(board, stiffnesses(board, readings), shop)
+  } else {
+    result is :retest(:odd_density(_))
   }
 
-  // Its bin never promises more than any three agreeing taps show, less 3%.
-  claim if result is :sorted(placement) {
-    every low in stiffnesses(board, readings) {
-      if three_agree_from(stiffnesses(board, readings), low) {
-        placement.bin.floor * 100 <= low * 97
-      }
-    }
-  }
-
-  // A board isn't retested without cause.
-  claim if board.has_density_of_wood()
-      and agreement.consensus(stiffnesses(board, readings)) is :agreed(_) {
-    result is :sorted(_)
-  }
-
-  claim if result is :sorted(placement) { placement.bin == bin_for(shop, placement.estimate) }
+  // A sorted board had three taps that weren't clipped or double hits.
+  claim if result is :sorted(_) { readings.count(reading => reading is :hertz(_)) >= 3 }
 
   if not board.has_density_of_wood() { return :retest(:odd_density(board.density())) }
   match agreement.consensus(stiffnesses(board, readings)) {
