@@ -77,6 +77,15 @@ test "a bad recording sends just its own board to be retested" with scenarios {
   })
 }
 
+test "three good taps don't sort a board whose other recording is missing" with scenarios {
+  names = each("a.wav;gone.wav", "gone.wav;a.wav")
+  with_tool(() => {
+    write_sheet([("A", names)])
+    write_taps("a.wav", 1_000.0, three_taps)
+    expect report_lines()[2] == "A 3 0 0 0 yard/gone.wav: no such file or folder"
+  })
+}
+
 test "a recording that's listed twice sorts no board" with scenarios {
   with_tool(() => {
     write_sheet([("A", "a.wav;a.wav;a.wav"), ("B", "b.wav"), ("C", "copy.wav")])

@@ -23,17 +23,93 @@ pub fn assess_all(folder: Path, entries: [Entry], shop: [Bin]) -> List<Outcome> 
   claim result.size == entries.size
   claim every i in 0..entries.size { result[i].label == entries[i].label }
 
-  evidence = cores.map(entries, entry => gather(folder, entry))
-  var times_listed = Map<Digest, Int>()
-  for heard in evidence {
-    for recording in heard.recordings { times_listed.increment(recording.digest) }
+  // They're the outcomes of `assess`, for the shop's bins and each board's own recordings.
+  claim any assess(listed, evidence, used_bins) returned outcomes {
+    identical(result, outcomes)
+      and identical(listed, entries)
+      and used_bins == shop
+      and evidence.size == entries.size
+      and every i in 0..entries.size {
+        any gather(from, entry) returned heard {
+          from == folder and identical(entry, entries[i]) and identical(heard, evidence[i])
+        }
+      }
   }
 
+  evidence = cores.map(entries, entry => gather(folder, entry))
+  prove every i in 0..entries.size {
+    any gather(from, entry) returned heard {
+      from == folder and identical(entry, entries[i]) and identical(heard, evidence[i])
+    }
+  }
+
+  assess(entries, evidence, shop)
+}
+
+// How many times a recording is listed, over all the boards.
+spec fn listings(yard: [Evidence], digest: Digest) -> Int {
+  yard.sum(heard => heard.recordings.count(recording => recording.digest == digest))
+}
+
+// Whether all of a board's recordings could be read, and none is listed twice.
+spec fn Evidence.is_usable(self, yard: [Evidence]) -> Bool {
+  @problems.is_empty() and @recordings.all(recording => listings(yard, recording.digest) <= 1)
+}
+
+fn assess(entries: [Entry], evidence: [Evidence], shop: [Bin]) -> List<Outcome> {
+  require evidence.size == entries.size
+
+  claim result.size == entries.size
+  claim every i, outcome in result {
+    outcome.label == entries[i].label and outcome.tally == Tally.of(evidence[i].readings())
+  }
+
+  // A board is judged on its own taps, unless its row or one of its recordings can't be used.
+  claim every i, outcome in result {
+    if entries[i].details is :measured(board, _) and evidence[i].is_usable(evidence) {
+      identical(outcome.verdict, verdict.judge(board, evidence[i].readings(), shop))
+    } else {
+      outcome.verdict is :retest(:bad_input(_))
+    }
+  }
+
+  times_listed = count_listings(evidence)
   List.filled_by(entries.size, i => Outcome {
     label: entries[i].label,
     verdict: decide(entries[i], evidence[i], times_listed, shop),
     tally: Tally.of(evidence[i].readings()),
   })
+}
+
+fn count_listings(yard: [Evidence]) -> Map<Digest, Int> {
+  claim every digest: Digest { (result.get(digest) else 0) == listings(yard, digest) }
+
+  var counts = Map<Digest, Int>()
+  for i, heard in yard {
+    invariant every digest: Digest { (counts.get(digest) else 0) == listings(yard[..i], digest) }
+
+    for j, recording in heard.recordings {
+      invariant every digest: Digest {
+        (counts.get(digest) else 0)
+          == listings(yard[..i], digest)
+            + heard.recordings[..j].count(done => done.digest == digest)
+      }
+
+      prove every digest: Digest {
+        heard.recordings[..j + 1].count(done => done.digest == digest)
+          == heard.recordings[..j].count(done => done.digest == digest)
+            + Int(recording.digest == digest)
+      }
+
+      spec before = counts
+      counts.get_or_insert(recording.digest, 0) += 1
+      prove every digest: Digest {
+        (counts.get(digest) else 0) == (before.get(digest) else 0) + Int(recording.digest == digest)
+      }
+    }
+  }
+
+  counts
 }
 
 fn decide(
@@ -56,13 +132,34 @@ fn decide(
 }
 
 fn Evidence.readings(self) -> List<Reading> {
+  claim identical(result, @recordings.flat_map(recording => recording.readings))
+
   @recordings.flat_map(recording => recording.readings)
 }
 
+spec fn was_heard(recording: Recording, folder: Path, name: Text, length: F64) -> Bool {
+  any listen(from, named, meters) returned heard {
+    from == folder and named == name and identical(meters, length) and identical(heard, recording)
+  }
+}
+
 fn gather(folder: Path, entry: Entry) -> Evidence {
+  // Unless a problem is reported, it holds just the row's recordings, heard at this board's length.
+  claim if entry.details is :measured(board, names) and result.problems.is_empty() {
+    result.recordings.size == names.size and every i, recording in result.recordings {
+      was_heard(recording, folder, names[i], board.length)
+    }
+  }
+
   var evidence = Evidence {}
   :measured(board, names) = entry.details else return evidence
-  for name in names {
+  for at, name in names {
+    invariant if evidence.problems.is_empty() {
+      evidence.recordings.size == at and every i, recording in evidence.recordings {
+        was_heard(recording, folder, names[i], board.length)
+      }
+    }
+
     recording = listen(folder, name, board.length) catch e {
       evidence.problems.push(e.message)
       continue
@@ -75,6 +172,16 @@ fn gather(folder: Path, entry: Entry) -> Evidence {
 }
 
 fn listen(folder: Path, name: Str, length: F64) -> Recording {
+  // The readings and the digest are those of the named file.
+  claim if succeeds {
+    any io.read(from, _) returned contents {
+      folder.inside(name.trim_prefix("./")) is some(named)
+        and from == named
+        and result.digest == sha256.sha256(contents)
+        and identical(result.readings, ring.readings(wav.decode(contents), length))
+    }
+  }
+
   path = folder.inside(name.trim_prefix("./"))
     else fail BadRecording { message: "{name}: not a path inside the folder" }
   file = io.read(path) catch e { fail BadRecording { message: e.unquoted() } }
