@@ -14,6 +14,17 @@ data BadCell { message: Text }
 
 const columns: List<Text> = ["board", "length", "width", "thickness", "weight", "recordings"]
 
+// Whether no label is lost or made up, and a board has measurements only from its one row.
+spec fn accounts_for(entries: [Entry], rows: [Entry]) -> Bool {
+  rows.all(row => entries.any(entry => entry.label == row.label))
+    and entries.all(entry => stands_for(entry, rows))
+}
+
+spec fn stands_for(entry: Entry, rows: [Entry]) -> Bool {
+  repeats = rows.count(row => row.label == entry.label)
+  if repeats > 1 { entry.details is :invalid(_) } else { rows.any(row => identical(row, entry)) }
+}
+
 // Returns one entry for each label, in the sheet's order.
 pub fn parse(text: Str) -> List<Entry> {
   claim if succeeds {
@@ -21,6 +32,8 @@ pub fn parse(text: Str) -> List<Entry> {
       every j in 0..i { result[i].label != result[j].label }
     }
   }
+
+  claim if read_rows(text) returns rows { succeeds and accounts_for(result, rows) }
 
   merge_repeats(read_rows(text) catch csv.ParseError(e) { fail Unreadable { message: "{e}" } })
 }
@@ -53,11 +66,16 @@ fn merge_repeats(rows: [Entry]) -> List<Entry> {
     every j in 0..i { result[i].label != result[j].label }
   }
 
-  claim every row in rows { result.any(entry => entry.label == row.label) }
+  claim accounts_for(result, rows)
 
   var by_label = Map<Text, Entry>()
-  for row in rows {
+  for at, row in rows {
     invariant every label, entry in by_label { entry.label == label }
+    invariant every label: Text {
+      by_label.has(label) == (rows[..at].count(done => done.label == label) > 0)
+    }
+
+    invariant every _, entry in by_label { stands_for(entry, rows[..at]) }
 
     if edit by_label.get(row.label) is some(first) {
       first.details = :invalid("lines {first.line} and {row.line} both have this label")

@@ -35,6 +35,20 @@ test "a repeated label gives one entry" {
   expect entries[0].details == :invalid("lines 2 and 4 both have this label")
 }
 
+table Filling     | cells: Str {
+  whole           | "2m,9cm,4cm,4kg,a.wav"
+  bad_weight      | "2m,9cm,4cm,4,a.wav"
+  no_recording    | "2m,9cm,4cm,4kg,"
+  label_only      | ",,,,"
+  then_blank_rows | "2m,9cm,4cm,4kg,a.wav\n\n , ,,,,"
+}
+
+test "no row is lost, whatever it lacks" (rows: List<(u8, Filling)>) {
+  labels = rows.map(row => "{["a", "A", "b,c", "d"][row.0 % 4]}")
+  lines = List.filled_by(rows.size, i => "\"{labels[i]}\",{rows[i].1.cells}")
+  expect parse(header + lines.join("\n")).map(entry => entry.label) == Set.of(labels).keys()
+}
+
 test "a sheet is refused if it's unclear which boards it lists" {
   expect parse("") fails Unreadable { message: "there's no board column" }
   expect details_of(",2m,9cm,4cm,4kg,a.wav") fails Unreadable {
