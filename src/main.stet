@@ -22,6 +22,19 @@ data Options {
 Options is cli.Cli { folder as "FOLDER", own_bins as "--bin BIN" }
 
 fn main() -> u8 {
+  // The boards are all those of the sheet, and the bins are the shop's own if it names any.
+  claim before yard.assess_all(_, boards, used_bins) {
+    (any sheet.parse(_) returned parsed { identical(parsed, boards) })
+      and any cli.read<Options>(_, _, _, _, _) returned given {
+        used_bins == if given.own_bins.is_empty() { bins.shop_bins } else { given.own_bins }
+      }
+  }
+
+  // A run that succeeds prints the report on those boards, and nothing else.
+  claim if result == 0 {
+    any yard.assess_all(_, _, _) returned outcomes { io.printed() == report.render(outcomes).bytes }
+  }
+
   options = cli.read<Options>("taptest") catch e { return cli.report(e) }
   folder = options.folder.path()
   text = io.read_text("{folder}/boards.csv") catch e { return io.report(2, "taptest: {e}") }

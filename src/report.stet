@@ -21,11 +21,23 @@ spec fn Tables.rows_for(self, label: Text) -> Int {
   @sorted.count(row => row.label == label) + @retest.count(row => row.label == label)
 }
 
+// Whether the board has a row in the table that its verdict calls for, which names its bin if any.
+spec fn Tables.shows(self, outcome: Outcome) -> Bool {
+  match outcome.verdict {
+    :sorted(placement) => any row in @sorted {
+      row.label == outcome.label and row.cells.first() == placement.bin.name
+    }
+    :retest(_) => any row in @retest { row.label == outcome.label }
+  }
+}
+
 fn tabulate(outcomes: [Outcome]) -> Tables {
   // Each board gets one row, in one table or the other.
   claim every label: Text {
     result.rows_for(label) == outcomes.count(outcome => outcome.label == label)
   }
+
+  claim every outcome in outcomes { result.shows(outcome) }
 
   ranked = outcomes.sorted_by(outcome => rank(outcome.verdict))
   var tables = Tables {}
@@ -33,6 +45,8 @@ fn tabulate(outcomes: [Outcome]) -> Tables {
     invariant every label: Text {
       tables.rows_for(label) == ranked[..at].count(done => done.label == label)
     }
+
+    invariant every done in ranked[..at] { tables.shows(done) }
 
     Outcome { label, tally, .. } = outcome
     match outcome.verdict {
