@@ -50,6 +50,8 @@ fn Series.near(fundamental: F64, tones: [Tone]) -> Series? {
 }
 
 fn is_in_tune(frequency: F64, pitch: F64) -> Bool {
+  claim result == ((frequency - pitch).abs() <= 0.03 * pitch)
+
   (frequency - pitch).abs() <= tuning_tolerance * pitch
 }
 
@@ -111,6 +113,16 @@ fn every_series(tones: [Tone], anchors: [Tone]) -> List<Series> {
 
 // Returns the frequency of the lengthwise vibration, or none if the tones leave it in doubt.
 pub fn fundamental(tones: [Tone], length: F64) -> F64? {
+  // The answer is never an octave above a vibration whose first, third or fifth harmonic was
+  // fitted, however faintly, with the damping of wood.
+  claim if result is some(found) {
+    every tone in tones {
+      if 0.001 <= tone.damping_ratio() <= 0.025 {
+        every odd in 1..6 by 2 { not is_in_tune(tone.frequency, found / 2.0 * F64(odd)) }
+      }
+    }
+  }
+
   (lowest, highest) = (slowest_sound / (2.0 * length), fastest_sound / (2.0 * length))
   ringing = tones.filter(tone => min_damping_ratio <= tone.damping_ratio() <= max_damping_ratio)
   in_band = ringing.filter(tone => lowest <= tone.frequency <= highest_overtone(length))
