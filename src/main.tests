@@ -4,10 +4,12 @@ import ./synthetic { harmonics, recording, recording_of, through_recorder, wav_o
 
 fn with_tool(scene: fn()) { scenarios.run(main, autostart: false, scene) }
 
+const header = "board,length,width,thickness,weight,recordings\n"
+
 // Each board is a label and its recordings. If it rings at 1,000 Hz, its stiffness is 12 GPa.
 fn write_sheet(boards: [(Str, Str)]) {
   rows = boards.map(((label, recordings)) => "{label},2.5 m,100 mm,40 mm,4.8 kg,{recordings}\n")
-  write_file("yard/boards.csv", "board,length,width,thickness,weight,recordings\n" + rows.join(""))
+  write_file("yard/boards.csv", header + rows.join(""))
 }
 
 fn write_taps(name: Str, frequency: F64, hits: [(F64, F64)]) {
@@ -98,6 +100,20 @@ test "a recording that's listed twice sorts no board" with scenarios {
       B 3 0 0 0 b.wav: the same recording is listed more than once
       C 3 0 0 0 copy.wav: the same recording is listed more than once
       """
+  })
+}
+
+test "nor does one that's also listed on a row that can't be used" with scenarios {
+  others = each(
+    "B,2.5 m,100 mm,40 mm,4.8,a.wav",
+    "B,2.5 m,100 mm,40 mm,4.8 kg,b.wav\nB,2.5 m,100 mm,40 mm,4.8 kg,a.wav",
+  )
+  with_tool(() => {
+    write_file("yard/boards.csv", "{header}A,2.5 m,100 mm,40 mm,4.8 kg,a.wav\n{others}")
+    write_taps("a.wav", 1_000.0, three_taps)
+    lines = report_lines()
+    expect lines[2] == "A 3 0 0 0 a.wav: the same recording is listed more than once"
+    expect lines[3].starts_with("B 0 0 0 0 ") and not lines[3].contains(".wav")
   })
 }
 

@@ -4,8 +4,12 @@ import unicode
 import ./board { Board }
 
 // A row that's wrong doesn't stop the others, so it carries what's wrong with it.
-pub type Details = measured(board: Board, recordings: List<Text>) | invalid(Text)
-pub data Entry { label: Text, line: Int, details: Details }
+pub type Details = measured(Board) | invalid(Text)
+pub data Entry { label: Text, line: Int, details: Details, recordings: List<Text> }
+
+pub fn Entry.length(self) -> F64? {
+  if @details is :measured(board) { board.length } else { none }
+}
 
 // A mistake that leaves it unclear which boards the sheet lists.
 pub data Unreadable { message: Text }
@@ -53,8 +57,9 @@ fn read_rows(text: Str) -> List<Entry> {
       fail Unreadable { message: "line {reader.line}: the board has no label" }
     }
 
-    details = read_details(reader) catch e { Details.invalid(e.message) }
-    rows.push(Entry { label, line: reader.line, details })
+    recordings = recording_names(cell(reader, "recordings"))
+    details = read_details(reader, recordings) catch e { Details.invalid(e.message) }
+    rows.push(Entry { label, line: reader.line, details, recordings })
   }
 
   rows
@@ -79,6 +84,7 @@ fn merge_repeats(rows: [Entry]) -> List<Entry> {
 
     if edit by_label.get(row.label) is some(first) {
       first.details = :invalid("lines {first.line} and {row.line} both have this label")
+      first.recordings.extend(row.recordings)
     } else {
       by_label[row.label] = row
     }
@@ -91,7 +97,16 @@ fn cell(reader: csv.Reader, column: Str) -> Text {
   unicode.trim(reader.get(column) else panic("the header has been checked"))
 }
 
-fn read_details(reader: csv.Reader) -> Details {
+fn recording_names(text: Str) -> List<Text> {
+  var names = List<Text>()
+  for name in text.split(';') {
+    if not name.is_blank() { names.push(name.trim()) }
+  }
+
+  names
+}
+
+fn read_details(reader: csv.Reader, recordings: [Text]) -> Details {
   board = Board {
     length: read_quantity(reader, "length", lengths),
     width: read_quantity(reader, "width", lengths),
@@ -103,13 +118,8 @@ fn read_details(reader: csv.Reader) -> Details {
     fail BadCell { message: "the length isn't the longest side" }
   }
 
-  var recordings = List<Text>()
-  for name in cell(reader, "recordings").split(';') {
-    if not name.is_blank() { recordings.push(name.trim()) }
-  }
-
   if recordings.is_empty() { fail BadCell { message: "no recording is named" } }
-  :measured(board, recordings)
+  :measured(board)
 }
 
 // The size is in meters or kilograms.

@@ -7,7 +7,7 @@ test "reads a sheet as a spreadsheet or a person writes it" {
     + "4.5 kg, A1 ,knotty,2.5m,10 CM,40 mm,a.wav; b c.wav\r\n,,,,,,\r\n"
   board = Board { length: 2.5, width: 0.1, thickness: 0.04, weight: 4.5 }
   expect parse(text)
-    == [Entry { label: "A1", line: 2, details: :measured(board, ["a.wav", "b c.wav"]) }]
+    == [Entry { label: "A1", line: 2, details: :measured(board), recordings: ["a.wav", "b c.wav"] }]
 }
 
 test "converts units" {

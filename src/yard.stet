@@ -66,7 +66,7 @@ fn assess(entries: [Entry], evidence: [Evidence], shop: [Bin]) -> List<Outcome> 
 
   // A board is judged on its own taps, unless its row or one of its recordings can't be used.
   claim every i, outcome in result {
-    if entries[i].details is :measured(board, _) and evidence[i].is_usable(evidence) {
+    if entries[i].details is :measured(board) and evidence[i].is_usable(evidence) {
       identical(outcome.verdict, verdict.judge(board, evidence[i].readings(), shop))
     } else {
       outcome.verdict is :retest(:bad_input(_))
@@ -118,6 +118,11 @@ fn decide(
   times_listed: Map<Digest, Int>,
   shop: [Bin],
 ) -> Verdict {
+  board = match entry.details {
+    :measured(measured) => measured
+    :invalid(message) => return :retest(:bad_input(message))
+  }
+
   if not evidence.problems.is_empty() { return :retest(:bad_input(evidence.problems.join("; "))) }
 
   // A tap would agree with itself, or one board's sound would sort another.
@@ -125,10 +130,7 @@ fn decide(
     return :retest(:bad_input("{repeated.name}: the same recording is listed more than once"))
   }
 
-  match entry.details {
-    :invalid(message) => :retest(:bad_input(message))
-    :measured(board, _) => verdict.judge(board, evidence.readings(), shop)
-  }
+  verdict.judge(board, evidence.readings(), shop)
 }
 
 fn Evidence.readings(self) -> List<Reading> {
@@ -137,7 +139,7 @@ fn Evidence.readings(self) -> List<Reading> {
   @recordings.flat_map(recording => recording.readings)
 }
 
-spec fn was_heard(recording: Recording, folder: Path, name: Text, length: F64) -> Bool {
+spec fn was_heard(recording: Recording, folder: Path, name: Text, length: F64?) -> Bool {
   any listen(from, named, meters) returned heard {
     from == folder and named == name and identical(meters, length) and identical(heard, recording)
   }
@@ -145,22 +147,21 @@ spec fn was_heard(recording: Recording, folder: Path, name: Text, length: F64) -
 
 fn gather(folder: Path, entry: Entry) -> Evidence {
   // Unless a problem is reported, it holds just the row's recordings, heard at this board's length.
-  claim if entry.details is :measured(board, names) and result.problems.is_empty() {
-    result.recordings.size == names.size and every i, recording in result.recordings {
-      was_heard(recording, folder, names[i], board.length)
+  claim if result.problems.is_empty() {
+    result.recordings.size == entry.recordings.size and every i, recording in result.recordings {
+      was_heard(recording, folder, entry.recordings[i], entry.length())
     }
   }
 
   var evidence = Evidence {}
-  :measured(board, names) = entry.details else return evidence
-  for at, name in names {
+  for at, name in entry.recordings {
     invariant if evidence.problems.is_empty() {
       evidence.recordings.size == at and every i, recording in evidence.recordings {
-        was_heard(recording, folder, names[i], board.length)
+        was_heard(recording, folder, entry.recordings[i], entry.length())
       }
     }
 
-    recording = listen(folder, name, board.length) catch e {
+    recording = listen(folder, name, entry.length()) catch e {
       evidence.problems.push(e.message)
       continue
     }
@@ -171,14 +172,18 @@ fn gather(folder: Path, entry: Entry) -> Evidence {
   evidence
 }
 
-fn listen(folder: Path, name: Str, length: F64) -> Recording {
+// A row that can't be used has no length, and so no readings. Its files still need digests, since
+// another board may list them too.
+fn listen(folder: Path, name: Str, length: F64?) -> Recording {
   // The readings and the digest are those of the named file.
   claim if succeeds {
     any io.read(from, _) returned contents {
       folder.inside(name.trim_prefix("./")) is some(named)
         and from == named
         and result.digest == sha256.sha256(contents)
-        and identical(result.readings, ring.readings(wav.decode(contents), length))
+        and if length is some(meters) {
+          identical(result.readings, ring.readings(wav.decode(contents), meters))
+        }
     }
   }
 
@@ -186,5 +191,6 @@ fn listen(folder: Path, name: Str, length: F64) -> Recording {
     else fail BadRecording { message: "{name}: not a path inside the folder" }
   file = io.read(path) catch e { fail BadRecording { message: e.unquoted() } }
   sound = wav.decode(file) catch e { fail BadRecording { message: "{name}: {e.message}" } }
-  Recording { name, digest: sha256.sha256(file), readings: ring.readings(sound, length) }
+  readings: List<Reading> = if length is some(meters) { ring.readings(sound, meters) } else { [] }
+  Recording { name, digest: sha256.sha256(file), readings }
 }
