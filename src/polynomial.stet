@@ -35,11 +35,16 @@ pub fn roots(coefficients: [F64]) -> List<Complex>? {
   // about the real axis, where they could get stuck.
   degree = coefficients.size
   var guesses = List.filled_by(degree, i => on_unit_circle(tau * (F64(i) + 0.3) / F64(degree)))
+
+  // No root is as far out as Cauchy's bound, and a guess that's thrown far past it would overflow.
+  bound = 1.0 + (coefficients.map(coefficient => coefficient.abs()).max() else 0.0)
   for _ in 0..max_rounds {
     var is_settled = true
     for i in 0..degree {
       step = correction(coefficients, guesses, i)
       guesses[i] -= step
+      distance = guesses[i].magnitude()
+      if distance > bound { guesses[i] = guesses[i] * (bound / distance) }
       is_settled = is_settled and step.magnitude() < settled_step
     }
 

@@ -16,7 +16,7 @@ test "finds the 64 roots of unity" {
   expect has_roots(coefficients, List.filled_by(64, i => on_unit_circle(tau * F64(i) / 64.0)))
 }
 
-test "the roots have the sum and the product that the coefficients give" (seed: u32) {
+fn expect_sum_and_product(seed: u32) {
   var rng = random.new(seed)
   coefficients = List.filled_by(64, _ => rng.normal())
   found = roots(coefficients) else panic("the iteration settles")
@@ -29,3 +29,9 @@ test "the roots have the sum and the product that the coefficients give" (seed: 
   expect (sum + one * coefficients[0]).magnitude() < 1e-6
   expect (product - one * coefficients[63]).magnitude() < 1e-6
 }
+
+test "the roots have the sum and the product that the coefficients give" (seed: u32) {
+  expect_sum_and_product(seed)
+}
+
+test "a guess that's thrown far out doesn't overflow" { expect_sum_and_product(994232400) }
