@@ -72,6 +72,12 @@ test "a board that's too slow or too fast for sound wood has no answer" {
   expect pitch([tone(1_500.0, 1.0), tone(3_000.0, 0.5)]) is none
 }
 
+test "sound runs at 2,000 to 7,000 m/s" {
+  frequency = each(399.0, 400.0, 1_400.0, 1_401.0)
+  found = pitch([tone(frequency, 1.0), tone(2.0 * frequency, 0.5)])
+  expect (found is not none) == (400.0 <= frequency <= 1_400.0)
+}
+
 // Whichever is loudest, and even where the answer is a doubt.
 test "no mix of the first six harmonics gives an overtone" (levels: [u8; 6], step: u8) {
   frequency = 400.0 + F64(step)

@@ -110,6 +110,18 @@ test "a hit that the ring hides is a double hit for 150 ms, and no longer" {
   expect rings_at(recording_of(waves, [(0.1, 1.0), (0.26, 0.3)]), 4.0, 500.0)
 }
 
+test "two loud hits aren't clipped, though undoing a filter would open a gap between them" {
+  waves = harmonics(1_376.64, [0.3, 0.15, 0.07], 0.01314)
+  sound = recording_of(waves, [(0.01, 1.0), (0.067012, 0.8407)], 96_000, 65)
+  expect readings(sound, 2.2327) == [:double_hit]
+}
+
+test "loud hiss isn't a bounce" {
+  var sound = recording(1_000.0, [(0.1, 1.0)], 44_100)
+  for at, hiss in noise(sound.samples.size, 0.03, seed: 2) { sound.samples[at] += hiss }
+  expect readings(sound, 1.2) is [:hertz(frequency)] and (frequency - 1_000.0).abs() < 5.0
+}
+
 test "an echo from the floor isn't a bounce" {
   sound = recording(1_000.0, [(0.1, 1.0), (each(0.103, 0.108), 0.12)])
 

@@ -36,6 +36,27 @@ test "a faint echo isn't a second hit" {
   expect kinds(recording(1_000.0, [(0.1, 1.0), (0.2, 0.1)])) == "ring"
 }
 
+// A second of steady buzz, with a click of each level in the given millisecond.
+fn clicks(buzz: F64, hits: [(Int, F64)]) -> Sound {
+  var levels = List.filled(1_000, buzz)
+  for (at, level) in hits { levels[at] = level }
+  Sound { rate: 4_000, samples: levels.flat_map(level => [0.0, level, -level, 0.0]) }
+}
+
+test "a tap reaches -60 dB, and four times the background" {
+  expect kinds(clicks(0.0, [(100, 0.00105)])) == "ring"
+  expect kinds(clicks(0.0, [(100, 0.00095)])) == ""
+  expect kinds(clicks(0.01, [(100, 0.041)])) == "ring"
+  expect kinds(clicks(0.01, [(100, 0.039)])) == ""
+}
+
+test "a double hit's weaker half is a fifth of the stronger, and within 150 ms of it" {
+  (inside, outside) = each((150, 149), (450, 451))
+  expect kinds(clicks(0.0, [(300, 0.5), (inside, 0.101)])) == "double"
+  expect kinds(clicks(0.0, [(300, 0.5), (inside, 0.099)])) == "ring"
+  expect kinds(clicks(0.0, [(300, 0.5), (outside, 0.101)])) == "ring ring"
+}
+
 test "clipping shows even if the sound was turned down afterward" {
   var sound = recording(1_000.0, [(0.1, 3.0), (0.4, 1.0)])
   for edit sample in sound.samples { sample *= 0.5 }
