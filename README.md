@@ -44,19 +44,32 @@ The exit code is 0 when the report is printed, even with boards to retest, 2 if 
 
 ## What's checked
 
+The proofs start from the rows that were read from the sheet, and from what each tap was read as: a frequency, clipped, a double hit or unclear. They end at the rows of the report, and cover the runs that finish.
+
 **Proved**
-- A board is sorted only when three of its measured taps agree within 2%. Taps that were marked as clipped or as double hits aren't among them, and every tap that was found is counted once.
+- Each label on those rows gets exactly one row of the report, in the sorted table with its bin's name or on the retest list. A run that sorts a folder and exits with 0 prints that report.
+- A board is judged on the taps of the files that its own row names, with its own measurements, and by the bins of the command line or else the usual ones.
+- It's sorted exactly when three of its measured taps agree within 2%, the taps that agree span no more than 10%, its density is that of wood, its row is valid and has a label of its own, and its recordings were all read and are each listed once.
+- Taps that were marked as clipped or as double hits have no say, and every tap that was found is counted once, as what it was marked.
+- A board's estimate holds the number of its taps that agree, and their lowest, median and highest. The uncertainty reaches 3% past those ends.
 - A board's bin never starts above what any three agreeing taps show, less 3%. It gets the best bin that meets that rule, so one that straddles two goes in the lower.
-- Each label that was read from the sheet gives one entry, each entry one outcome, and each outcome one row, in the sorted table or the retest list.
+- For boards of 0.1 to 30 m, a tap's stiffness follows the formula above to the nearest megapascal, given the density.
+
+One thing is also proved about the sound: a pitch is refused if the fit found a tone within 3% of 1/2, 3/2 or 5/2 of it, however faint, with a damping ratio from 0.001 to 0.025. That the fit finds such a tone is only tested.
 
 **Only tested**
-- Finding the taps, marking the bad ones, Prony's fit, telling the vibration from its overtones, and the formula for stiffness.
-- Reading the CSV and WAV files, and printing the rows.
+- Finding the taps, marking the bad ones, Prony's fit, and the rest of telling the vibration from its overtones.
+- Reading the command line and the CSV and WAV files, checking a row's cells, and working out the density.
+- Putting the numbers in the report's cells and totals, and ordering and laying out its rows.
+
+**Checked at run time**
+- A tap's stiffness is from 1 MPa to 1,000 GPa. The limits on density and speed should keep it there, and the run stops if they don't.
 
 The tests use made-up sound, including boards simulated as masses and springs, whose stiffness is recovered within 0.5%. **No recording of a real board has been tried.**
 
 **Known limits**
-- A bounce within about 4 ms of the first hit can merge with it, and the two are then measured as one tap. A faint bounce is sometimes missed later than that too.
+- A bounce within about 4 ms of the first hit can merge with it, and the two are then measured as one tap. On a very long board, a faint bounce is occasionally missed later than that too.
 - A tap that mostly bends the board is usually unclear, but is sometimes misread, mostly too low. So strike the end squarely.
 - If the supports muffle a board's first, third and fifth harmonics until they're lost in the noise or die like a thud, it sounds like a board four times as stiff, and can be sorted as one. That takes a board of under 3,500 m/s, which is about 6 GPa at 480 kg/m³. Likewise, one with only every third harmonic can pass for nine times as stiff. So keep the supports soft, and away from the points a quarter of the way along, where they'd spare the second harmonic and damp the first.
+- Bending or an echo can pass for one of those harmonics, and make a good tap unclear. In made-up sound that cost about 1% of taps with bending, and about 4% of those with an early echo.
 - Clipping that's followed by a high-pass filter shows only if enough samples were cut. Over varied made-up rings with faint noise, it was caught in 97% of taps that peaked at twice the ceiling or more, 90% at 1.5 times, 70% at 1.25 times and 30% at 1.1 times. Loud hiss that's added after the clipping hides more, and nothing looks for clipping that was then resampled or compressed. So leave the recorder some headroom. About one clean tap in 3,000 was wrongly counted as clipped.
