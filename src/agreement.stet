@@ -106,6 +106,8 @@ pub fn consensus(readings: [Megapascals]) -> Consensus {
 
   middle = (kept.size - 1) / 2
   proof splits_at(kept, middle)
+
+  // The three that agree with the lowest are among those kept.
   prove three_agree_from(readings, lowest)
   prove readings.count(other => lowest <= other and other * 100 <= lowest * 102)
     <= readings.count(reading => agrees(readings, reading))
@@ -121,6 +123,7 @@ proof fn splits_at(rising: [Megapascals], at: Int) {
   claim rising.count(reading => reading < rising[at]) <= at
   claim rising.count(reading => reading > rising[at]) < rising.size - at
 
+  // Nothing lower comes after it, and nothing higher before it.
   prove rising[at..].count(reading => reading < rising[at]) == 0
   prove rising[..at + 1].count(reading => reading > rising[at]) == 0
 }

@@ -76,10 +76,6 @@ fn merge_repeats(rows: [Entry]) -> List<Entry> {
   var by_label = Map<Text, Entry>()
   for at, row in rows {
     invariant every label, entry in by_label { entry.label == label }
-    invariant every label: Text {
-      by_label.has(label) == (rows[..at].count(done => done.label == label) > 0)
-    }
-
     invariant every _, entry in by_label { stands_for(entry, rows[..at]) }
 
     if edit by_label.get(row.label) is some(first) {

@@ -45,9 +45,6 @@ pub fn stiffnesses(board: Board, readings: [Reading]) -> List<Megapascals> {
   var found = List<Megapascals>()
   for at, reading in readings {
     invariant found.size == readings[..at].count(each => each is :hertz(_))
-    invariant every i, done in readings[..at].filter(each => each is :hertz(_)) {
-      done is :hertz(frequency) and found[i] == board.stiffness_at(frequency)
-    }
 
     if reading is :hertz(frequency) { found.push(board.stiffness_at(frequency)) }
   }

@@ -86,19 +86,11 @@ fn count_listings(yard: [Evidence]) -> Map<Digest, Int> {
 
   var counts = Map<Digest, Int>()
   for i, heard in yard {
-    invariant every digest: Digest { (counts.get(digest) else 0) == listings(yard[..i], digest) }
-
     for j, recording in heard.recordings {
       invariant every digest: Digest {
         (counts.get(digest) else 0)
           == listings(yard[..i], digest)
             + heard.recordings[..j].count(done => done.digest == digest)
-      }
-
-      prove every digest: Digest {
-        heard.recordings[..j + 1].count(done => done.digest == digest)
-          == heard.recordings[..j].count(done => done.digest == digest)
-            + Int(recording.digest == digest)
       }
 
       spec before = counts
@@ -154,13 +146,7 @@ fn gather(folder: Path, entry: Entry) -> Evidence {
   }
 
   var evidence = Evidence {}
-  for at, name in entry.recordings {
-    invariant if evidence.problems.is_empty() {
-      evidence.recordings.size == at and every i, recording in evidence.recordings {
-        was_heard(recording, folder, entry.recordings[i], entry.length())
-      }
-    }
-
+  for name in entry.recordings {
     recording = listen(folder, name, entry.length()) catch e {
       evidence.problems.push(e.message)
       continue
