@@ -8,6 +8,8 @@ pub type Details = measured(Board) | invalid(Text)
 pub data Entry { label: Text, line: Int, details: Details, recordings: List<Text> }
 
 pub fn Entry.length(self) -> F64? {
+  claim if @details is :measured(board) { identical(result, some(board.length)) }
+
   if @details is :measured(board) { board.length } else { none }
 }
 
