@@ -102,6 +102,10 @@ const gap_over_thickness = 9.0
 const min_thickness = 0.002
 const max_thickness = 0.04
 
+// If a cycle is nearly a whole number of samples, the top two of each crest can line up by chance.
+// So a pile that's no bigger than that needs a wider gap.
+const gap_over_small_pile = 13.0
+
 // Whether the highest levels lie together under a ceiling, with next to none just below them. The
 // levels of rounded crests that die away thin out toward the top instead.
 fn piles_up(take levels: List<F64>) -> Bool {
@@ -112,7 +116,8 @@ fn piles_up(take levels: List<F64>) -> Bool {
 
     // A few samples fall in the gap, on their way to the ceiling and back.
     below = levels[min(size + size / 4, levels.size - 1)]
-    if levels[size - 1] - below > gap_over_thickness * thickness { return true }
+    margin = if size <= 2 * enough_crests { gap_over_small_pile } else { gap_over_thickness }
+    if levels[size - 1] - below > margin * thickness { return true }
   }
 
   false

@@ -44,7 +44,7 @@ test "clipping shows after a high-pass filter" (seed: u32) {
   for drive in [2.0, 4.0] { expect is_clipped(filtered_tap(seed, drive)) }
 }
 
-// About one such tap in 300 is missed, which is a known limit, so these are the same in every run.
+// A few such taps are missed, which is a known limit, so these are the same in every run.
 test "so does clipping that's lighter, or far heavier" {
   expect is_clipped(filtered_tap(u32(each(0..50)), each(1.5, 20.0)))
 }

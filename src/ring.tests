@@ -116,6 +116,11 @@ test "two loud hits aren't clipped, though undoing a filter would open a gap bet
   expect readings(sound, 2.2327) == [:double_hit]
 }
 
+test "nor is a slowly dying ring whose cycle is nearly a whole number of samples" {
+  waves = harmonics(1_921.891, [0.3, 0.15, 0.07], 0.0021053)
+  expect rings_at(recording_of(waves, [(0.01, 1.0)], 48_000, 270322428), 0.69, 1_921.891)
+}
+
 test "loud hiss isn't a bounce" {
   var sound = recording(1_000.0, [(0.1, 1.0)], 44_100)
   for at, hiss in noise(sound.samples.size, 0.03, seed: 2) { sound.samples[at] += hiss }
