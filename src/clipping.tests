@@ -49,6 +49,23 @@ test "so does clipping that's lighter, or far heavier" {
   expect is_clipped(filtered_tap(u32(each(0..50)), each(1.5, 20.0)))
 }
 
+fn has_flat_top(samples: [F64]) -> Bool {
+  extremes = [samples.min(), samples.max()]
+  for at in 2..samples.size {
+    is_level = samples[at - 2] == samples[at] and samples[at - 1] == samples[at]
+    if is_level and extremes.has(samples[at]) { return true }
+  }
+
+  false
+}
+
 test "the filter alone doesn't look like clipping" (seed: u32) {
-  for drive in [0.02, 0.3, 0.99] { expect not is_clipped(filtered_tap(seed, drive)) }
+  for drive in [0.02, 0.3, 0.99] {
+    samples = filtered_tap(seed, drive)
+    expect not is_clipped(samples) or has_flat_top(samples)
+  }
+}
+
+test "a top that noise has left flat counts, since light clipping looks the same" {
+  expect is_clipped([5_371.0, 5_400.0, 5_400.0, 5_400.0, 5_399.0].map(step => step / 32_768.0))
 }
