@@ -60,6 +60,7 @@ One thing is also proved about the sound: a pitch is refused if the fit found a 
 **Only tested**
 - Finding the taps, marking the bad ones, Prony's fit, and the rest of telling the vibration from its overtones.
 - Reading the command line and the CSV and WAV files, checking a row's cells, and working out the density.
+- Noticing that a recording is listed again, where the other row has a repeated label or also names a file that can't be read.
 - Putting the numbers in the report's cells and totals, and ordering and laying out its rows.
 
 **Checked at run time**

@@ -117,6 +117,14 @@ test "nor does one that's also listed on a row that can't be used" with scenario
   })
 }
 
+test "nor one that another board lists beside a missing file" with scenarios {
+  with_tool(() => {
+    write_sheet([("A", "a.wav"), ("B", "gone.wav;a.wav")])
+    write_taps("a.wav", 1_000.0, three_taps)
+    expect report_lines()[2] == "A 3 0 0 0 a.wav: the same recording is listed more than once"
+  })
+}
+
 table Label | text: Str {
   a         | "a"
   b         | "b"
