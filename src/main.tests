@@ -1,6 +1,6 @@
 // These tests run the real main on a simulated machine.
 import server/scenarios { CommandResult, run_command, write_file }
-import ./synthetic { harmonics, recording, recording_of, through_recorder, wav_of }
+import ./synthetic { Wave, harmonics, recording, recording_of, through_recorder, wav_of }
 
 fn with_tool(scene: fn()) { scenarios.run(main, autostart: false, scene) }
 
@@ -55,6 +55,19 @@ test "a limp board whose odd harmonics are faint isn't sold as select" with scen
     write_sheet([("A", "a.wav")])
     write_file("yard/a.wav", wav_of(sound))
     expect report_lines()[2].starts_with("A 4 0 0 4 no clear lengthwise ring")
+  })
+}
+
+test "nor is one whose odd harmonics are loud, but die like a thud" with scenarios {
+  thuds: List<Wave> = [
+    Wave { frequency: 650.0, amplitude: 0.4, damping_ratio: 0.09 },
+    Wave { frequency: 1_950.0, amplitude: 0.1, damping_ratio: 0.09 },
+  ]
+  sound = recording_of(thuds + harmonics(1_300.0, [0.2, 0.1], 0.008), three_taps)
+  with_tool(() => {
+    write_sheet([("A", "a.wav")])
+    write_file("yard/a.wav", wav_of(sound))
+    expect report_lines()[2].starts_with("A 3 0 0 3 no clear lengthwise ring")
   })
 }
 
