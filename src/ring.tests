@@ -41,6 +41,24 @@ test "loud even harmonics with one faint odd one aren't read an octave high" (se
   expect readings(sound, length) == [:unclear]
 }
 
+test "no overtone is read as the pitch, however the supports damp the rest" (seed: u32) {
+  var rng = random.new(seed)
+  spared = 2 + rng.below(2)
+  length = 1.2 + 3.7 * rng.float()
+  frequency = (2_000.0 + (7_000.0 / F64(spared) - 2_000.0) * rng.float()) / (2.0 * length)
+  var waves = harmonics(frequency, [0.3, 0.2, 0.12, 0.08, 0.05, 0.05], 0.004 + 0.012 * rng.float())
+
+  // Much past a damping ratio of 0.16, a tone is over before the fit begins.
+  muffled = 0.02 + 0.14 * rng.float()
+  for i in 0..waves.size {
+    if (i + 1) % spared != 0 { waves[i].damping_ratio = muffled }
+  }
+
+  [reading] =
+    readings(recording_of(waves, [(0.01, 1.0)], seed: seed), length) else panic("there's one tap")
+  if reading is :hertz(found) { expect (found / frequency - 1.0).abs() < 0.005 }
+}
+
 test "a burst of noise is unclear" (seed: u32) {
   var samples = noise(6_000, 0.0005, seed)
   for at, sample in noise(3_000, 0.2, seed +% 1) {
