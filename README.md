@@ -71,6 +71,6 @@ The tests use made-up sound, including boards simulated as masses and springs, w
 **Known limits**
 - A bounce within about 4 ms of the first hit can merge with it, and the two are then measured as one tap. On a very long board, a faint bounce is occasionally missed later than that too.
 - A tap that mostly bends the board is usually unclear, but is sometimes misread, mostly too low. So strike the end squarely.
-- If the supports muffle a board's first, third and fifth harmonics until they're lost in the noise or die like a thud, it sounds like a board four times as stiff, and can be sorted as one. That takes a board of under 3,500 m/s, which is about 6 GPa at 480 kg/m³. Likewise, one with only every third harmonic can pass for nine times as stiff. So keep the supports soft, and away from the points a quarter of the way along, where they'd spare the second harmonic and damp the first.
+- If the supports muffle a board's first, third and fifth harmonics until they're lost in the noise or die within a cycle or two, it sounds like a board four times as stiff, and can be sorted as one. That takes a board of under 3,500 m/s, which is about 6 GPa at 480 kg/m³. Likewise, one with only every third harmonic can pass for nine times as stiff. So keep the supports soft, and away from the points a quarter of the way along, where they'd spare the second harmonic and damp the first.
 - Bending or an echo can pass for one of those harmonics, and make a good tap unclear. In made-up sound that cost about 1% of taps with bending, and about 4% of those with an early echo.
 - Clipping that's followed by a high-pass filter shows only if enough samples were cut. Over varied made-up rings with faint noise, it was caught in 97% of taps that peaked at twice the ceiling or more, 88% at 1.5 times, 65% at 1.25 times and 25% at 1.1 times. Loud hiss that's added after the clipping hides more, and nothing looks for clipping that was then resampled or compressed. So leave the recorder some headroom. About one clean tap in 5,000 was wrongly counted as clipped.

@@ -134,10 +134,15 @@ pub fn fundamental(tones: [Tone], length: F64) -> F64? {
   frequency = best.fundamental()
   has_rival = candidates.any(other => other.casts_doubt_on(best))
 
+  // A thud under the pitch may be the true vibration, muffled. Those above it are mostly an echo's.
+  thuds =
+    tones.filter(tone => tone.damping_ratio() > max_damping_ratio and tone.frequency < frequency)
+  suspects = ringing + thuds
+  if best.may_be_overtones(2, suspects) { return none }
+
   // Bending falls in tune with the many thirds too easily, so they count only where sound wood
   // could ring that low.
-  if best.may_be_overtones(2, ringing) { return none }
-  if frequency / 3.0 >= lowest * (1.0 - tuning_tolerance) and best.may_be_overtones(3, ringing) {
+  if frequency / 3.0 >= lowest * (1.0 - tuning_tolerance) and best.may_be_overtones(3, suspects) {
     return none
   }
 
