@@ -58,3 +58,13 @@ test "a sheet is refused if it's unclear which boards it lists" {
   expect details_of("A,2m\n") fails Unreadable { .. }
   expect details_of("\"A,2m,9cm,4cm,4kg,a.wav\nB,2m,9cm,4cm,4kg,b.wav") fails Unreadable { .. }
 }
+
+test "two ditto marks don't swallow the board between them" {
+  text = """
+    board,length,width,thickness,weight,recordings,species
+    A,2m,9cm,4cm,4kg,a.wav,fir
+    B,2m,9cm,4cm,4kg,b.wav,"
+    C,2m,9cm,4cm,4kg,c.wav,"
+    """
+  expect parse(text) fails Unreadable { message: "line 3: a quote mark runs on into another row" }
+}
