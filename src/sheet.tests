@@ -68,3 +68,18 @@ test "two ditto marks don't swallow the board between them" {
     """
   expect parse(text) fails Unreadable { message: "line 3: a quote mark runs on into another row" }
 }
+
+test "wherever two quote marks stray, the sheet is refused or has every board" {
+  rows = ["A", "B", "C"].map(label => "{label},2m,9cm,4cm,4kg,a,\n").join("")
+  for second in 0..=rows.size {
+    for first in 0..=second {
+      marked = [rows[..first], rows[first..second], rows[second..]].join("\"")
+      entries = parse("{header.trim()},note\n{marked}") catch _ { continue }
+      expect entries.size == 3
+    }
+  }
+}
+
+test "a note may still run over several lines" {
+  expect parse("{header.trim()},note\nA,2m,9cm,4cm,4kg,a,\"knotty, bowed,\nand wet\"").size == 1
+}
