@@ -26,4 +26,4 @@
 - A board is retested if its row has a bad cell, its length isn't its longest side, its density is outside 80 to 1,400 kg/m³, or any of its recordings can't be read or is outside the folder.
 - A label on several rows appears once, on the retest list. Labels that differ in case are different boards.
 - A recording that's listed twice, even as a copy under another name, sends each board that lists it to be retested.
-- Malformed CSV, a missing column or a row with no label stops the run, since a board could otherwise go missing. Empty rows and extra columns are ignored.
+- Malformed CSV, a missing column or a row with no label stops the run, since a board could otherwise go missing. So does a quoted cell with a line break and a whole row's commas, which is what two ditto marks make. Empty rows and extra columns are ignored.

@@ -54,6 +54,10 @@ fn read_rows(text: Str) -> List<Entry> {
   var rows = List<Entry>()
   while reader.next() {
     if reader.row.all(value => value.is_blank()) { continue }
+    if reader.row.any(value => may_hold_a_row(value, reader.row.size)) {
+      fail Unreadable { message: "line {reader.line}: a quote mark runs on into another row" }
+    }
+
     label = cell(reader, "board")
     if label.is_empty() {
       fail Unreadable { message: "line {reader.line}: the board has no label" }
@@ -65,6 +69,12 @@ fn read_rows(text: Str) -> List<Entry> {
   }
 
   rows
+}
+
+// Two stray quotes, such as ditto marks, make one cell of all that's between them. If they're on
+// different rows and the cells still add up, that includes at least a whole row's commas.
+fn may_hold_a_row(value: Str, width: Int) -> Bool {
+  value.has('\n') and value.count(",") >= width - 1
 }
 
 // Nobody could tell which of two boards with one label a result is for, so neither gets one.
