@@ -83,3 +83,8 @@ test "wherever two quote marks stray, the sheet is refused or has every board" {
 test "a note may still run over several lines" {
   expect parse("{header.trim()},note\nA,2m,9cm,4cm,4kg,a,\"knotty, bowed,\nand wet\"").size == 1
 }
+
+test "a line of spaces or a second note column doesn't stop the run" {
+  row = "A,2m,9cm,4cm,4kg,a.wav"
+  expect parse(each("{header}{row}\n  \n", "note,note,{header}wet,bowed,{row}")).size == 1
+}
