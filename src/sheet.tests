@@ -88,3 +88,24 @@ test "a line of spaces or a second note column doesn't stop the run" {
   row = "A,2m,9cm,4cm,4kg,a.wav"
   expect parse(each("{header}{row}\n  \n", "note,note,{header}wet,bowed,{row}")).size == 1
 }
+
+test "empty rows and extra columns change nothing, wherever they are" {
+  var rows = [header.trim(), "A,2m,9cm,4cm,4kg,a.wav"].map(line => line.split(',').list())
+  (name, column) = (each("", "note"), each(0..=6))
+  for extra in [name, "NOTE"] {
+    rows[0].insert(column, extra)
+    rows[1].insert(column, "1m")
+  }
+
+  var lines = rows.map(row => row.join(","))
+  lines.insert(each(0..=2), each("", " \t", ",,", ",,,,,,,", " ,,,,,,,,,"))
+  expect parse(lines.join("\n")) is [entry]
+    and entry.label == "A"
+    and entry.details == details_of("A,2m,9cm,4cm,4kg,a.wav")
+    and entry.recordings == ["a.wav"]
+}
+
+test "a column that's needed can't be given twice, and a row can't be too wide" {
+  expect parse("Weight,{header}3kg,A,2m,9cm,4cm,4kg,a.wav") fails Unreadable { .. }
+  expect details_of("A,2m,9cm,4cm,4kg,a.wav,B") fails Unreadable { .. }
+}
