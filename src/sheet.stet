@@ -16,6 +16,9 @@ pub fn Entry.length(self) -> F64? {
 // A mistake that leaves it unclear which boards the sheet lists.
 pub data Unreadable { message: Text }
 
+// One row's cells, by the names of their columns.
+type Cells = Map<Text, Text>
+
 data BadCell { message: Text }
 
 const columns: List<Text> = ["board", "length", "width", "thickness", "weight", "recordings"]
@@ -45,30 +48,61 @@ pub fn parse(text: Str) -> List<Entry> {
 }
 
 fn read_rows(text: Str) -> List<Entry> {
-  var reader = csv.named_reader(text, ',')
-  reader.rename_columns(name => name.trim().lower_ascii())
-  for column in columns {
-    if not reader.names.has(column) { fail Unreadable { message: "there's no {column} column" } }
-  }
-
+  var reader = csv.reader(text, ',')
+  names = read_header(edit reader)
   var rows = List<Entry>()
-  while reader.next() {
-    if reader.row.all(value => value.is_blank()) { continue }
-    if reader.row.any(value => may_hold_a_row(value, reader.row.size)) {
-      fail Unreadable { message: "line {reader.line}: a quote mark runs on into another row" }
+  while next_filled_row(edit reader) {
+    line = reader.line
+    if reader.row.size != names.size {
+      fail Unreadable {
+        message: "line {line}: the row doesn't have the header's {names.size} cells",
+      }
     }
 
-    label = cell(reader, "board")
+    if reader.row.any(value => may_hold_a_row(value, names.size)) {
+      fail Unreadable { message: "line {line}: a quote mark runs on into another row" }
+    }
+
+    var cells = Cells()
+    for i, name in names { cells[name] = unicode.trim(reader.row[i]) }
+    label = cells["board"]
     if label.is_empty() {
-      fail Unreadable { message: "line {reader.line}: the board has no label" }
+      fail Unreadable { message: "line {line}: the board has no label" }
     }
 
-    recordings = recording_names(cell(reader, "recordings"))
-    details = read_details(reader, recordings) catch e { Details.invalid(e.message) }
-    rows.push(Entry { label, line: reader.line, details, recordings })
+    recordings = recording_names(cells["recordings"])
+    details = read_details(cells, recordings) catch e { Details.invalid(e.message) }
+    rows.push(Entry { label, line, details, recordings })
   }
 
   rows
+}
+
+// Returns the names of the sheet's columns.
+fn read_header(edit reader: csv.Reader) -> List<Text> {
+  names: List<Text> = if next_filled_row(edit reader) {
+    reader.row.map(name => name.trim().lower_ascii())
+  } else {
+    []
+  }
+
+  for column in columns {
+    times = names.count(name => name == column)
+    if times == 0 { fail Unreadable { message: "there's no {column} column" } }
+    if times > 1 {
+      fail Unreadable { message: "there's more than one {column} column" }
+    }
+  }
+
+  names
+}
+
+fn next_filled_row(edit reader: csv.Reader) -> Bool {
+  while reader.next() {
+    if reader.row.any(value => not value.is_blank()) { return true }
+  }
+
+  false
 }
 
 // Two stray quotes, such as ditto marks, make one cell of all that's between them. If they're on
@@ -101,10 +135,6 @@ fn merge_repeats(rows: [Entry]) -> List<Entry> {
   by_label.values()
 }
 
-fn cell(reader: csv.Reader, column: Str) -> Text {
-  unicode.trim(reader.get(column) else panic("the header has been checked"))
-}
-
 fn recording_names(text: Str) -> List<Text> {
   var names = List<Text>()
   for name in text.split(';') {
@@ -114,12 +144,12 @@ fn recording_names(text: Str) -> List<Text> {
   names
 }
 
-fn read_details(reader: csv.Reader, recordings: [Text]) -> Details {
+fn read_details(cells: Cells, recordings: [Text]) -> Details {
   board = Board {
-    length: read_quantity(reader, "length", lengths),
-    width: read_quantity(reader, "width", lengths),
-    thickness: read_quantity(reader, "thickness", lengths),
-    weight: read_quantity(reader, "weight", weights),
+    length: read_quantity(cells, "length", lengths),
+    width: read_quantity(cells, "width", lengths),
+    thickness: read_quantity(cells, "thickness", lengths),
+    weight: read_quantity(cells, "weight", weights),
   }
 
   if board.length <= max(board.width, board.thickness) {
@@ -147,8 +177,8 @@ const weights: List<Unit> = [
   Unit { name: "lb", size: 0.45359237 },
 ]
 
-fn read_quantity(reader: csv.Reader, column: Str, units: [Unit]) -> F64 {
-  text = cell(reader, column)
+fn read_quantity(cells: Cells, column: Str, units: [Unit]) -> F64 {
+  text = cells[column]
   parse_quantity(text.lower_ascii(), units) else {
     names = units.map(unit => unit.name).join(", ")
     fail BadCell { message: "the {column} \"{text}\" needs a number above 0 and a unit ({names})" }
