@@ -1,6 +1,6 @@
 // These tests run the real main on a simulated machine.
 import server/scenarios { CommandResult, run_command, write_file }
-import ./synthetic { Wave, harmonics, recording, recording_of, through_recorder, wav_of }
+import ./synthetic { Wave, chunk, harmonics, recording, recording_of, through_recorder, wav_of }
 
 fn with_tool(scene: fn()) { scenarios.run(main, autostart: false, scene) }
 
@@ -134,6 +134,18 @@ test "nor one that another board lists beside a missing file" with scenarios {
   with_tool(() => {
     write_sheet([("A", "a.wav"), ("B", "gone.wav;a.wav")])
     write_taps("a.wav", 1_000.0, three_taps)
+    expect report_lines()[2] == "A 3 0 0 0 a.wav: the same recording is listed more than once"
+  })
+}
+
+test "one tap doesn't agree with copies of itself that are tagged differently" with scenarios {
+  file = wav_of(recording(1_000.0, [(0.1, 1.0)]))
+  with_tool(() => {
+    write_sheet([("A", "a.wav;b.wav;c.wav")])
+    for name in ["a.wav", "b.wav", "c.wav"] {
+      write_file("yard/{name}", chunk("RIFF", concat([file[8..], chunk("id3 ", name)])))
+    }
+
     expect report_lines()[2] == "A 3 0 0 0 a.wav: the same recording is listed more than once"
   })
 }
