@@ -1,6 +1,10 @@
 // These tests run the real main on a simulated machine.
 import server/scenarios { CommandResult, run_command, write_file }
-import ./synthetic { Wave, chunk, harmonics, recording, recording_of, through_recorder, wav_of }
+import ./synthetic {
+  Wave, chunk, format_fields, harmonics, recording, recording_of, through_recorder, wav_file,
+  wav_of,
+}
+import ./wav
 
 fn with_tool(scene: fn()) { scenarios.run(main, autostart: false, scene) }
 
@@ -147,6 +151,26 @@ test "one tap doesn't agree with copies of itself that are tagged differently" w
     }
 
     expect report_lines()[2] == "A 3 0 0 0 a.wav: the same recording is listed more than once"
+  })
+}
+
+test "the same samples are the same recording, however they're stored" with scenarios {
+  original = wav_of(recording(1_000.0, three_taps, rate: 8_000))
+  (tag, bits) = each((1, 16), (1, 24), (1, 32), (3, 32))
+  gains: List<F64> = each([1.0], [1.0, 1.0], [0.0, 1.0])
+  frames = wav.decode(original).samples.flat_map(sample => gains.flat_map(gain => {
+    level = gain * sample
+    whole = (level * 2.0.powi(31)).to_int() else panic("a sample is finite")
+    word = if tag == 3 { F32(level).bits() } else { u32.wrap(whole) }
+    copy word.le_bytes()[4 - bits / 8..]
+  }))
+
+  format = format_fields(u16(tag), u16(bits), channels: u16(gains.size))
+  with_tool(() => {
+    write_sheet([("A", "a.wav"), ("B", "b.wav")])
+    write_file("yard/a.wav", original)
+    write_file("yard/b.wav", wav_file(format, frames))
+    expect report_lines().count(line => line.ends_with("is listed more than once")) == 2
   })
 }
 
