@@ -25,5 +25,5 @@
 - Only the loudest channel of a recording is used.
 - A board is retested if its row has a bad cell, its length isn't its longest side, its density is outside 80 to 1,400 kg/m³, or any of its recordings can't be read or is outside the folder.
 - A label on several rows appears once, on the retest list. Labels that differ in case are different boards.
-- A recording that's listed twice, even as a copy under another name, sends each board that lists it to be retested.
+- A recording that's listed twice, even as a copy with another name, tags or encoding, sends each board that lists it to be retested. A copy whose samples differ, because it was trimmed or turned down, passes for a new recording.
 - Malformed CSV, a missing column or a row with no label stops the run, since a board could otherwise go missing. So does a quoted cell with a line break and a whole row's commas, which is what two ditto marks make. Empty rows and extra columns are ignored.

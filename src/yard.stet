@@ -9,7 +9,8 @@ import ./sheet { Entry }
 import ./verdict { Tally, Verdict }
 import ./wav
 
-// A hash of a recording's file, which is the same for a copy under another name.
+// A hash of a recording's samples, which is the same for a copy with another name, tags or
+// encoding.
 type Digest = [u8; 32]
 
 data Recording { name: Text, digest: Digest, readings: List<Reading> }
@@ -166,7 +167,7 @@ fn listen(folder: Path, name: Str, length: F64?) -> Recording {
     any io.read(from, _) returned contents {
       folder.inside(name.trim_prefix("./")) is some(named)
         and from == named
-        and result.digest == sha256.sha256(contents)
+        and result.digest == digest_of(wav.decode(contents).samples)
         and if length is some(meters) {
           identical(result.readings, ring.readings(wav.decode(contents), meters))
         }
@@ -178,5 +179,17 @@ fn listen(folder: Path, name: Str, length: F64?) -> Recording {
   file = io.read(path) catch e { fail BadRecording { message: e.unquoted() } }
   sound = wav.decode(file) catch e { fail BadRecording { message: "{name}: {e.message}" } }
   readings: List<Reading> = if length is some(meters) { ring.readings(sound, meters) } else { [] }
-  Recording { name, digest: sha256.sha256(file), readings }
+  Recording { name, digest: digest_of(sound.samples), readings }
+}
+
+// An F32 holds any sample of up to 24 bits exactly.
+fn digest_of(samples: [F64]) -> Digest {
+  var hash = sha256.Sha256.new(), bytes = List<u8>()
+  for block in samples.chunks(4_096) {
+    bytes.clear()
+    for sample in block { bytes.put_le32(F32(sample).bits()) }
+    hash.add(bytes)
+  }
+
+  hash.digest()
 }
