@@ -1,4 +1,5 @@
-import ./synthetic { format_fields, wav_file }
+import math { tau }
+import ./synthetic { format_fields, recording, wav_file }
 
 test "reads each encoding" {
   expected = Sound { rate: 8_000, samples: [0.5, -1.0] }
@@ -17,6 +18,24 @@ test "takes the loudest channel" {
   stereo = format_fields(1, 16, channels: 2)
   expect decode(wav_file(stereo, [0, 0x10, 0, 0xc0])).samples == [-0.5]
   expect decode(wav_file(stereo, [0, 0x40, 0, 0x10])).samples == [0.5]
+}
+
+fn float_file(channels: [List<F64>]) -> List<u8> {
+  var frames = List<u8>()
+  for at in 0..channels[0].size {
+    for channel in channels { frames.put_le32(F32(channel[at]).bits()) }
+  }
+
+  wav_file(format_fields(3, 32, channels: u16(channels.size)), frames)
+}
+
+fn hum(size: Size, level: F64) -> List<F64> {
+  List.filled_by(size, at => level * (tau * 60.0 * F64(at) / 8_000.0).sin())
+}
+
+test "the hum of an unplugged channel isn't louder than the taps" {
+  taps = recording(1_000.0, [(1.0, 0.3), (2.0, 0.3), (3.0, 0.3)], rate: 8_000).samples
+  expect decode(float_file([taps, hum(taps.size, 0.02)])) == decode(float_file([taps]))
 }
 
 test "refuses what it can't read" {
