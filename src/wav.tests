@@ -1,5 +1,5 @@
 import math { tau }
-import ./synthetic { format_fields, recording, wav_file }
+import ./synthetic { format_fields, noise, recording, wav_file }
 
 test "reads each encoding" {
   expected = Sound { rate: 8_000, samples: [0.5, -1.0] }
@@ -36,6 +36,13 @@ fn hum(size: Size, level: F64) -> List<F64> {
 test "the hum of an unplugged channel isn't louder than the taps" {
   taps = recording(1_000.0, [(1.0, 0.3), (2.0, 0.3), (3.0, 0.3)], rate: 8_000).samples
   expect decode(float_file([taps, hum(taps.size, 0.02)])) == decode(float_file([taps]))
+}
+
+test "no faint, steady sound outweighs a tap, however long the recorder runs" {
+  tap = recording(1_000.0, [(each(0.01, 1.005, 20.0), 0.3)], rate: 8_000).samples
+  steady = each(hum(tap.size, 0.02), noise(tap.size, 0.015), List.filled(tap.size, 0.02))
+  chosen = decode(float_file(each([tap, steady], [steady, tap])))
+  expect chosen.samples.max() == decode(float_file([tap])).samples.max()
 }
 
 test "refuses what it can't read" {
