@@ -22,7 +22,7 @@
 - A sound under -60 dB of full scale, or under four times the background, isn't a tap.
 - The lengthwise vibration needs two of its first three harmonics, in tune within 3%, with at least half the energy of the tones in its range, and a speed of sound from 2,000 to 7,000 m/s. Steady tones are ignored. If two readings of the tones compete, the tap is unclear.
 - A tap is also unclear if a ringing tone lies at 1/2, 3/2 or 5/2 of the pitch that was found. So is one with a tone at 1/3, 2/3, 4/3, 5/3, 7/3 or 8/3 of it, if sound wood could ring at a third of that pitch. Under the pitch, a thud counts too. Such a tone is ignored only if it both has under 0.1% of the ring's energy and has a damping ratio over 0.025, as an echo's does.
-- Only the loudest channel of a recording is used.
+- Only one channel of a recording is used, the one with the loudest 20 ms.
 - A board is retested if its row has a bad cell, its length isn't its longest side, its density is outside 80 to 1,400 kg/m³, or any of its recordings can't be read or is outside the folder.
 - A label on several rows appears once, on the retest list. Labels that differ in case are different boards.
 - A recording that's listed twice, even as a copy with another name, tags or encoding, sends each board that lists it to be retested. A copy whose samples differ, because it was trimmed or turned down, passes for a new recording.

@@ -39,10 +39,19 @@ pub fn decode(file: [u8]) -> Sound {
   var samples = read_channel(frames, format, 0)
   for channel in 1..format.channels {
     other = read_channel(frames, format, channel)
-    if math.dot(other, other) > math.dot(samples, samples) { samples = other }
+    if loudness(other, format.rate) > loudness(samples, format.rate) { samples = other }
   }
 
   Sound { rate: format.rate, samples }
+}
+
+// A ring is loud for about a fiftieth of a second.
+const moments_per_second = 50
+
+// The energy of the loudest moment. Over a whole recording, a faint hum would outweigh the taps.
+fn loudness(samples: [F64], rate: Int) -> F64 {
+  moments = samples.chunks(rate.ceil_div(moments_per_second))
+  moments.map(moment => math.dot(moment, moment)).max() else 0.0
 }
 
 fn find_chunk(file: [u8], wanted: Str) -> [u8] {
