@@ -122,6 +122,13 @@ test "a second hit from 5 to 150 ms is caught, however long the board rings" (se
   expect readings(recording_of(waves, [(0.01, 1.0), second], rate, seed), length) == [:double_hit]
 }
 
+test "a light hit just before a firm one is a double hit" {
+  (frequency, light) =
+    each((667.0, (0.0416, 0.39)), (578.0, (0.0398, 0.37)), (687.0, (0.0238, 0.3)))
+  waves = harmonics(frequency, [0.3, 0.15, 0.07], 0.005)
+  expect readings(recording_of(waves, [light, (0.0506, 1.0)]), 4.0) == [:double_hit]
+}
+
 test "a hit that the ring hides is a double hit for 150 ms, and no longer" {
   waves = harmonics(500.0, [0.3, 0.15, 0.07], 0.002)
   expect readings(recording_of(waves, [(0.1, 1.0), (0.25, 0.3)]), 4.0) == [:double_hit]
