@@ -129,6 +129,19 @@ test "a light hit just before a firm one is a double hit" {
   expect readings(recording_of(waves, [light, (0.0506, 1.0)]), 4.0) == [:double_hit]
 }
 
+test "so is a light hit from 6 to 145 ms before, on any board" (seed: u32) {
+  var rng = random.new(seed)
+  length = 0.6 * 10.0.pow(rng.float())
+  frequency = (2_500.0 + 4_000.0 * rng.float()) / (2.0 * length)
+  waves = harmonics(frequency, [0.3, 0.15, 0.07], 0.002 * 10.0.pow(rng.float()))
+  rate = [44_100, 48_000, 96_000][rng.below(3)]
+  time = 0.25 - 0.006 * 24.0.pow(rng.float())
+  for strength in [0.3, 0.3 + 0.6 * rng.float()] {
+    sound = recording_of(waves, [(time, strength), (0.25, 1.0)], rate, seed)
+    expect readings(sound, length) == [:double_hit]
+  }
+}
+
 test "a hit that the ring hides is a double hit for 150 ms, and no longer" {
   waves = harmonics(500.0, [0.3, 0.15, 0.07], 0.002)
   expect readings(recording_of(waves, [(0.1, 1.0), (0.25, 0.3)]), 4.0) == [:double_hit]
