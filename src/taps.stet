@@ -87,8 +87,11 @@ fn find_hits(levels: [F64]) -> List<Int> {
     // The block just before is left out, since the hit may have begun at its end.
     before = peak(levels, at - 1 - memory_blocks, at - 1)
     if level < hit_rise * before { continue }
+
+    // A ring takes a cycle to build up, so a hit is as strong as the peak of its attack.
+    strength = peak(levels, at, at + attack_blocks)
     nearby = peak(levels, at - double_hit_blocks, at + double_hit_blocks + 1)
-    if level >= faintest_hit * nearby { hits.push(at) }
+    if level >= faintest_hit * strength and strength >= faintest_hit * nearby { hits.push(at) }
   }
 
   hits
