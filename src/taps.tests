@@ -72,6 +72,19 @@ test "an offset and a hum don't hide a tap" {
   expect kinds(sound) == "ring"
 }
 
+// Adds the sawtooth that a dimmer or a ground loop leaves on a recording.
+fn add_buzz(edit sound: Sound, frequency: F64, level: F64) {
+  for at in 0..sound.samples.size {
+    sound.samples[at] += level * (frequency * F64(at) / F64(sound.rate) % 1.0 - 0.5)
+  }
+}
+
+test "a faint buzz between the taps isn't a double hit" {
+  var sound = recording(1_000.0, [(0.5, 1.0), (1.5, 1.0)])
+  add_buzz(edit sound, 60.0, 0.02)
+  expect kinds(sound) == "ring ring"
+}
+
 test "a board's slow bending isn't another tap" {
   var sound = recording(1_000.0, [(0.1, 0.5), (1.5, 0.5)])
   bending = [Wave { frequency: 9.0, amplitude: 0.2 }, Wave { frequency: 25.0, amplitude: 0.1 }]
