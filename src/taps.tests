@@ -85,6 +85,12 @@ test "a faint buzz between the taps isn't a double hit" {
   expect kinds(sound) == "ring ring"
 }
 
+test "no steady buzz under a tenth of the taps changes what's counted" {
+  var sound = recording(1_000.0, [(0.3, 1.0), (0.8, 1.0), (0.86, 0.5), (1.4, 3.0)])
+  add_buzz(edit sound, each(50.0, 59.9, 60.0, 83.0, 100.0, 120.0), each(0.003, 0.01, 0.03, 0.08))
+  expect kinds(sound) == "ring double clipped"
+}
+
 test "a board's slow bending isn't another tap" {
   var sound = recording(1_000.0, [(0.1, 0.5), (1.5, 0.5)])
   bending = [Wave { frequency: 9.0, amplitude: 0.2 }, Wave { frequency: 25.0, amplitude: 0.1 }]
