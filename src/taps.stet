@@ -16,6 +16,7 @@ const attack_blocks = 6
 const memory_blocks = 10
 const double_hit_blocks = double_hit_millis
 const ring_blocks = 250
+const buzz_blocks = 20  // This holds a whole cycle of the mains, at 50 or 60 Hz.
 
 // A hit is this many times as loud as the moment before it.
 pub const hit_rise = 2.0
@@ -75,11 +76,21 @@ pub fn peak(values: [F64], from: Int, to: Int) -> F64 {
   highest
 }
 
+// Returns the level that a hit has to reach, or none if the recording is empty.
+fn hit_threshold(levels: [F64]) -> F64? {
+  background = try quiet_level(levels)
+
+  // A buzz is quiet between its spikes, so the background alone would let each pass for a hit.
+  spikes = try quiet_level(levels.chunks(buzz_blocks).map(cycle => peak(cycle, 0, cycle.size)))
+  max(min_swing, max(rise_over_background * background, hit_rise * spikes))
+}
+
+// Rings may fill most of a short recording, so this is the top of its quietest tenth.
+fn quiet_level(levels: [F64]) -> F64? { levels.sorted().get(levels.size / 10) }
+
 // Returns the blocks in which the sound jumps.
 fn find_hits(levels: [F64]) -> List<Int> {
-  // Rings may fill most of a short recording, so the background is its quietest tenth.
-  background = levels.sorted().get(levels.size / 10) else return []
-  threshold = max(min_swing, rise_over_background * background)
+  threshold = hit_threshold(levels) else return []
   var hits = List<Int>()
   for at, level in levels {
     if level < threshold or (hits.last() is some(last) and at - last < attack_blocks) { continue }
