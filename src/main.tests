@@ -75,6 +75,16 @@ test "nor is one whose odd harmonics are loud, but die like a thud" with scenari
   })
 }
 
+test "bending just above the pitch doesn't lift a board into a better bin" with scenarios {
+  bending: List<Wave> = [Wave { frequency: 1_100.0, amplitude: 0.25, damping_ratio: 0.008 }]
+  sound = recording_of(bending + harmonics(1_070.0, [0.2, 0.15, 0.08], 0.008), three_taps)
+  with_tool(() => {
+    write_sheet([("A", "a.wav")])
+    write_file("yard/a.wav", wav_of(sound))
+    expect report_lines()[2].starts_with("A stiff 13.74")
+  })
+}
+
 test "taps that were clipped and then filtered are counted, and sort no board" with scenarios {
   sound = recording(1_000.0, [(0.1, 2.0), (0.3, 0.8), (0.5, 2.5), (0.7, 0.9)], 44_100)
   with_tool(() => {
