@@ -99,6 +99,15 @@ test "nor does a mix in which any of them are faint or missing" {
   }
 }
 
+test "no one stray tone lifts the pitch 1.5% past what two harmonics agree on" {
+  harmonics_heard: List<F64> = each([1.0, 2.0, 3.0], [1.0, 2.0], [1.0, 3.0], [2.0, 3.0])
+  ring = harmonics_heard.map(harmonic => tone(1_000.0 * harmonic, 1.0 / harmonic))
+  energy = each(0.001, 0.4, 0.6, 1.1, 10.0)
+  for stray in 300..3_500 by 3 {
+    if pitch(ring + [tone(F64(stray), energy)]) is some(found) { expect found <= 1_015.0 }
+  }
+}
+
 test "a bright ring's higher overtones leave no doubt" {
   expect pitch(List.filled_by(6, i => tone(600.0 * F64(i + 1), 1.0 - 0.1 * F64(i)))) == 600.0
 }
