@@ -14,6 +14,9 @@ const harmonics = 3
 // Knots and the board's width move an overtone off its whole multiple by up to this fraction.
 const tuning_tolerance = 0.03
 
+// A pitch that's high by more than this uses up the 3% that's allowed for in the stiffness.
+const close_tuning = 0.015
+
 // A tone that's damped less than this is a motor or a hum, and one that's damped more is a thud.
 const min_damping_ratio = 0.001
 const max_damping_ratio = 0.08
@@ -31,6 +34,8 @@ pub fn highest_overtone(length: F64) -> F64 { F64(harmonics) * fastest_sound / (
 
 // A tone, taken to be this multiple of the fundamental.
 data Partial { harmonic: Int, tone: Tone }
+
+fn Partial.pitch(self) -> F64 { @tone.frequency / F64(@harmonic) }
 
 // One reading of the tones, as a fundamental and its overtones, lowest first. One of them may be
 // missing, even the fundamental, which a small microphone can lose.
@@ -55,8 +60,22 @@ fn is_in_tune(frequency: F64, pitch: F64) -> Bool {
   (frequency - pitch).abs() <= tuning_tolerance * pitch
 }
 
-fn Series.fundamental(self) -> F64 { @partials[0].tone.frequency / F64(@partials[0].harmonic) }
+fn Series.fundamental(self) -> F64 { @partials[0].pitch() }
 fn Series.energy(self) -> F64 { @partials.sum(partial => partial.tone.energy) }
+
+// The lowest partial gives the pitch, since knots and width move it least. But bending can take its
+// place. So if no overtone bears it out, and two tones point lower, the highest of those is used.
+fn Series.pitch(self, tones: [Tone]) -> F64 {
+  least = @fundamental() / (1.0 + close_tuning)
+  overtones = @partials[1..].map(partial => partial.pitch())
+  if overtones.any(pitch => pitch >= least) { return @fundamental() }
+
+  first = @partials[0]
+  beside = tones.filter(tone => is_in_tune(tone.frequency, first.tone.frequency))
+  others = overtones + beside.map(tone => Partial { ..first, tone }.pitch())
+  lower = others.filter(pitch => pitch < least).sorted()
+  if lower.size >= 2 { lower[lower.size - 1] } else { @fundamental() }
+}
 
 // The evidence for a series lies in its pairs of tones. Multiplying their energies keeps a loud
 // tone from winning with the help of a faint one that happens to be in tune.
@@ -84,10 +103,10 @@ fn Series.casts_doubt_on(self, best: Series) -> Bool {
   @lies_beneath(best) or @support() * winning_margin > best.support()
 }
 
-// Whether the series could be every second or third harmonic, as `multiple` says, of a lower
-// vibration. The supports can muffle all the harmonics in between, so one faint one is enough.
-fn Series.may_be_overtones(self, multiple: Int, tones: [Tone]) -> Bool {
-  lower = @fundamental() / F64(multiple)
+// Whether the series, at this pitch, could be every second or third harmonic of a lower vibration,
+// as `multiple` says. The supports can muffle all those in between, so one faint one is enough.
+fn Series.may_be_overtones(self, pitch: F64, multiple: Int, tones: [Tone]) -> Bool {
+  lower = pitch / F64(multiple)
   heard = tones.filter(tone => {
     tone.energy >= echo_share * @energy() or tone.damping_ratio() <= echo_damping_ratio
   })
@@ -131,19 +150,20 @@ pub fn fundamental(tones: [Tone], length: F64) -> F64? {
   // would win, and pass for a stiff board's ring.
   candidates = every_series(ringing, anchors: in_band)
   best = try candidates.max_by(series => series.support())
-  frequency = best.fundamental()
+  frequency = best.pitch(ringing)
   has_rival = candidates.any(other => other.casts_doubt_on(best))
 
   // A thud under the pitch may be the true vibration, muffled. Those above it are mostly an echo's.
   thuds =
     tones.filter(tone => tone.damping_ratio() > max_damping_ratio and tone.frequency < frequency)
   suspects = ringing + thuds
-  if best.may_be_overtones(2, suspects) { return none }
+  for pitch in [frequency, best.fundamental()] {
+    if best.may_be_overtones(pitch, 2, suspects) { return none }
 
-  // Bending falls in tune with the many thirds too easily, so they count only where sound wood
-  // could ring that low.
-  if frequency / 3.0 >= lowest * (1.0 - tuning_tolerance) and best.may_be_overtones(3, suspects) {
-    return none
+    // Bending falls in tune with the many thirds too easily, so they count only where sound wood
+    // could ring that low.
+    could_be_third = pitch / 3.0 >= lowest * (1.0 - tuning_tolerance)
+    if could_be_third and best.may_be_overtones(pitch, 3, suspects) { return none }
   }
 
   // A tap on the end puts most of its sound into the lengthwise vibration.

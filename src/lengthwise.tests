@@ -108,6 +108,12 @@ test "no one stray tone lifts the pitch 1.5% past what two harmonics agree on" {
   }
 }
 
+test "an odd harmonic under either of two pitches leaves a doubt" {
+  ring: List<Tone> = [tone(1_300.0, 1.0), tone(2_540.0, 0.5), tone(3_810.0, 0.2)]
+  expect pitch(ring) == 1_270.0
+  expect pitch(ring + [tone(each(620.0, 665.0), 0.001)]) is none
+}
+
 test "a bright ring's higher overtones leave no doubt" {
   expect pitch(List.filled_by(6, i => tone(600.0 * F64(i + 1), 1.0 - 0.1 * F64(i)))) == 600.0
 }
