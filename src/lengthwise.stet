@@ -119,6 +119,30 @@ fn Series.may_be_overtones(self, pitch: F64, multiple: Int, tones: [Tone]) -> Bo
   false
 }
 
+// Whether the true vibration could be at half or a third of `pitch`. Sound wood rings no lower than
+// `lowest`.
+fn Series.may_hide_lower(self, pitch: F64, tones: [Tone], lowest: F64) -> Bool {
+  claim if not result {
+    every tone in tones {
+      if 0.001 <= tone.damping_ratio() <= 0.025 {
+        every odd in 1..6 by 2 { not is_in_tune(tone.frequency, pitch / 2.0 * F64(odd)) }
+      }
+    }
+  }
+
+  // A thud under the pitch may be the true vibration, muffled. Those above it are mostly an echo's.
+  suspects = tones.filter(tone => {
+    min_damping_ratio <= tone.damping_ratio()
+      and (tone.damping_ratio() <= max_damping_ratio or tone.frequency < pitch)
+  })
+
+  if @may_be_overtones(pitch, 2, suspects) { return true }
+
+  // Bending falls in tune with the many thirds too easily, so they count only where sound wood
+  // could ring that low.
+  pitch / 3.0 >= lowest * (1.0 - tuning_tolerance) and @may_be_overtones(pitch, 3, suspects)
+}
+
 fn every_series(tones: [Tone], anchors: [Tone]) -> List<Series> {
   var found = List<Series>()
   for anchor in anchors {
@@ -153,18 +177,8 @@ pub fn fundamental(tones: [Tone], length: F64) -> F64? {
   frequency = best.pitch(ringing)
   has_rival = candidates.any(other => other.casts_doubt_on(best))
 
-  // A thud under the pitch may be the true vibration, muffled. Those above it are mostly an echo's.
-  thuds =
-    tones.filter(tone => tone.damping_ratio() > max_damping_ratio and tone.frequency < frequency)
-  suspects = ringing + thuds
-  for pitch in [frequency, best.fundamental()] {
-    if best.may_be_overtones(pitch, 2, suspects) { return none }
-
-    // Bending falls in tune with the many thirds too easily, so they count only where sound wood
-    // could ring that low.
-    could_be_third = pitch / 3.0 >= lowest * (1.0 - tuning_tolerance)
-    if could_be_third and best.may_be_overtones(pitch, 3, suspects) { return none }
-  }
+  if best.may_hide_lower(frequency, tones, lowest) { return none }
+  if best.may_hide_lower(best.fundamental(), tones, lowest) { return none }
 
   // A tap on the end puts most of its sound into the lengthwise vibration.
   is_dominant = 2.0 * best.energy() >= in_band.sum(tone => tone.energy)
