@@ -75,6 +75,17 @@ test "nor is one whose odd harmonics are loud, but die like a thud" with scenari
   })
 }
 
+test "nor one that rang at its true pitch before the supports shifted" with scenarios {
+  free = recording_of(harmonics(650.0, [0.3, 0.3, 0.1, 0.05], 0.01), three_taps[..2])
+  muffled = recording_of(harmonics(650.0, [0.0, 0.3, 0.0, 0.15], 0.01), three_taps)
+  with_tool(() => {
+    write_sheet([("A", "free.wav;muffled.wav")])
+    write_file("yard/free.wav", wav_of(free))
+    write_file("yard/muffled.wav", wav_of(muffled))
+    expect report_lines()[2].starts_with("A 5 0 0 0 a tap rang at half or a third of the pitch")
+  })
+}
+
 test "bending just above the pitch doesn't lift a board into a better bin" with scenarios {
   bending: List<Wave> = [Wave { frequency: 1_100.0, amplitude: 0.25, damping_ratio: 0.008 }]
   sound = recording_of(bending + harmonics(1_070.0, [0.2, 0.15, 0.08], 0.008), three_taps)
