@@ -95,6 +95,14 @@ pub fn judge(board: Board, readings: [Reading], shop: [Bin]) -> Verdict {
   // A sorted board had three taps that weren't clipped or double hits.
   claim if result is :sorted(_) { readings.count(reading => reading is :hertz(_)) >= 3 }
 
+  // No board is sold at about four or nine times what one of its taps says, as an overtone gives.
+  claim if result is :sorted(placement) {
+    every tap in stiffnesses(board, readings) {
+      not (38 * tap <= 10 * placement.estimate.lowest <= 42 * tap)
+        and not (85 * tap <= 10 * placement.estimate.lowest <= 95 * tap)
+    }
+  }
+
   if not board.has_density_of_wood() { return :retest(:odd_density(board.density())) }
   match agreement.consensus(stiffnesses(board, readings)) {
     :agreed(estimate) => :sorted(Placement { bin: bin_for(shop, estimate), estimate, board })
