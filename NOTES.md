@@ -17,6 +17,7 @@
 
 ## Other rules
 - A tap agrees if it's one of any three that are all within 2% of their lowest. The median of an even number is the lower middle one.
+- A board is retested if a tap that agrees is within 6% of four or nine times as stiff as any other of its taps.
 - Hits within 150 ms of one another are one double hit, unless the weaker is under about a fifth of the stronger.
 - A tap is clipped if it reaches 99% of full scale or has a flat top of three samples, so normalizing a recording costs its loudest tap. A top also counts if it was flat before a high-pass filter. One that's also a double hit is counted as clipped.
 - A sound under -60 dB of full scale, under four times the background, or under twice the spikes of a steady buzz, isn't a tap.

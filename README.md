@@ -49,7 +49,7 @@ The proofs start from the rows that were read from the sheet, and from what each
 **Proved**
 - Each label on those rows gets exactly one row of the report, in the sorted table with its bin's name or on the retest list. A run that sorts a folder and exits with 0 prints that report.
 - A board is judged on the taps of the files that its own row names, with its own measurements, and by the bins of the command line or else the usual ones.
-- It's sorted exactly when three of its measured taps agree within 2%, the taps that agree span no more than 10%, its density is that of wood, its row is valid and has a label of its own, and its recordings were all read and are each listed once.
+- It's sorted exactly when three of its measured taps agree within 2%, the taps that agree span no more than 10%, none of them is within 6% of four or nine times as stiff as another tap, its density is that of wood, its row is valid and has a label of its own, and its recordings were all read and are each listed once.
 - Taps that were marked as clipped or as double hits have no say, and every tap that was found is counted once, as what it was marked.
 - A board's estimate holds the number of its taps that agree, and their lowest, median and highest. The uncertainty reaches 3% past those ends.
 - A board's bin never starts above what any three agreeing taps show, less 3%. It gets the best bin that meets that rule, so one that straddles two goes in the lower.

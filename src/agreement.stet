@@ -10,13 +10,16 @@ const agreement_percent = 2
 // Sets of agreeing taps that are further apart than this can't all be right.
 const conflict_percent = 10
 
+// An overtone may be 3% out of tune, which is this much in stiffness.
+const overtone_percent = 6
+
 // The error of the tape and the scale, which is the same for every tap and so isn't in the spread.
 const allowance_percent = 3
 
 // A summary of the taps that agree.
 pub data Estimate { taps: Size, lowest: Megapascals, median: Megapascals, highest: Megapascals }
 
-pub type Consensus = agreed(Estimate) | too_few | conflicting
+pub type Consensus = agreed(Estimate) | too_few | conflicting | overtones
 
 // The two ends of the uncertainty, in megapascals. Each is rounded outward.
 pub fn Estimate.at_least(self) -> Int {
@@ -54,6 +57,15 @@ pub spec fn conflict(readings: [Megapascals]) -> Bool {
   }
 }
 
+// Whether a reading that agrees is within 6% of four or nine times another reading.
+pub spec fn may_be_overtones(readings: [Megapascals]) -> Bool {
+  any high in readings {
+    agrees(readings, high) and any low in readings {
+      376 * low <= 100 * high <= 424 * low or 846 * low <= 100 * high <= 954 * low
+    }
+  }
+}
+
 // Whether the estimate holds the number of readings that agree, and their lowest, highest and
 // median. The median of an even number is the lower middle one.
 pub spec fn Estimate.summarizes(self, readings: [Megapascals]) -> Bool {
@@ -69,6 +81,12 @@ pub spec fn Estimate.summarizes(self, readings: [Megapascals]) -> Bool {
 
 fn is_just_above(reading: Megapascals, low: Megapascals) -> Bool {
   low <= reading and reading * 100 <= low * (100 + agreement_percent)
+}
+
+// Stiffness goes as the square of the pitch.
+fn is_harmonic(reading: Megapascals, harmonic: Int, low: Megapascals) -> Bool {
+  expected = harmonic * harmonic * low
+  (reading - expected).abs() * 100 <= expected * overtone_percent
 }
 
 // Returns each reading that belongs to a set of three or more that all agree with one another.
@@ -88,6 +106,8 @@ pub fn consensus(readings: [Megapascals]) -> Consensus {
   // They conflict exactly when the taps that agree span more than 10%.
   claim (result is :conflicting) == conflict(readings)
 
+  claim (result is :overtones) == (may_be_overtones(readings) and not conflict(readings))
+
   // An estimate starts from three taps that agree, and no three agree on anything lower.
   claim if result is :agreed(estimate) {
     three_agree_from(readings, estimate.lowest) and every low in readings {
@@ -103,6 +123,11 @@ pub fn consensus(readings: [Megapascals]) -> Consensus {
 
   (lowest, highest) = (kept[0], kept[kept.size - 1])
   if highest * 100 > lowest * (100 + conflict_percent) { return :conflicting }
+
+  // The supports can muffle the true vibration in most taps, so one that shows it is no stray.
+  if kept.any(high => readings.any(low => is_harmonic(high, 2, low) or is_harmonic(high, 3, low))) {
+    return :overtones
+  }
 
   middle = (kept.size - 1) / 2
   proof splits_at(kept, middle)

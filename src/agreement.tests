@@ -9,8 +9,13 @@ test "three taps agree within 2%, and no further" {
 }
 
 test "stray taps are left out" {
-  expect consensus([40_000, 10_000, 2_500, 10_010, 40_000, 10_020])
+  expect consensus([40_000, 10_000, 3_000, 10_010, 40_000, 10_020])
     == :agreed(Estimate { taps: 3, lowest: 10_000, median: 10_010, highest: 10_020 })
+}
+
+test "but not one that's a quarter or a ninth as stiff, within 6%" {
+  expect consensus([10_000, 10_000, 10_000, each(2_359, 2_500, 2_659, 1_049, 1_182)]) == :overtones
+  expect consensus([10_000, 10_000, 10_000, each(2_358, 2_660, 1_048, 1_183)]) is :agreed(_)
 }
 
 test "two sets of agreeing taps both count, unless they're far apart" {
@@ -46,6 +51,7 @@ test "matches a search of every trio" (steps: List<u8>) {
   match consensus(readings) {
     :too_few => expect trios.is_empty()
     :conflicting => expect (trios[trios.size - 1] - trios[0]) * 10 > trios[0]
+    :overtones => panic("these readings are all within 12%")
     :agreed(estimate) => {
       expect estimate.taps == trios.size and estimate.spread_percent() <= 10.0
       expect trios.first() == estimate.lowest and trios.last() == estimate.highest

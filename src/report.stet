@@ -119,6 +119,7 @@ fn explain(reason: Reason) -> Text {
     :unclear_taps => "no clear lengthwise ring; check the length, and tap the end"
     :taps_disagree => "no three taps agree"
     :taps_conflict => "sets of taps give different answers"
+    :overtones => "a tap rang at half or a third of the pitch; check the supports"
   }
 }
 

@@ -13,6 +13,7 @@ pub type Reason =
   | unclear_taps
   | taps_disagree
   | taps_conflict
+  | overtones
 
 pub type Verdict = sorted(Placement) | retest(Reason)
 
@@ -53,7 +54,9 @@ pub fn stiffnesses(board: Board, readings: [Reading]) -> List<Megapascals> {
 }
 
 spec fn are_enough_to_sort(taps: [Megapascals]) -> Bool {
-  taps.any(low => three_agree_from(taps, low)) and not agreement.conflict(taps)
+  taps.any(low => three_agree_from(taps, low))
+    and not agreement.conflict(taps)
+    and not agreement.may_be_overtones(taps)
 }
 
 // Whether this is the placement that the sorting rules give for a board's measured taps.
@@ -107,6 +110,7 @@ pub fn judge(board: Board, readings: [Reading], shop: [Bin]) -> Verdict {
   match agreement.consensus(stiffnesses(board, readings)) {
     :agreed(estimate) => :sorted(Placement { bin: bin_for(shop, estimate), estimate, board })
     :conflicting => :retest(:taps_conflict)
+    :overtones => :retest(:overtones)
     :too_few => :retest(why_too_few(Tally.of(readings)))
   }
 }
