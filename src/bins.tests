@@ -13,6 +13,13 @@ test "a board that straddles two bins goes in the lower" {
   expect bin_for(shop_bins, taps_between(14_433, 14_600)).name == "select"
 }
 
+test "the usual bins start at 14, 11 and 8 GPa" {
+  (enough, name, below) =
+    each((14_433, "select", "stiff"), (11_341, "stiff", "standard"), (8_248, "standard", "utility"))
+  expect bin_for(shop_bins, taps_between(enough, enough)).name == name
+  expect bin_for(shop_bins, taps_between(enough - 1, enough)).name == below
+}
+
 test "the order of the bins doesn't matter" (stiffness: Megapascals) {
   estimate = taps_between(stiffness, stiffness)
   expect bin_for(shop_bins.reversed(), estimate) == bin_for(shop_bins, estimate)

@@ -39,6 +39,15 @@ test "lists the stiffest first, and then the retests in order" {
     """
 }
 
+test "a long report prints each board once, and each bin's stiffest first" {
+  count = 120
+  outcomes = List.filled_by(count, i => outcome("#s{i}", List.filled(3, 700.0 + 4.0 * F64(i))))
+    + List.filled_by(count, i => outcome("#r{i}", []))
+  rows = render(outcomes).lines().filter(line => line.starts_with("#"))
+  expect rows.map(row => "{row.cut(' ').0}")
+    == List.filled_by(count, i => "#s{count - 1 - i}") + List.filled_by(count, i => "#r{i}")
+}
+
 test "a label can't add a line of its own" {
   expect render([outcome("A\nB", [])]).lines().size == render([outcome("A", [])]).lines().size
 }
