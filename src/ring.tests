@@ -74,6 +74,14 @@ test "a ring that's cut off is unclear" {
   expect readings(sound, 2.4) == [:unclear]
 }
 
+test "a ring that fills a tightly trimmed recording isn't taken for a buzz" {
+  (frequency, lead_in) = (each(450.0, 700.0, 1_300.0), each(0.012, 0.019, 0.025))
+  var sound =
+    recording_of(harmonics(frequency, [0.3, 0.15, 0.07], each(0.002, 0.01)), [(lead_in, 1.0)])
+  sound.samples.truncate(each(3_000, 4_400))
+  expect rings_at(sound, 2.5, frequency)
+}
+
 test "a ring that doesn't suit the length is unclear" {
   expect readings(recording(1_000.0, [(0.1, 1.0)]), each(1e-300, 0.24, 24.0, 1e300)) == [:unclear]
 }
