@@ -82,7 +82,10 @@ fn hit_threshold(levels: [F64]) -> F64? {
 
   // A buzz is quiet between its spikes, so the background alone would let each pass for a hit.
   spikes = try quiet_level(levels.chunks(buzz_blocks).map(cycle => peak(cycle, 0, cycle.size)))
-  max(min_swing, max(rise_over_background * background, hit_rise * spikes))
+
+  // In a tightly trimmed recording those are the ring itself, which mustn't hide its own hit.
+  over_buzz = min(hit_rise * spikes, faintest_hit * peak(levels, 0, levels.size))
+  max(min_swing, max(rise_over_background * background, over_buzz))
 }
 
 // Rings may fill most of a short recording, so this is the top of its quietest tenth.
