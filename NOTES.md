@@ -5,7 +5,10 @@
 - **How close must taps be to agree?** Within 2% in stiffness, which is 1% in frequency.
 - **How good are the tape and the scale?** Together they're taken to be good to 3% of the stiffness. So the uncertainty runs from 3% under the lowest agreeing tap to 3% over the highest.
 - **What if two sets of three taps agree on different answers?** Both count, so the lower one picks the bin. If the agreeing taps span more than 10%, the board is retested.
-- **Is a needless retest better than a limp board in a stiff bin?** A faint tone an octave under the ring could be bending, or the true vibration with its odd harmonics muffled. The board is retested. If that happens too often with real boards, rule 6 would have to give way.
+- **Is a needless retest better than a limp board in a stiff bin?** A faint tone an octave under the ring could be bending, or the true vibration with its odd harmonics muffled. The board is retested. That could be a large share of real boards (see README.md's known limits), and then rule 6 would have to give way.
+- **Will rotten boards be tested?** One of under 1,940 m/s can pass for nine times as stiff if its supports spare only every third harmonic. Looking for two of its other harmonics would narrow that, but in made-up sound it raised the taps that an echo makes unclear from 12% to 21%. So it isn't done.
+- **Are recordings edited before they're sorted?** They're taken to come straight from the recorder. Trimming or resampling can hide a clipped tap or a double hit, and a copy can then pass for a new recording. Refusing a tap with no quiet before it would catch some of that, but would also refuse a recorder that starts on the hit.
+- **Does the recorder store floats above full scale?** Such a tap is counted as clipped, though it may not be.
 
 ## Rules that must always hold
 1. Every board appears once, in a bin or on the retest list.

@@ -44,10 +44,10 @@ The exit code is 0 when the report is printed, even with boards to retest, 2 if 
 
 ## What's checked
 
-The proofs start from the rows that were read from the sheet, and from what each tap was read as: a frequency, clipped, a double hit or unclear. They end at the rows of the report, and cover the runs that finish.
+The proofs start from the rows that were read from the sheet, and from what each tap was read as: a frequency, clipped, a double hit or unclear. They end at the rows of the report, before those are laid out as text, and cover the runs that finish.
 
 **Proved**
-- Each label on those rows gets exactly one row of the report, in the sorted table with its bin's name or on the retest list. A run that sorts a folder and exits with 0 prints that report.
+- Each label on those rows gets exactly one row of the report, in the sorted table with its bin's name or on the retest list. A run that sorts a folder and exits with 0 has printed all the text that was laid out for the sheet's boards. That the text has every row is only tested.
 - A board is judged on the taps of the files that its own row names, with its own measurements, and by the bins of the command line or else the usual ones.
 - It's sorted exactly when three of its measured taps agree within 2%, the taps that agree span no more than 10%, none of them is within 6% of four or nine times as stiff as another tap, its density is that of wood, its row is valid and has a label of its own, and its recordings were all read and are each listed once.
 - Taps that were marked as clipped or as double hits have no say, and every tap that was found is counted once, as what it was marked.
@@ -60,7 +60,8 @@ One thing is also proved about the sound: a pitch is refused if the fit found a 
 **Only tested**
 - Finding the taps, marking the bad ones, Prony's fit, and the rest of telling the vibration from its overtones.
 - Reading the command line and the CSV and WAV files, checking a row's cells, and working out the density.
-- Noticing that a recording is listed again, where the other row has a repeated label or also names a file that can't be read.
+- That a run with a readable sheet goes on to print a report, and the floors of the usual bins.
+- That copies of a recording get the same hash, and noticing that one is listed again where the other row has a repeated label or also names a file that can't be read.
 - Putting the numbers in the report's cells and totals, and ordering and laying out its rows.
 
 **Checked at run time**
@@ -70,7 +71,10 @@ The tests use made-up sound, including boards simulated as masses and springs, w
 
 **Known limits**
 - A bounce within about 4 ms of the first hit can merge with it, and the two are then measured as one tap. On a very long board, a faint bounce is occasionally missed later than that too.
+- A first hit of up to about a third of the second is occasionally missed, about once in 1,000 at 0.3 of it.
+- A recording that starts partway through a ring gives a measured tap, even if the part that's missing was clipped or a double hit. Hiss that begins after digital silence counts as an unclear tap.
+- A clean tap with many loud tones can be counted as a double hit. In made-up sound that was up to 2% of them, and far more for wood under 2,000 m/s.
 - A tap that mostly bends the board is usually unclear, but is sometimes misread, mostly too low. So strike the end squarely.
-- If the supports muffle a board's first, third and fifth harmonics until they're lost in the noise or die within a cycle or two, it sounds like a board four times as stiff, and can be sorted as one. That takes a board of under 3,500 m/s, which is about 6 GPa at 480 kg/m³. Likewise, one with only every third harmonic can pass for nine times as stiff. So keep the supports soft, and away from the points a quarter of the way along, where they'd spare the second harmonic and damp the first.
-- Bending or an echo can pass for one of those harmonics, and make a good tap unclear. In made-up sound that cost about 1% of taps with bending, and about 4% of those with an early echo.
-- Clipping that's followed by a high-pass filter shows only if enough samples were cut. Over varied made-up rings with faint noise, it was caught in 97% of taps that peaked at twice the ceiling or more, 88% at 1.5 times, 65% at 1.25 times and 25% at 1.1 times. Loud hiss that's added after the clipping hides more, and nothing looks for clipping that was then resampled or compressed. So leave the recorder some headroom. About one clean tap in 5,000 was wrongly counted as clipped.
+- If the supports muffle a board's first, third and fifth harmonics until they're lost in the noise or die within a cycle or two, it sounds like a board four times as stiff, and can be sorted as one. That takes a board of under 3,500 m/s, which is about 6 GPa at 480 kg/m³. Likewise, one with only every third harmonic can pass for nine times as stiff. So can a rotten board, of under 1,940 m/s, whose first harmonic is faint and whose second is lost. So keep the supports soft, and away from the points a quarter of the way along, where they'd spare the second harmonic and damp the first.
+- Bending or an echo can pass for one of those harmonics, and make a good tap unclear. In made-up sound, an early echo at 12% of the tap cost about 12% of taps. Bending tones that ran on up among the overtones cost 15% when they were very faint, and over 40% when they were about a sixth as loud as the ring. A board bends at the same pitches each time, so a retest may not help.
+- Clipping that's followed by a high-pass filter shows only if enough samples were cut. Over varied made-up rings with faint noise, it was caught in 97% of taps that peaked at twice the ceiling or more, 88% at 1.5 times, 65% at 1.25 times and 25% at 1.1 times. Loud hiss that's added after the clipping hides more, and nothing looks for clipping that was then resampled or compressed. After resampling, about a third of taps at two to four times the ceiling were measured, though none with a pitch over 1.5% too high. So leave the recorder some headroom. About one clean tap in 5,000 was wrongly counted as clipped.
