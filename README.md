@@ -55,7 +55,7 @@ The proofs start from the rows that were read from the sheet, and from what each
 - A board's bin never starts above what any three agreeing taps show, less 3%. It gets the best bin that meets that rule, so one that straddles two goes in the lower.
 - For boards of 0.1 to 30 m, a tap's stiffness follows the formula above to the nearest megapascal, given the density.
 
-One thing is also proved about the sound: a pitch is refused if the fit found a tone within 3% of 1/2, 3/2 or 5/2 of it, however faint, with a damping ratio from 0.001 to 0.025. That the fit finds such a tone is only tested.
+One thing is also proved about the sound: a pitch is refused if the fit found a tone within 3% of 1/2, 3/2 or 5/2 of it, however faint, with a damping ratio from 0.001 to 0.025. One that's damped less is taken for a hum, and ignored. That the fit finds such a tone is only tested.
 
 **Only tested**
 - Finding the taps, marking the bad ones, Prony's fit, and the rest of telling the vibration from its overtones.

@@ -148,7 +148,9 @@ proof fn splits_at(rising: [Megapascals], at: Int) {
   claim rising.count(reading => reading < rising[at]) <= at
   claim rising.count(reading => reading > rising[at]) < rising.size - at
 
-  // Nothing lower comes after it, and nothing higher before it.
+  // Nothing lower comes after it.
   prove rising[at..].count(reading => reading < rising[at]) == 0
+
+  // Nothing higher comes before it.
   prove rising[..at + 1].count(reading => reading > rising[at]) == 0
 }
