@@ -52,6 +52,33 @@ test "sorts boards from their recordings" with scenarios {
   })
 }
 
+// Each tone is a frequency and an amplitude, and has the damping of wood.
+fn wood(tones: [(F64, F64)]) -> List<Wave> {
+  tones.map(((frequency, amplitude)) => Wave { frequency, amplitude, damping_ratio: 0.008 })
+}
+
+const plain_ring = wood([(1_000.0, 0.3), (2_000.0, 0.15), (3_000.0, 0.07)])
+const plain_row = "A stiff 12.15 11.78-12.52 0.0% 1000 486 3/3 0 0 0"
+
+const unclear_row = "A 3 0 0 3 no clear lengthwise ring; check the length and supports, "
+  + "and tap the end squarely with a hard hammer"
+
+const even_taps = [(0.1, 1.0), (0.5, 1.0), (0.9, 1.0)]
+
+// Checks the report's row for a board of 4.86 kg with this recording.
+fn expect_row(sound: wav.Sound, row: Str) {
+  with_tool(() => {
+    write_file("yard/boards.csv", "{header}A,2.5 m,100 mm,40 mm,4.86 kg,a.wav\n")
+    write_file("yard/a.wav", wav_of(sound))
+    expect report_lines()[2] == row
+  })
+}
+
+test "a soft mallet's ring has no overtones, and the advice gives the cure" with scenarios {
+  expect_row(recording_of(plain_ring, even_taps), plain_row)
+  expect_row(recording_of(plain_ring[..1], even_taps), unclear_row)
+}
+
 test "a limp board whose odd harmonics are faint isn't sold as select" with scenarios {
   amplitudes = each([0.025, 0.3, 0.0, 0.15], [0.0, 0.3, 0.04, 0.15])
   sound = recording_of(harmonics(650.0, amplitudes, 0.008), three_taps + [(0.7, 1.0)])

@@ -116,7 +116,8 @@ fn explain(reason: Reason) -> Text {
     :bad_input(message) => message
     :odd_density(density) => "no wood is {density.to_fixed(0)} kg/m3; check the size and weight"
     :too_few_taps => "fewer than three clean taps"
-    :unclear_taps => "no clear lengthwise ring; check the length, and tap the end"
+    :unclear_taps => "no clear lengthwise ring; check the length and supports, "
+      + "and tap the end squarely with a hard hammer"
     :taps_disagree => "no three taps agree"
     :taps_conflict => "sets of taps give different answers"
     :overtones => "a tap rang at half or a third of the pitch; check the supports"
