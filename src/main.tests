@@ -2,7 +2,7 @@
 import server/scenarios { CommandResult, run_command, write_file }
 import ./synthetic {
   Wave, chunk, format_fields, harmonics, recording, recording_of, through_recorder, wav_file,
-  wav_of,
+  wav_of, with_offset,
 }
 import ./wav
 
@@ -121,6 +121,16 @@ test "bending just above the pitch doesn't lift a board into a better bin" with 
     write_file("yard/a.wav", wav_of(sound))
     expect report_lines()[2].starts_with("A stiff 13.74")
   })
+}
+
+test "an offset doesn't get a limp board sold as select" with scenarios {
+  limp = wood([(640.0, 0.004), (1_280.0, 0.03), (2_560.0, 0.025)])
+  expect_row(with_offset(recording_of(limp, even_taps), each(0.0, 0.005)), unclear_row)
+}
+
+test "an offset doesn't make a quiet ring unclear" with scenarios {
+  quiet = recording_of(plain_ring, even_taps.map(((time, _)) => (time, 0.1)))
+  expect_row(with_offset(quiet, each(0.0, 0.01)), plain_row)
 }
 
 test "taps that were clipped and then filtered are counted, and sort no board" with scenarios {

@@ -80,6 +80,10 @@ pub fn recording_of(waves: [Wave], hits: [(F64, F64)], rate: Int = 44_100, seed:
   Sound { rate, samples: samples.map(sample => sample.clamp(-1.0, 1.0)) }
 }
 
+pub fn with_offset(sound: Sound, offset: F64) -> Sound {
+  Sound { rate: sound.rate, samples: sound.samples.map(sample => sample + offset) }
+}
+
 // Returns the sound as a recorder would store it that clips at `ceiling`, and then has a
 // Butterworth high-pass filter of one or two poles.
 pub fn through_recorder(sound: Sound, ceiling: F64, cutoff: F64, poles: Int) -> Sound {
