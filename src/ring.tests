@@ -1,5 +1,7 @@
 import random
-import ./synthetic { Wave, add_ring, harmonics, noise, recording, recording_of, through_recorder }
+import ./synthetic {
+  Wave, add_ring, harmonics, noise, recording, recording_of, through_recorder, with_offset,
+}
 
 fn rings_at(sound: Sound, length: F64, expected: F64) -> Bool {
   readings(sound, length) is [:hertz(frequency)] and (frequency / expected - 1.0).abs() < 0.001
@@ -57,6 +59,46 @@ test "no overtone is read as the pitch, however the supports damp the rest" (see
   [reading] =
     readings(recording_of(waves, [(0.01, 1.0)], seed: seed), length) else panic("there's one tap")
   if reading is :hertz(found) { expect (found / frequency - 1.0).abs() < 0.005 }
+}
+
+type Strike = clean | faint | muffled | bounced | scraped | too_loud | clipped_and_filtered
+
+fn Strike.sound(self, frequency: F64, seed: u32) -> Sound {
+  clean = recording(frequency, [(0.01, 0.7)], 44_100, seed)
+  match self {
+    :clean => clean
+    :faint => recording(frequency, [(0.01, 0.05)], 44_100, seed)
+    :muffled => {
+      waves = harmonics(frequency / 2.0, [0.004, 0.03, 0.0, 0.025], 0.008)
+      recording_of(waves, [(0.01, 1.0)], seed: seed)
+    }
+    :bounced => recording(frequency, [(0.01, 0.5), (0.02, 0.3)], 44_100, seed)
+    :scraped => {
+      var sound = recording(frequency, [(0.01, 0.02)], 44_100, seed)
+      for at, hiss in noise(4_000, 0.02, seed +% 1) { sound.samples[441 + at] += hiss }
+      sound
+    }
+    :too_loud => {
+      gain = 0.995 / taps.peak(clean.samples, 0, clean.samples.size)
+      Sound { rate: clean.rate, samples: clean.samples.map(sample => gain * sample) }
+    }
+    :clipped_and_filtered => through_recorder(clean, ceiling: 0.15, cutoff: 60.0, poles: 1)
+  }
+}
+
+test "a steady offset changes the reading of no kind of tap" (seed: u32) {
+  var rng = random.new(seed)
+  length = 1.2 + 3.7 * rng.float()
+  sound = each(Strike.all).sound((4_000.0 + 2_800.0 * rng.float()) / (2.0 * length), seed)
+  expected = readings(sound, length)
+  for offset in [0.5 * 0.002.pow(rng.float()), -0.5 * rng.float()] {
+    found = readings(with_offset(sound, offset), length)
+    if (found, expected) is ([:hertz(frequency)], [:hertz(unshifted)]) {
+      expect frequency.is_near(unshifted, 1e-3)
+    } else {
+      expect found == expected
+    }
+  }
 }
 
 test "a burst of noise is unclear" (seed: u32) {

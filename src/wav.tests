@@ -1,5 +1,5 @@
 import math { tau }
-import ./synthetic { format_fields, noise, recording, wav_file }
+import ./synthetic { format_fields, noise, recording, wav_file, with_offset }
 
 test "reads each encoding" {
   expected = Sound { rate: 8_000, samples: [0.5, -1.0] }
@@ -43,6 +43,15 @@ test "no faint, steady sound outweighs a tap, however long the recorder runs" {
   steady = each(hum(tap.size, 0.02), noise(tap.size, 0.015), List.filled(tap.size, 0.02))
   chosen = decode(float_file(each([tap, steady], [steady, tap])))
   expect chosen.samples.max() == decode(float_file([tap])).samples.max()
+}
+
+test "no offset on either channel changes which is taken" {
+  tap = recording(1_000.0, [(0.1, 0.3)], rate: 8_000)
+  hiss = Sound { rate: 8_000, samples: noise(tap.samples.size, 0.001) }
+  tapped = with_offset(tap, each(0.0, 0.01, -0.2)).samples
+  spare = with_offset(hiss, each(0.0, -0.1, 0.5)).samples
+  chosen = decode(float_file(each([tapped, spare], [spare, tapped])))
+  expect chosen.samples.max() == decode(float_file([tapped])).samples.max()
 }
 
 test "refuses what it can't read" {
