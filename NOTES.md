@@ -18,7 +18,7 @@
 - If two sets of three taps agree on different answers, the lower one picks the bin. If the agreeing taps span more than 10%, the board is retested.
 - A board is retested if a tap that agrees is within 6% of four or nine times as stiff as any other of its taps.
 - Hits within 150 ms of one another are one double hit, unless the weaker is under about a fifth of the stronger. A faint echo isn't one, at any delay.
-- A tap is clipped if it reaches 99% of full scale or has a flat top of three samples, so normalizing a recording costs its loudest tap, and floats above full scale count as clipped. A top also counts if it was flat before a high-pass filter. One that's also a double hit is counted as clipped.
+- A tap is clipped if it reaches 99% of full scale, with or without its offset, or has a flat top of three samples, so normalizing a recording costs its loudest tap, and floats above full scale count as clipped. A top also counts if it was flat before a high-pass filter. One that's also a double hit is counted as clipped.
 - A sound under -60 dB of full scale, or under four times the background, isn't a tap. Nor is one that's under both twice the spikes of a steady buzz and a fifth of the recording's loudest sound.
 - The lengthwise vibration needs two of its first three harmonics, in tune within 3%, with at least half the energy of the tones in its range, and a speed of sound from 2,000 to 7,000 m/s. Steady tones are ignored. If two readings of the tones compete, the tap is unclear.
 - The pitch comes from the lowest of those harmonics. But if it's more than 1.5% above what each overtone gives, and two tones point lower, the highest of them gives the pitch.

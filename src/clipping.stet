@@ -1,11 +1,17 @@
 // Tells whether a tap was clipped, even if the sound was turned down or filtered afterward.
+import ./offset { offset_of }
 
 const full_scale = 0.99
 
 // The samples run from the hit to the end of its ring, and lie between `bottom` and `top`.
 pub fn is_in(samples: [F64], bottom: F64, top: F64) -> Bool {
+  offset = offset_of(samples)
+  centered = samples.map(sample => sample - offset)
   [bottom, top].any(extreme => {
-    extreme.abs() >= full_scale or is_flat_at(samples, extreme) or droops_from(samples, extreme)
+    // The offset may have been added before the sound met full scale, or after.
+    max(extreme.abs(), (extreme - offset).abs()) >= full_scale
+      or is_flat_at(samples, extreme)
+      or droops_from(centered, extreme - offset)
   })
 }
 
@@ -69,7 +75,7 @@ const first_crest_level = 0.9
 
 // A ring is loudest at its start, and the error of undoing a filter grows from there. So the search
 // ends with the crest that reaches either of the first two limits. The third cuts short a crest
-// that never ends, as an offset gives.
+// that goes on and on, as a slow drift gives.
 const enough_crests = 6
 const enough_samples = 48
 const max_samples = 512

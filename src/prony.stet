@@ -60,7 +60,7 @@ pub fn Predictor.tones(self, signal: [F64], sample_rate: F64) -> List<Tone>? {
   })
 
   modes = try significant(poles.map(pole => Mode.new(pole, signal.size)), signal)
-  amplitudes = try least_squares.solve(waves_of(modes), signal)
+  amplitudes = try least_squares.solve(waves_of(modes, signal.size), signal)
   tones = List.filled_by(modes.size, i => Tone {
     frequency: modes[i].pole.angle() / tau * sample_rate,
     decay: -modes[i].pole.magnitude().ln() * sample_rate,
@@ -100,10 +100,13 @@ fn Mode.energy_in(self, signal: [F64]) -> F64 {
   @energy(least_squares.solve(@waves, signal) else panic("neither of a pole's waves is zero"))
 }
 
-fn waves_of(modes: [Mode]) -> List<List<F64>> { modes.flat_map(mode => mode.waves) }
+// The last wave is level. Without it, any offset would count as noise, and hide the faint tones.
+fn waves_of(modes: [Mode], size: Size) -> List<List<F64>> {
+  modes.flat_map(mode => mode.waves) + [List.filled(size, 1.0)]
+}
 
 fn unexplained(modes: [Mode], signal: [F64]) -> List<F64>? {
-  waves = waves_of(modes)
+  waves = waves_of(modes, signal.size)
   least_squares.residual(waves, try least_squares.solve(waves, signal), signal)
 }
 

@@ -2,6 +2,7 @@
 import math { pi }
 import ./bounce
 import ./lengthwise
+import ./offset { offset_of }
 import ./prony { Predictor }
 import ./taps { Span }
 import ./wav { Sound }
@@ -34,7 +35,8 @@ fn measure(sound: Sound, span: Span, length: F64) -> Reading {
 
   // The fit leaves out the hit itself, but the search for a second hit starts before it.
   lead_in = prony.order + filter_reach + (free_from - span.start) / step
-  thinned = thin(sound.samples, free_from - lead_in * step, span.end, step)
+  offset = offset_of(sound.samples[span.start..span.end])
+  thinned = thin(sound.samples, free_from - lead_in * step, span.end, step, offset)
   if thinned.size < lead_in { return :unclear }
 
   signal = thinned[lead_in..].first_items(fitted_samples)
@@ -70,14 +72,17 @@ fn thinning_step(rate: Int, span: Span, length: F64) -> Int? {
   if step <= (span.end - span.start) / prony.min_samples { step } else { none }
 }
 
-// Filters the samples, and keeps the one at `first` and each `step` after it. Nothing is read from
-// `end` on. The filter changes the strength of a decaying tone, but not its frequency or its decay.
-fn thin(samples: [F64], first: Int, end: Int, step: Int) -> List<F64> {
+// Filters the samples, less their offset, and keeps the one at `first` and each `step` after it.
+// Nothing is read from `end` on. The filter changes the strength of a decaying tone, but not its
+// frequency or its decay.
+fn thin(samples: [F64], first: Int, end: Int, step: Int, offset: F64) -> List<F64> {
   weights = low_pass(step)
   start = first - filter_reach * step
 
   // Before the recording begins, the sound is taken to be at rest.
-  padded = List.filled(max(-start, 0), samples[0]) + samples[min(max(start, 0), end)..end]
+  var padded = List.filled(max(-start, 0), samples[0]) + samples[min(max(start, 0), end)..end]
+  for edit sample in padded { sample -= offset }
+
   var thinned = List<F64>()
   for at in 0..=padded.size - weights.size by step {
     thinned.push(math.dot(weights, padded[at..at + weights.size]))

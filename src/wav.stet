@@ -1,6 +1,7 @@
 // Reads the sound in a WAV file.
 import cursor
 import math
+import ./offset { offset_of }
 
 // One channel, in which full scale is 1. The rate is in samples a second.
 pub data Sound { rate: Int, samples: List<F64> } where rate >= 1
@@ -51,7 +52,8 @@ const moments_per_second = 50
 // The energy of the loudest moment. Over a whole recording, a faint hum would outweigh the taps.
 fn loudness(samples: [F64], rate: Int) -> F64 {
   moments = samples.chunks(rate.ceil_div(moments_per_second))
-  moments.map(moment => math.dot(moment, moment)).max() else 0.0
+  offset = offset_of(samples)
+  moments.map(moment => math.sum_of(moment, sample => (sample - offset).powi(2))).max() else 0.0
 }
 
 fn find_chunk(file: [u8], wanted: Str) -> [u8] {

@@ -16,8 +16,8 @@ test "reads the extensible format" {
 
 test "takes the loudest channel" {
   stereo = format_fields(1, 16, channels: 2)
-  expect decode(wav_file(stereo, [0, 0x10, 0, 0xc0])).samples == [-0.5]
-  expect decode(wav_file(stereo, [0, 0x40, 0, 0x10])).samples == [0.5]
+  expect decode(wav_file(stereo, [0, 0x10, 0, 0xc0, 0, 0, 0, 0])).samples == [-0.5, 0.0]
+  expect decode(wav_file(stereo, [0, 0x40, 0, 0x10, 0, 0, 0, 0])).samples == [0.5, 0.0]
 }
 
 fn float_file(channels: [List<F64>]) -> List<u8> {
