@@ -1,7 +1,7 @@
 import math { tau }
 
 fn tone(frequency: F64, energy: F64, damping_ratio: F64 = 0.01) -> Tone {
-  Tone { frequency, energy, decay: damping_ratio * tau * frequency }
+  Tone { frequency, energy, whole_energy: energy, decay: damping_ratio * tau * frequency }
 }
 
 // A board of 2.5 m can ring at 400 to 1,400 Hz.

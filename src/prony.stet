@@ -20,9 +20,13 @@ const min_energy_in_noise_samples = 50.0
 // A root that grows by more than this over the signal is no part of a ring, and could overflow.
 const max_growth = 100.0
 
-// The frequency is in hertz, and the amplitude after t seconds has fallen by e^(-decay t). The
-// energy is the sum of the squares of the tone's samples.
-pub data Tone { frequency: F64, decay: F64, energy: F64 }
+// The frequency is in hertz, and the amplitude after t seconds has fallen by e^(-decay t).
+pub data Tone {
+  frequency: F64,
+  decay: F64,
+  energy: F64,        // The sum of the squares of the tone's samples, over the fitted signal.
+  whole_energy: F64,  // The same from the hit until the tone dies, or infinity if it never does.
+}
 
 pub fn Tone.damping_ratio(self) -> F64 { @decay / (tau * @frequency) }
 
@@ -51,7 +55,8 @@ pub fn Predictor.errors(self, signal: [F64]) -> List<F64> {
 }
 
 // Returns the tones that stand out from the signal's noise, lowest first, or none if the fit fails.
-pub fn Predictor.tones(self, signal: [F64], sample_rate: F64) -> List<Tone>? {
+// `attack` holds the samples from the hit up to the signal, in which a thud spends most of itself.
+pub fn Predictor.tones(self, attack: [F64], signal: [F64], sample_rate: F64) -> List<Tone>? {
   roots = try polynomial.roots(@weights.reversed().map(weight => -weight))
 
   // A wave has two conjugate roots, so keep the upper one. A real root is a drift, with no pitch.
@@ -60,11 +65,14 @@ pub fn Predictor.tones(self, signal: [F64], sample_rate: F64) -> List<Tone>? {
   })
 
   modes = try significant(poles.map(pole => Mode.new(pole, signal.size)), signal)
-  amplitudes = try least_squares.solve(waves_of(modes, signal.size), signal)
+  from_hit = attack + signal
+  fitted = try energies(modes, signal)
+  heard = try energies(modes.map(mode => Mode.new(mode.pole, from_hit.size)), from_hit)
   tones = List.filled_by(modes.size, i => Tone {
     frequency: modes[i].pole.angle() / tau * sample_rate,
     decay: -modes[i].pole.magnitude().ln() * sample_rate,
-    energy: modes[i].energy(amplitudes[2 * i..2 * i + 2]),
+    energy: fitted[i],
+    whole_energy: heard[i] / modes[i].share_spent_in(from_hit.size),
   })
 
   tones.sorted_by(tone => tone.frequency)
@@ -95,6 +103,11 @@ fn Mode.energy(self, amplitudes: [F64]) -> F64 {
   energy
 }
 
+// Returns the share of all its energy that the mode gives out in its first samples.
+fn Mode.share_spent_in(self, samples: Size) -> F64 {
+  max(1.0 - @pole.magnitude().powi(2 * samples), 0.0)
+}
+
 // Returns how much of the signal's energy this mode can account for alone.
 fn Mode.energy_in(self, signal: [F64]) -> F64 {
   @energy(least_squares.solve(@waves, signal) else panic("neither of a pole's waves is zero"))
@@ -103,6 +116,12 @@ fn Mode.energy_in(self, signal: [F64]) -> F64 {
 // The last wave is level. Without it, any offset would count as noise, and hide the faint tones.
 fn waves_of(modes: [Mode], size: Size) -> List<List<F64>> {
   modes.flat_map(mode => mode.waves) + [List.filled(size, 1.0)]
+}
+
+// Returns the energy of each mode, when they're fitted to the signal together.
+fn energies(modes: [Mode], signal: [F64]) -> List<F64>? {
+  amplitudes = try least_squares.solve(waves_of(modes, signal.size), signal)
+  List.filled_by(modes.size, i => modes[i].energy(amplitudes[2 * i..2 * i + 2]))
 }
 
 fn unexplained(modes: [Mode], signal: [F64]) -> List<F64>? {

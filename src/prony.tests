@@ -6,7 +6,7 @@ fn tones_of(waves: [Wave], noise_level: F64, seed: u32 = 1) -> List<Tone> {
   var signal = noise(600, noise_level, seed)
   add_ring(edit signal, rate, 0, waves)
   predictor = Predictor.fit(signal) else panic("the signal isn't silent")
-  predictor.tones(signal, rate) else panic("the fit succeeds")
+  predictor.tones([], signal, rate) else panic("the fit succeeds")
 }
 
 expect Predictor.fit(List.filled(600, 0.0)) is none
@@ -18,6 +18,16 @@ test "recovers a clean tone's frequency, decay and energy" {
   expect (tone.frequency - 1_000.0).abs() < 1e-4
   expect (tone.damping_ratio() - 0.02).abs() < 1e-7
   expect (tone.energy - 0.25 * rate / (4.0 * tone.decay)).abs() < 0.01
+}
+
+test "a tone's whole energy takes in what came before the fit, and what comes after" {
+  wave = Wave { frequency: 500.0, amplitude: 0.5, damping_ratio: each(0.001, 0.02, 0.15) }
+  var sound = noise(30_000, 1e-5)
+  add_ring(edit sound, rate, 0, [wave])
+  (attack, signal) = (sound[..30], sound[30..600])
+  predictor = Predictor.fit(signal) else panic("the signal isn't silent")
+  expect predictor.tones(attack, signal, rate) is some([tone])
+    and (tone.whole_energy / math.dot(sound, sound)).is_near(1.0, 0.001)
 }
 
 test "separates three tones in noise, and invents none" (seed: u32) {

@@ -34,7 +34,8 @@ fn measure(sound: Sound, span: Span, length: F64) -> Reading {
   free_from = span.start + sound.rate * contact_micros / 1_000_000 + filter_reach * step
 
   // The fit leaves out the hit itself, but the search for a second hit starts before it.
-  lead_in = prony.order + filter_reach + (free_from - span.start) / step
+  before_span = prony.order + filter_reach
+  lead_in = before_span + (free_from - span.start) / step
   offset = offset_of(sound.samples[span.start..span.end])
   thinned = thin(sound.samples, free_from - lead_in * step, span.end, step, offset)
   if thinned.size < lead_in { return :unclear }
@@ -54,8 +55,16 @@ fn measure(sound: Sound, span: Span, length: F64) -> Reading {
 
   if bounce.is_in(searched, marks, predictor) { return :double_hit }
 
-  tones = predictor.tones(signal, F64(sound.rate) / F64(step)) else return :unclear
+  attack = from_hit(thinned[before_span..lead_in])
+  tones = predictor.tones(attack, signal, F64(sound.rate) / F64(step)) else return :unclear
   :hertz(lengthwise.fundamental(tones, length) else return :unclear)
+}
+
+// Leaves out the quiet that a span may begin with, up to where the sound reaches half its peak.
+fn from_hit(samples: [F64]) -> [F64] {
+  loud = taps.peak(samples, 0, samples.size) / 2.0
+  hit = samples.find_where(sample => sample.abs() >= loud) else panic("the peak itself is loud")
+  samples[hit..]
 }
 
 // Prony's roots spread over all the frequencies that a sample rate can carry. To keep them among
