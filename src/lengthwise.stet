@@ -24,6 +24,10 @@ const max_damping_ratio = 0.08
 // The best reading of the tones must have this many times the support of any other.
 const winning_margin = 4.0
 
+// A lone trace of a lower vibration is taken for bending if it has under this share of the ring's
+// energy.
+const lone_trace_share = 0.01
+
 // The fit turns an early echo into false tones. Most have less than this share of the ring's
 // energy, and are also damped more than this.
 const echo_share = 0.001
@@ -62,6 +66,7 @@ fn is_in_tune(frequency: F64, pitch: F64) -> Bool {
 
 fn Series.fundamental(self) -> F64 { @partials[0].pitch() }
 fn Series.energy(self) -> F64 { @partials.sum(partial => partial.tone.energy) }
+fn Series.whole_energy(self) -> F64 { @partials.sum(partial => partial.tone.whole_energy) }
 
 // The lowest partial gives the pitch, since knots and width move it least. But bending can take its
 // place. So if no overtone bears it out, and two tones point lower, the highest of those is used.
@@ -103,32 +108,69 @@ fn Series.casts_doubt_on(self, best: Series) -> Bool {
   @lies_beneath(best) or @support() * winning_margin > best.support()
 }
 
-// Whether the series, at this pitch, could be every second or third harmonic of a lower vibration,
-// as `multiple` says. The supports can muffle all those in between, so one faint one is enough.
-fn Series.may_be_overtones(self, pitch: F64, multiple: Int, tones: [Tone]) -> Bool {
-  lower = pitch / F64(multiple)
-  heard = tones.filter(tone => {
-    tone.energy >= echo_share * @energy() or tone.damping_ratio() <= echo_damping_ratio
-  })
+fn counts_alone(tone: Tone, ring: Series) -> Bool {
+  tone.whole_energy >= lone_trace_share * ring.whole_energy()
+}
 
-  for harmonic in 1..harmonics * multiple {
-    if harmonic % multiple == 0 { continue }
-    if heard.any(tone => is_in_tune(tone.frequency, lower * F64(harmonic))) { return true }
+fn is_more_than_echo(tone: Tone, ring: Series) -> Bool {
+  tone.energy >= echo_share * ring.energy() or tone.damping_ratio() <= echo_damping_ratio
+}
+
+// The supports can muffle a lower vibration's own harmonics, so this many faint traces of them are
+// enough to leave a doubt.
+const enough_traces = 2
+
+// Counts the traces of a vibration at this frequency. One that's loud is enough alone.
+fn Series.traces_at(self, frequency: F64, tones: [Tone]) -> Size {
+  claim if has_wood_at(tones, frequency) { result >= 1 }
+  claim every tone in tones {
+    if is_in_tune(tone.frequency, frequency) and counts_alone(tone, self) { result >= 2 }
   }
 
-  false
+  traces = tones.filter(tone => is_in_tune(tone.frequency, frequency))
+  if traces.any(tone => counts_alone(tone, self)) { return enough_traces }
+  traces.count(tone => is_more_than_echo(tone, self))
+}
+
+// Whether the series, at this pitch, could be every second or third harmonic of a lower vibration,
+// as `multiple` says.
+fn Series.may_be_overtones(self, pitch: F64, multiple: Int, tones: [Tone]) -> Bool {
+  lower = pitch / F64(multiple)
+  var traces = 0
+  for harmonic in 1..harmonics * multiple {
+    if harmonic % multiple != 0 { traces += @traces_at(lower * F64(harmonic), tones) }
+  }
+
+  traces >= enough_traces
+}
+
+spec fn has_wood_at(tones: [Tone], pitch: F64) -> Bool {
+  any tone in tones {
+    0.001 <= tone.damping_ratio() <= 0.025 and is_in_tune(tone.frequency, pitch)
+  }
+}
+
+// Whether a vibration's first and third harmonics are both there, however faintly.
+spec fn has_odd_pair(tones: [Tone], pitch: F64) -> Bool {
+  has_wood_at(tones, pitch * 1.0) and has_wood_at(tones, pitch * 3.0)
+}
+
+// Whether the tones bear out that a ring at this pitch isn't the overtones of a lower vibration.
+spec fn Series.is_lowest(self, pitch: F64, tones: [Tone]) -> Bool {
+  // No odd harmonic of the octave below has 1% of its energy. Under the pitch, a thud counts too.
+  not has_odd_pair(tones, pitch / 2.0) and every tone in tones {
+    if tone.whole_energy >= 0.01 * @whole_energy()
+        and 0.001 <= tone.damping_ratio()
+        and (tone.damping_ratio() <= 0.08 or tone.frequency < pitch) {
+      every odd in 1..6 by 2 { not is_in_tune(tone.frequency, pitch / 2.0 * F64(odd)) }
+    }
+  }
 }
 
 // Whether the true vibration could be at half or a third of `pitch`. Sound wood rings no lower than
 // `lowest`.
 fn Series.may_hide_lower(self, pitch: F64, tones: [Tone], lowest: F64) -> Bool {
-  claim if not result {
-    every tone in tones {
-      if 0.001 <= tone.damping_ratio() <= 0.025 {
-        every odd in 1..6 by 2 { not is_in_tune(tone.frequency, pitch / 2.0 * F64(odd)) }
-      }
-    }
-  }
+  claim result or @is_lowest(pitch, tones)
 
   // A thud under the pitch may be the true vibration, muffled. Those above it are mostly an echo's.
   suspects = tones.filter(tone => {
@@ -136,6 +178,7 @@ fn Series.may_hide_lower(self, pitch: F64, tones: [Tone], lowest: F64) -> Bool {
       and (tone.damping_ratio() <= max_damping_ratio or tone.frequency < pitch)
   })
 
+  prove if has_odd_pair(tones, pitch / 2.0) { has_odd_pair(suspects, pitch / 2.0) }
   if @may_be_overtones(pitch, 2, suspects) { return true }
 
   // Bending falls in tune with the many thirds too easily, so they count only where sound wood
@@ -156,16 +199,17 @@ fn every_series(tones: [Tone], anchors: [Tone]) -> List<Series> {
 
 // Returns the frequency of the lengthwise vibration, or none if the tones leave it in doubt.
 pub fn fundamental(tones: [Tone], length: F64) -> F64? {
-  // The answer is never an octave above a vibration whose first, third or fifth harmonic was
-  // fitted, however faintly, with the damping of wood.
+  // The answer is never the pitch of a ring that has the traces of a lower vibration.
   claim if result is some(found) {
-    every tone in tones {
-      if 0.001 <= tone.damping_ratio() <= 0.025 {
-        every odd in 1..6 by 2 { not is_in_tune(tone.frequency, found / 2.0 * F64(odd)) }
-      }
-    }
+    identify(tones, length) is some(ring) and ring.series.is_lowest(found, tones)
   }
 
+  identify(tones, length)?.frequency
+}
+
+data Ring { frequency: F64, series: Series }
+
+fn identify(tones: [Tone], length: F64) -> Ring? {
   (lowest, highest) = (slowest_sound / (2.0 * length), fastest_sound / (2.0 * length))
   ringing = tones.filter(tone => min_damping_ratio <= tone.damping_ratio() <= max_damping_ratio)
   in_band = ringing.filter(tone => lowest <= tone.frequency <= highest_overtone(length))
@@ -182,5 +226,6 @@ pub fn fundamental(tones: [Tone], length: F64) -> F64? {
 
   // A tap on the end puts most of its sound into the lengthwise vibration.
   is_dominant = 2.0 * best.energy() >= in_band.sum(tone => tone.energy)
-  if is_dominant and not has_rival and lowest <= frequency <= highest { frequency } else { none }
+  is_clear = is_dominant and not has_rival and lowest <= frequency <= highest
+  if is_clear { Ring { frequency, series: best } } else { none }
 }

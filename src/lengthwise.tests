@@ -30,25 +30,54 @@ test "the overtones give a fundamental that wasn't heard" {
   expect pitch([tone(1_300.0, 1.0), tone(1_950.0, 0.3)]) == 650.0
 }
 
-test "one odd harmonic of the octave below leaves a doubt, however faint" {
-  odd = tone(each(600.0, 1_800.0, 3_000.0), each(1e-6, 0.01, 0.2))
-  expect pitch([odd, tone(1_200.0, 1.0), tone(2_400.0, 0.2)]) is none
+// Its energy is 1, and sound wood could ring at half or a third of its pitch.
+const high_ring: List<Tone> = [tone(1_200.0, 0.75), tone(2_400.0, 0.25)]
+const halves: List<F64> = [600.0, 1_800.0, 3_000.0]
+const thirds: List<F64> = [400.0, 800.0, 1_600.0, 2_000.0, 2_800.0, 3_200.0]
+
+test "a lone trace leaves a doubt from 1% of the ring's energy up, whatever its damping" {
+  (frequency, damping_ratio) = (each(halves + thirds), each(0.0011, 0.01, 0.079))
+  expect pitch(high_ring + [tone(frequency, each(0.01, 0.2), damping_ratio)]) is none
+  expect pitch(high_ring + [tone(frequency, each(1e-6, 0.0099), damping_ratio)]) == 1_200.0
+}
+
+test "so does a thud under the pitch, though little of it is left to fit" {
+  thud = tone(each(400.0, 600.0, 800.0), 1e-4, 0.15)
+  expect pitch(high_ring + [Tone { ..thud, whole_energy: 0.01 }]) is none
+  expect pitch(high_ring + [Tone { ..thud, whole_energy: 0.0099 }]) == 1_200.0
+}
+
+test "a thud above the pitch leaves no doubt" {
+  expect pitch(high_ring + [tone(each(1_600.0, 1_800.0), 0.2, 0.15)]) == 1_200.0
+}
+
+test "two traces of one lower vibration leave a doubt, however faint" {
+  (places, energy) = (each(halves, thirds), each(1e-9, 0.004))
+  for i, upper in places {
+    for lower in places[..i] {
+      expect pitch(high_ring + [tone(lower, energy), tone(upper, energy)]) is none
+    }
+  }
+}
+
+test "a half and a third are each a lone trace" {
+  expect pitch(high_ring + [tone(each(halves), 0.004), tone(each(thirds), 0.004)]) == 1_200.0
 }
 
 test "a faint tone that's steady, or is no such harmonic, leaves no doubt" {
-  other = each(tone(600.0, 0.01, 0.0), tone(620.0, 0.01), tone(1_740.0, 0.01))
+  other = each(tone(600.0, 0.02, 0.0), tone(620.0, 0.02), tone(1_740.0, 0.02))
   expect pitch([other, tone(1_200.0, 1.0), tone(2_400.0, 0.2)]) == 1_200.0
 }
 
-test "a tone that dies fast leaves a doubt unless it's as faint as an echo's" {
-  ring: List<Tone> = [tone(1_200.0, 0.8), tone(2_400.0, 0.2)]
+test "a second trace that dies fast leaves a doubt unless it's as faint as an echo's" {
+  ring = high_ring + [tone(3_000.0, 0.001)]
   expect pitch(ring + [tone(600.0, 0.0011, 0.05)]) is none
   expect pitch(ring + [tone(600.0, 0.0009, 0.05)]) == 1_200.0
 }
 
 test "a tone at a third of the pitch leaves a doubt if sound wood could ring that low" {
-  expect pitch([tone(400.0, 0.01), tone(1_200.0, 1.0), tone(2_400.0, 0.2)]) is none
-  expect pitch([tone(380.0, 0.01), tone(1_140.0, 1.0), tone(2_280.0, 0.2)]) == 1_140.0
+  expect pitch([tone(400.0, 0.02), tone(1_200.0, 1.0), tone(2_400.0, 0.2)]) is none
+  expect pitch([tone(380.0, 0.02), tone(1_140.0, 1.0), tone(2_280.0, 0.2)]) == 1_140.0
 }
 
 test "loud bending below the band is ignored, though two of its tones are an octave apart" {
@@ -94,8 +123,11 @@ test "nor does a mix in which any of them are faint or missing" {
     heard = all.filter(harmonic => harmonic.energy > 0.0)
     found = pitch(heard) else continue
 
-    // If every tone is a harmonic of the answer, a stiffer board would sound just the same.
-    expect found >= frequency and heard.all(harmonic => harmonic.frequency % found == 0.0)
+    // A stiffer board would sound just the same, but for at most one tone of under 1% of its ring.
+    ring = heard.filter(harmonic => [found, 2.0 * found, 3.0 * found].has(harmonic.frequency))
+    traces = heard.filter(harmonic => harmonic.frequency % found != 0.0)
+    expect found >= frequency and traces.size <= 1
+    expect traces.all(each => each.energy < 0.01 * ring.sum(harmonic => harmonic.energy))
   }
 }
 
@@ -111,7 +143,7 @@ test "no one stray tone lifts the pitch 1.5% past what two harmonics agree on" {
 test "an odd harmonic under either of two pitches leaves a doubt" {
   ring: List<Tone> = [tone(1_300.0, 1.0), tone(2_540.0, 0.5), tone(3_810.0, 0.2)]
   expect pitch(ring) == 1_270.0
-  expect pitch(ring + [tone(each(620.0, 665.0), 0.001)]) is none
+  expect pitch(ring + [tone(each(620.0, 665.0), 0.02)]) is none
 }
 
 test "a bright ring's higher overtones leave no doubt" {

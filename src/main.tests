@@ -113,6 +113,16 @@ test "nor one that rang at its true pitch before the supports shifted" with scen
   })
 }
 
+test "one faint bending tone doesn't keep a good board unsorted" with scenarios {
+  bending = each((505.0, 0.009), (1_500.0, 0.015), (2_530.0, 0.02))
+  expect_row(recording_of(plain_ring + wood([bending]), even_taps), plain_row)
+}
+
+test "but a louder one does, and so does a faint pair" with scenarios {
+  bending = each(wood([(505.0, 0.03)]), wood([(505.0, 0.009), (1_500.0, 0.015)]))
+  expect_row(recording_of(plain_ring + bending, even_taps), unclear_row)
+}
+
 test "bending just above the pitch doesn't lift a board into a better bin" with scenarios {
   bending: List<Wave> = [Wave { frequency: 1_100.0, amplitude: 0.25, damping_ratio: 0.008 }]
   sound = recording_of(bending + harmonics(1_070.0, [0.2, 0.15, 0.08], 0.008), three_taps)

@@ -32,7 +32,10 @@ test "the hammer's own high ping doesn't fold down among the board's tones" {
   expect rings_at(sound, 2.4, 1_000.0)
 }
 
-test "loud even harmonics with one faint odd one aren't read an octave high" (seed: u32) {
+// The energy of a decaying sine, but for a factor that's the same for all.
+fn Wave.energy(self) -> F64 { @amplitude * @amplitude / (@frequency * @damping_ratio) }
+
+test "loud even harmonics aren't read an octave high if an odd one has 1% of them" (seed: u32) {
   var rng = random.new(seed)
   length = 1.2 + 3.7 * rng.float()
   frequency = (1_500.0 + 2_000.0 * rng.float()) / (2.0 * length)
@@ -40,7 +43,11 @@ test "loud even harmonics with one faint odd one aren't read an octave high" (se
   amplitudes[2 * rng.below(3)] = 0.01 + 0.04 * rng.float()
   waves = harmonics(frequency, amplitudes, 0.004 + 0.016 * rng.float())
   sound = recording_of(waves, [(0.01, 1.0)], seed: seed)
-  expect readings(sound, length) == [:unclear]
+
+  // Hiss moves the share that's measured by a few parts in a hundred.
+  share = [0, 2, 4].sum(i => waves[i].energy()) / [1, 3, 5].sum(i => waves[i].energy())
+  if share >= 0.0105 { expect readings(sound, length) == [:unclear] }
+  if share <= 0.0095 { expect rings_at(sound, length, 2.0 * frequency) }
 }
 
 test "no overtone is read as the pitch, however the supports damp the rest" (seed: u32) {
@@ -59,6 +66,29 @@ test "no overtone is read as the pitch, however the supports damp the rest" (see
   [reading] =
     readings(recording_of(waves, [(0.01, 1.0)], seed: seed), length) else panic("there's one tap")
   if reading is :hertz(found) { expect (found / frequency - 1.0).abs() < 0.005 }
+}
+
+test "a lone trace is weighed by all its energy, however quickly or slowly it dies" {
+  ring = harmonics(1_000.0, [0.3, 0.15, 0.07], 0.008)
+  (frequency, damping_ratio) = each(
+    (505.0, 0.0015),
+    (505.0, 0.008),
+    (505.0, 0.05),
+    (505.0, 0.15),
+    (1_490.0, 0.002),
+    (1_490.0, 0.05),
+    (2_510.0, 0.008),
+    (2_510.0, 0.04),
+  )
+  (time, share) = (each(0.01, 0.0106), each(0.008, 0.012))
+  full = Wave { frequency, amplitude: 1.0, damping_ratio }
+  amplitude = (share * ring.sum(wave => wave.energy()) / full.energy()).sqrt()
+  sound = recording_of(ring + [Wave { ..full, amplitude }], [(time, 1.0)])
+  if share < 0.01 {
+    expect rings_at(sound, 2.5, 1_000.0)
+  } else {
+    expect readings(sound, 2.5) == [:unclear]
+  }
 }
 
 type Strike = clean | faint | muffled | bounced | scraped | too_loud | clipped_and_filtered
