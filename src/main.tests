@@ -113,6 +113,11 @@ test "nor one that rang at its true pitch before the supports shifted" with scen
   })
 }
 
+test "a rotten board isn't sold as stiff" with scenarios {
+  rotten = wood([(360.0, 0.022), (1_080.0, 0.3), (2_160.0, 0.15)])
+  expect_row(recording_of(rotten, even_taps), unclear_row)
+}
+
 test "one faint bending tone doesn't keep a good board unsorted" with scenarios {
   bending = each((505.0, 0.009), (1_500.0, 0.015), (2_530.0, 0.02))
   expect_row(recording_of(plain_ring + wood([bending]), even_taps), plain_row)
