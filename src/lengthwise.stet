@@ -157,12 +157,13 @@ spec fn has_odd_pair(tones: [Tone], pitch: F64) -> Bool {
 
 // Whether the tones bear out that a ring at this pitch isn't the overtones of a lower vibration.
 spec fn Series.is_lowest(self, pitch: F64, tones: [Tone]) -> Bool {
-  // No odd harmonic of the octave below has 1% of its energy. Under the pitch, a thud counts too.
+  // No tone at 1/3, 1/2, 3/2 or 5/2 of it has 1% of its energy. Under it, a thud counts too.
   not has_odd_pair(tones, pitch / 2.0) and every tone in tones {
     if tone.whole_energy >= 0.01 * @whole_energy()
         and 0.001 <= tone.damping_ratio()
         and (tone.damping_ratio() <= 0.08 or tone.frequency < pitch) {
-      every odd in 1..6 by 2 { not is_in_tune(tone.frequency, pitch / 2.0 * F64(odd)) }
+      not is_in_tune(tone.frequency, pitch / 3.0)
+        and every odd in 1..6 by 2 { not is_in_tune(tone.frequency, pitch / 2.0 * F64(odd)) }
     }
   }
 }
