@@ -25,7 +25,7 @@
 - A tap is also unclear if it has traces of a lower vibration. Those are ringing tones within 3% of the halves (1/2, 3/2, 5/2) or the thirds (1/3, 2/3, 4/3, 5/3, 7/3, 8/3) of the pitch that was found. Under the pitch, a thud counts too. A hum never does.
   - One trace is enough if it has 1% of the ring's energy. A lone one that has less is ignored, whatever its damping. For this, energy is counted from the hit until a tone dies.
   - Two among the halves, or two among the thirds, are enough however faint. That leaves out any that's like an echo's, with a damping ratio over 0.025 and under 0.1% of the energy in the part of the ring that's fitted.
-  - If sound wood couldn't ring at a third of the pitch, the only third that counts is 1/3, and only from 1% up.
+  - If sound wood couldn't ring at a third of the pitch, the only third that counts is 1/3, and only from 1% up. A thud with a damping ratio of 1 or more doesn't count there, since it has no pitch to speak of, and an echo can leave one.
 - Only one channel of a recording is used, the one with the loudest 20 ms.
 - A board is retested if its row has a bad cell, its length isn't its longest side, its density is outside 80 to 1,400 kg/m³, or any of its recordings can't be read or is outside the folder.
 - A label on several rows appears once, on the retest list. Labels that differ in case are different boards.

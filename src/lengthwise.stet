@@ -21,6 +21,9 @@ const close_tuning = 0.015
 const min_damping_ratio = 0.001
 const max_damping_ratio = 0.08
 
+// A thud that's damped this much is over within half a cycle, and so has no pitch to speak of.
+const pitchless_damping_ratio = 1.0
+
 // The best reading of the tones must have this many times the support of any other.
 const winning_margin = 4.0
 
@@ -144,6 +147,15 @@ fn Series.may_be_overtones(self, pitch: F64, multiple: Int, tones: [Tone]) -> Bo
   traces >= enough_traces
 }
 
+// Whether the board may ring at a third of this pitch, however slow its wood would have to be.
+fn Series.may_be_rotten(self, pitch: F64, tones: [Tone]) -> Bool {
+  tones.any(tone => {
+    is_in_tune(tone.frequency, pitch / 3.0)
+      and tone.damping_ratio() < pitchless_damping_ratio
+      and counts_alone(tone, self)
+  })
+}
+
 spec fn has_wood_at(tones: [Tone], pitch: F64) -> Bool {
   any tone in tones {
     0.001 <= tone.damping_ratio() <= 0.025 and is_in_tune(tone.frequency, pitch)
@@ -162,7 +174,7 @@ spec fn Series.is_lowest(self, pitch: F64, tones: [Tone]) -> Bool {
     if tone.whole_energy >= 0.01 * @whole_energy()
         and 0.001 <= tone.damping_ratio()
         and (tone.damping_ratio() <= 0.08 or tone.frequency < pitch) {
-      not is_in_tune(tone.frequency, pitch / 3.0)
+      not (is_in_tune(tone.frequency, pitch / 3.0) and tone.damping_ratio() < 1.0)
         and every odd in 1..6 by 2 { not is_in_tune(tone.frequency, pitch / 2.0 * F64(odd)) }
     }
   }
@@ -181,8 +193,9 @@ fn Series.may_hide_lower(self, pitch: F64, tones: [Tone], lowest: F64) -> Bool {
 
   prove if has_odd_pair(tones, pitch / 2.0) { has_odd_pair(suspects, pitch / 2.0) }
   if @may_be_overtones(pitch, 2, suspects) { return true }
+  if @may_be_rotten(pitch, suspects) { return true }
 
-  // Bending falls in tune with the many thirds too easily, so they count only where sound wood
+  // Bending falls in tune with the many thirds too easily, so the rest count only where sound wood
   // could ring that low.
   pitch / 3.0 >= lowest * (1.0 - tuning_tolerance) and @may_be_overtones(pitch, 3, suspects)
 }

@@ -75,9 +75,20 @@ test "a second trace that dies fast leaves a doubt unless it's as faint as an ec
   expect pitch(ring + [tone(600.0, 0.0009, 0.05)]) == 1_200.0
 }
 
-test "a tone at a third of the pitch leaves a doubt if sound wood could ring that low" {
-  expect pitch([tone(400.0, 0.02), tone(1_200.0, 1.0), tone(2_400.0, 0.2)]) is none
-  expect pitch([tone(380.0, 0.02), tone(1_140.0, 1.0), tone(2_280.0, 0.2)]) == 1_140.0
+test "a tone with 1% at a third of the pitch leaves a doubt, however slow the wood would be" {
+  found = each(420.0, 750.0, 1_140.0, 1_200.0)
+  ring: List<Tone> = [tone(found, 0.75), tone(2.0 * found, 0.25)]
+  third = found / 3.0 * each(0.971, 1.0, 1.029)
+  expect pitch(ring + [tone(third, 0.01, each(0.0011, 0.01, 0.15, 0.99))]) is none
+
+  for ignored in [tone(third, 0.0099), tone(third, 5.0, 0.0009), tone(found / 3.0 * 1.031, 0.02)] {
+    expect pitch(ring + [ignored]) == found
+  }
+}
+
+test "the other thirds leave no doubt if sound wood couldn't ring that low" {
+  other = tone(380.0 * each(2.0, 4.0, 5.0, 7.0, 8.0), 0.02)
+  expect pitch([other, tone(1_140.0, 1.0), tone(2_280.0, 0.2)]) == 1_140.0
 }
 
 test "loud bending below the band is ignored, though two of its tones are an octave apart" {

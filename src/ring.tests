@@ -71,6 +71,8 @@ test "no overtone is read as the pitch, however the supports damp the rest" (see
 test "a lone trace is weighed by all its energy, however quickly or slowly it dies" {
   ring = harmonics(1_000.0, [0.3, 0.15, 0.07], 0.008)
   (frequency, damping_ratio) = each(
+    (335.0, 0.002),
+    (335.0, 0.1),
     (505.0, 0.0015),
     (505.0, 0.008),
     (505.0, 0.05),
@@ -89,6 +91,16 @@ test "a lone trace is weighed by all its energy, however quickly or slowly it di
   } else {
     expect readings(sound, 2.5) == [:unclear]
   }
+}
+
+test "a hum at half or a third of the pitch is ignored" (seed: u32) {
+  var rng = random.new(seed)
+  (hum, frequency) = each((150.0, 450.0), (180.0, 540.0), (360.0, 1_080.0), (300.0, 600.0))
+  level = 0.05 * 0.01.pow(rng.float())
+  var sound =
+    recording_of(harmonics(frequency, [0.3, 0.15, 0.07], 0.008), [(0.03, 1.0)], seed: seed)
+  add_ring(edit sound.samples, 44_100.0, 0, harmonics(hum, [level], 0.0))
+  expect rings_at(sound, 2.5, frequency)
 }
 
 type Strike = clean | faint | muffled | bounced | scraped | too_loud | clipped_and_filtered
