@@ -148,6 +148,16 @@ test "an offset doesn't make a quiet ring unclear" with scenarios {
   expect_row(with_offset(quiet, each(0.0, 0.01)), plain_row)
 }
 
+fn with_repeats(delay: F64, strength: F64) -> wav.Sound {
+  recording_of(plain_ring, even_taps + even_taps.map(((time, _)) => (time + delay, strength)))
+}
+
+test "a faint echo isn't counted as a double hit, but a bounce is" with scenarios {
+  delay = each(0.05, 0.066, 0.067, 0.068, 0.069, 0.071)
+  expect_row(with_repeats(delay, 0.03), plain_row)
+  expect_row(with_repeats(delay, 0.3), "A 3 0 3 0 fewer than three clean taps")
+}
+
 test "taps that were clipped and then filtered are counted, and sort no board" with scenarios {
   sound = recording(1_000.0, [(0.1, 2.0), (0.3, 0.8), (0.5, 2.5), (0.7, 0.9)], 44_100)
   with_tool(() => {
