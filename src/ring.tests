@@ -267,6 +267,26 @@ test "an echo from the floor isn't a bounce" {
   expect readings(sound, 2.4) is [:hertz(frequency)] and (frequency - 1_000.0).abs() < 2.0
 }
 
+test "at any delay, a faint echo leaves a tap measured, and a bounce doesn't" {
+  (length, frequency) = each((1.2, 1_900.0), (2.5, 1_000.0), (3.7, 560.0), (4.9, 540.0))
+  waves = harmonics(frequency, [0.3, 0.15, 0.07], 0.008)
+  millis = each(1..150)
+  later = 0.01 + F64(millis) / 1_000.0
+  echoed = recording_of(waves, [(0.01, 1.0), (later, 0.03)])
+  expect readings(echoed, length) is [:hertz(found)] and (found / frequency).is_near(1.0, 0.003)
+
+  // A bounce that's any sooner can merge with the first hit.
+  if millis >= 5 {
+    expect readings(recording_of(waves, [(0.01, 1.0), (later, 0.3)]), length) == [:double_hit]
+  }
+}
+
+test "an echo at the end of the fit doesn't hide a bounce" {
+  waves = harmonics(1_000.0, [0.3, 0.15, 0.07], 0.008)
+  hits = [(0.01, 1.0), (each(0.015, 0.018, 0.04, 0.1), 0.3), (F64(each(74..83)) / 1_000.0, 0.03)]
+  expect readings(recording_of(waves, hits), 2.5) == [:double_hit]
+}
+
 test "the false tones that an echo leaves aren't taken for odd harmonics" {
   sound = recording(500.0, [(0.01, 1.0), (each(0.015, 0.0155, 0.016), 0.12)], 44_100)
   expect readings(sound, 4.0) is [:hertz(frequency)] and (frequency - 500.0).abs() < 1.0
