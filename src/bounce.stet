@@ -24,12 +24,29 @@ pub data Marks {
 pub fn is_in(signal: [F64], marks: Marks, predictor: Predictor) -> Bool {
   require marks.fitted_to <= signal.size
 
-  shows_forward(signal, marks, predictor) or shows_backward(signal, marks)
+  (shows_forward(signal, marks, predictor) and not is_misled_by_echo(signal, marks))
+    or shows_backward(signal, marks)
+}
+
+// If the fit ends partway through an echo's burst, nothing keeps the predictor's oldest weights
+// small, and they give the first hit's burst a second peak. A fit that stops short of the echo has
+// no such peak, but still shows a real bounce.
+fn is_misled_by_echo(signal: [F64], marks: Marks) -> Bool {
+  end = max(marks.fitted_to - 2 * order, marks.free_from)
+  predictor = Predictor.fit(signal[marks.free_from..end]) else return false
+  errors = errors_by_sample(signal, predictor)
+  before = peak(errors, marks.free_from + order, end)
+  ends_in_burst = peak(errors, end, marks.fitted_to + order) > hit_rise * before
+  ends_in_burst and not shows_forward(signal, Marks { ..marks, fitted_to: end }, predictor)
+}
+
+// The padding lines each error up with its sample.
+fn errors_by_sample(signal: [F64], predictor: Predictor) -> List<F64> {
+  List.filled(order, 0.0) + predictor.errors(signal)
 }
 
 fn shows_forward(signal: [F64], marks: Marks, predictor: Predictor) -> Bool {
-  // The padding lines each error up with its sample.
-  errors = List.filled(order, 0.0) + predictor.errors(signal)
+  errors = errors_by_sample(signal, predictor)
 
   // The first hit's own burst lasts for as long as the predictor can look back to it.
   settled_from = marks.free_from + order
@@ -46,7 +63,7 @@ fn shows_backward(signal: [F64], marks: Marks) -> Bool {
   backward = signal[..end].reversed()
   fitted_size = end - settled_from
   predictor = Predictor.fit(backward[..fitted_size]) else return false
-  errors = List.filled(order, 0.0) + predictor.errors(backward)
+  errors = errors_by_sample(backward, predictor)
   threshold = burst_threshold(errors[end - marks.free_from..], errors[order..fitted_size])
   jumps(errors, fitted_size, end - marks.rebound_from, threshold)
 }
