@@ -1,7 +1,8 @@
 # Notes
 
 ## Open questions for the owner
-- **Should two faint tones pass, where they aren't at 1/2 and 3/2 of the pitch?** Only a lone one is let off, so two among the halves, or two among the thirds, make a tap unclear.
+- **Should two faint tones pass, where they aren't at 1/2 and 3/2 of the pitch?** Only a lone one is let off, so two among the halves, or two among the thirds, make a tap unclear. Letting them pass would cut the unclear taps of made-up boards with light bending from about 5% to 1.5%, but a limp board with two traces could then be sold.
+- **Can the yard give an echo more than 150 ms late?** It can be counted as a tap of its own, since it sounds just like a soft one. Two taps and their echoes, or the echoes of three clipped taps, could then sort a board, against rules 2 and 4. A least gap between taps would stop that, but would drop taps that come quickly.
 
 ## Rules that must always hold
 1. Every board appears once, in a bin or on the retest list.
@@ -26,7 +27,7 @@
   - One trace is enough if it has 1% of the ring's energy. A lone one that has less is ignored, whatever its damping. For this, energy is counted from the hit until a tone dies.
   - Two among the halves, or two among the thirds, are enough however faint. That leaves out any that's like an echo's, with a damping ratio over 0.025 and under 0.1% of the energy in the part of the ring that's fitted.
   - If sound wood couldn't ring at a third of the pitch, the only third that counts is 1/3, and only from 1% up. A thud with a damping ratio of 1 or more doesn't count there, since it has no pitch to speak of, and an echo can leave one.
-- Only one channel of a recording is used, the one with the loudest 20 ms.
+- Only one channel of a recording is used, the one with the loudest 20 ms, not counting its offset.
 - A board is retested if its row has a bad cell, its length isn't its longest side, its density is outside 80 to 1,400 kg/m³, or any of its recordings can't be read or is outside the folder.
 - A label on several rows appears once, on the retest list. Labels that differ in case are different boards.
 - A recording that's listed twice, even as a copy with another name, tags or encoding, sends each board that lists it to be retested. A copy whose samples differ, because it was trimmed or turned down, passes for a new recording.

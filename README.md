@@ -32,7 +32,9 @@ The bins are `select` from 14 GPa, `stiff` from 11, `standard` from 8, and `util
 
 ## Your own boards
 
-Rest each board on two soft supports, put a microphone near one end, and tap the other end five or six times, about a second apart. Record WAV at 44.1 kHz or more, as 16, 24 or 32-bit PCM or 32-bit floats. Put the recordings in a folder with a `boards.csv`:
+Pull rotten boards before tapping, since one can pass for a stiff board.
+
+Rest each board on two soft supports, put a microphone near one end, and tap the other end five or six times, about a second apart. Record WAV at 44.1 kHz or more, as 16, 24 or 32-bit PCM or 32-bit floats. Don't edit the recordings: trimming or resampling can hide a clipped tap, a double hit or a copy. Put them in a folder with a `boards.csv`:
 
     board,length,width,thickness,weight,recordings
     A1,8 ft,3.5 in,1.5 in,9.4 lb,a1.wav
@@ -55,10 +57,15 @@ The proofs start from the rows that were read from the sheet, and from what each
 - A board's bin never starts above what any three agreeing taps show, less 3%. It gets the best bin that meets that rule, so one that straddles two goes in the lower.
 - For boards of 0.1 to 30 m, a tap's stiffness follows the formula above to the nearest megapascal, given the density.
 
-One thing is also proved about the sound: a pitch is refused if the fit found a tone within 3% of 1/2, 3/2 or 5/2 of it, however faint, with a damping ratio from 0.001 to 0.025. One that's damped less is taken for a hum, and ignored. That the fit finds such a tone is only tested.
+Two things are also proved about the sound. A pitch is refused if the fit found either of these, to within 3%:
+- Tones at both 1/2 and 3/2 of it, however faint, with damping ratios from 0.001 to 0.025.
+- One tone at 1/3, 1/2, 3/2 or 5/2 of it, with at least 1% of the ring's energy and a damping ratio from 0.001 to 0.08. At 1/3 and 1/2 that covers thuds too, with any ratio under 1.
+
+A tone that's damped less is taken for a hum, and ignored. That the fit finds such tones, and gets their energy and the ring's right, is only tested. So is letting a fainter lone tone pass.
 
 **Only tested**
 - Finding the taps, marking the bad ones, Prony's fit, and the rest of telling the vibration from its overtones.
+- That a recorder's steady offset changes no reading, and that a faint echo isn't a double hit.
 - Reading the command line and the CSV and WAV files, checking a row's cells, and working out the density.
 - That a run with a readable sheet goes on to print a report, and the floors of the usual bins.
 - That copies of a recording get the same hash, and noticing that one is listed again where the other row has a repeated label or also names a file that can't be read.
@@ -75,6 +82,9 @@ The tests use made-up sound, including boards simulated as masses and springs, w
 - A recording that starts partway through a ring gives a measured tap, even if the part that's missing was clipped or a double hit. Hiss that begins after digital silence counts as an unclear tap.
 - A clean tap with many loud tones can be counted as a double hit. In made-up sound that was up to 2% of them, and far more for wood under 2,000 m/s.
 - A tap that mostly bends the board is usually unclear, but is sometimes misread, mostly too low. So strike the end squarely.
-- If the supports muffle a board's first, third and fifth harmonics until they're lost in the noise or die within a cycle or two, it sounds like a board four times as stiff, and can be sorted as one. That takes a board of under 3,500 m/s, which is about 6 GPa at 480 kg/m³. Likewise, one with only every third harmonic can pass for nine times as stiff. So can a rotten board, of under 1,940 m/s, whose first harmonic is faint and whose second is lost. So keep the supports soft, and away from the points a quarter of the way along, where they'd spare the second harmonic and damp the first.
-- Bending or an echo can pass for one of those harmonics, and make a good tap unclear. In made-up sound, an early echo at 12% of the tap cost about 12% of taps. Bending tones that ran on up among the overtones cost 15% when they were very faint, and over 40% when they were about a sixth as loud as the ring. A board bends at the same pitches each time, so a retest may not help.
+- **A limp board that leaves only one faint trace can pass.** If the supports muffle a board's first, third and fifth harmonics until at most one is left, with under 1% of the ring's energy, it sounds like a board four times as stiff, and can be sorted as one. That takes a board of under 3,500 m/s, which is about 6 GPa at 480 kg/m³. Likewise, one with only every third harmonic and one such trace can pass for nine times as stiff. So keep the supports soft, and away from the points a quarter of the way along, where they'd spare the second harmonic and damp the first.
+- A rotten board, of under 1,940 m/s, can pass for nine times as stiff if its first harmonic has under 1% of the ring's energy and its second is lost.
+- Bending makes a good tap unclear if it puts one tone with 1% of the ring's energy, or two fainter ones, on the halves or thirds of the pitch. Made-up boards were given all of a beam's bending tones. With each up to 0.3% of the fundamental's amplitude, about 1.5% of taps were unclear. With each up to 3%, it was 5%, and another 4% were counted as double hits. With each up to a sixth, it was 16% and 9%. A board bends at the same pitches each time, so a retest may not help.
+- An early echo can pass for such tones too. One at 12% of the tap and within 10 ms made about 5% of taps unclear, and 3% double hits. One at 3% and within 15 ms cost about one tap in 400.
+- An echo that comes more than 150 ms after its tap can be counted as another tap, and so help to sort the board, even if the tap itself was clipped. That takes a wall over 25 m away.
 - Clipping that's followed by a high-pass filter shows only if enough samples were cut. Over varied made-up rings with faint noise, it was caught in 97% of taps that peaked at twice the ceiling or more, 88% at 1.5 times, 65% at 1.25 times and 25% at 1.1 times. Loud hiss that's added after the clipping hides more, and nothing looks for clipping that was then resampled or compressed. After resampling, about a third of taps at two to four times the ceiling were measured, though none with a pitch over 1.5% too high. So leave the recorder some headroom. About one clean tap in 5,000 was wrongly counted as clipped.
