@@ -158,6 +158,25 @@ test "a faint echo isn't counted as a double hit, but a bounce is" with scenario
   expect_row(with_repeats(delay, 0.3), "A 3 0 3 0 fewer than three clean taps")
 }
 
+test "a coarse recorder with an offset of half its scale gives the same rows" with scenarios {
+  bounced = even_taps + even_taps.map(((time, _)) => (time + 0.05, 0.3))
+  (waves, hits, row): (List<Wave>, [(F64, F64)], Str) = each(
+    (plain_ring, even_taps, plain_row),
+    (plain_ring + wood([(505.0, 0.009)]), even_taps, plain_row),
+    (plain_ring + wood([(1_500.0, 0.015)]), even_taps, plain_row),
+    (plain_ring + wood([(2_530.0, 0.02)]), even_taps, plain_row),
+    (plain_ring + wood([(505.0, 0.03)]), even_taps, unclear_row),
+    (plain_ring + wood([(505.0, 0.009), (1_500.0, 0.015)]), even_taps, unclear_row),
+    (wood([(360.0, 0.022), (1_080.0, 0.3), (2_160.0, 0.15)]), even_taps, unclear_row),
+    (wood([(640.0, 0.032), (1_280.0, 0.24), (2_560.0, 0.2)]), even_taps, unclear_row),
+    (wood([(1_000.0, 0.3)]), even_taps, unclear_row),
+    (plain_ring, bounced, "A 3 0 3 0 fewer than three clean taps"),
+  )
+  var sound = with_offset(recording_of(waves, hits, rate: 11_025), 0.5)
+  for edit sample in sound.samples { sample = (sample * 512.0).round() / 512.0 }
+  expect_row(sound, row)
+}
+
 test "taps that were clipped and then filtered are counted, and sort no board" with scenarios {
   sound = recording(1_000.0, [(0.1, 2.0), (0.3, 0.8), (0.5, 2.5), (0.7, 0.9)], 44_100)
   with_tool(() => {

@@ -43,4 +43,15 @@ test "separates three tones in noise, and invents none" (seed: u32) {
   }
 }
 
+test "what's left of an offset doesn't hide a faint tone" {
+  var signal = noise(600, 0.0005).map(sample => sample + 0.005)
+  add_ring(edit signal, rate, 0, [
+    Wave { frequency: 640.0, amplitude: 0.004 },
+    Wave { frequency: 1_280.0, amplitude: 0.03 },
+  ])
+  predictor = Predictor.fit(signal) else panic("the signal isn't silent")
+  expect predictor.tones([], signal, rate) is some([faint, _])
+    and faint.frequency.is_near(640.0, 3.0)
+}
+
 test "noise is refused" (seed: u32) { expect Predictor.fit(noise(600, 0.1, seed)) is none }
