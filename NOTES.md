@@ -1,8 +1,8 @@
 # Notes
 
 ## Open questions for the owner
-- **Should two faint tones pass, where they aren't at 1/2 and 3/2 of the pitch?** Only a lone one is let off, so two among the halves, or two among the thirds, make a tap unclear. Letting them pass would cut the unclear taps of made-up boards with light bending from about 5% to 1.5%, but a limp board with two traces could then be sold.
-- **Can the yard give an echo more than 150 ms late?** It can be counted as a tap of its own, since it sounds just like a soft one. Two taps and their echoes, or the echoes of three clipped taps, could then sort a board, against rules 2 and 4. A least gap between taps would stop that, but would drop taps that come quickly.
+- **Is a faint hit just after a soft tap an echo, or a bounce?** If it's within 150 ms after the soft tap, and also within 500 ms of a tap over five times as loud, it could be either. It still makes a double hit, since rule 4 outranks the rule on echoes.
+- **Should a louder sound count as the echo of a clipped tap?** The fifth is of the tap as it was recorded. So a 10% echo of a tap at over twice the recorder's ceiling still counts as a tap, and could help to sort a board, against rule 4. Ignoring every sound for 500 ms after a clipped tap would stop that, but would drop taps that come quickly.
 
 ## Rules that must always hold
 1. Every board appears once, in a bin or on the retest list.
@@ -13,12 +13,16 @@
 6. An overtone isn't taken for the lengthwise vibration, which would make a board look four times as stiff. The one exception is a vibration that leaves only a trace of under 1% of the ring's energy, as below.
 7. A ring isn't measured if a tone of wood at half or a third of its pitch has 1% of its energy.
 8. A steady offset that doesn't make a recording clip changes no board's bin.
+9. A picked board is a sorted one, suits its order, and is picked only once.
+10. An order gets exactly its count or nothing.
+11. An order is unfilled only if no sharing of the boards fills it along with the earlier filled ones.
 
 ## Other rules
 - A tap agrees if it's one of any three that are all within 2% of their lowest, in stiffness. The median of an even number is the lower middle one.
 - If two sets of three taps agree on different answers, the lower one picks the bin. If the agreeing taps span more than 10%, the board is retested.
 - A board is retested if a tap that agrees is within 6% of four or nine times as stiff as any other of its taps.
 - Hits within 150 ms of one another are one double hit, unless the weaker is under about a fifth of the stronger. A faint echo isn't one, at any delay.
+- A sound that starts 150 to 500 ms after a tap of any kind, and peaks under a fifth as loud, is its echo and isn't counted. Each hit of a double hit can have one. An echo has no echo of its own, and doesn't make a double hit of a tap that follows it.
 - A tap is clipped if it reaches 99% of full scale, with or without its offset, or has a flat top of three samples, so normalizing a recording costs its loudest tap, and floats above full scale count as clipped. A top also counts if it was flat before a high-pass filter. One that's also a double hit is counted as clipped.
 - A sound under -60 dB of full scale, or under four times the background, isn't a tap. Nor is one that's under both twice the spikes of a steady buzz and a fifth of the recording's loudest sound.
 - The lengthwise vibration needs two of its first three harmonics, in tune within 3%, with at least half the energy of the tones in its range, and a speed of sound from 2,000 to 7,000 m/s. Steady tones are ignored. If two readings of the tones compete, the tap is unclear.
@@ -32,3 +36,6 @@
 - A label on several rows appears once, on the retest list. Labels that differ in case are different boards.
 - A recording that's listed twice, even as a copy with another name, tags or encoding, sends each board that lists it to be retested. A copy whose samples differ, because it was trimmed or turned down, passes for a new recording.
 - Malformed CSV, a missing column or a row with no label stops the run, since a board could otherwise go missing. So does a quoted cell with a line break and a whole row's commas, which is what two ditto marks make. Empty rows and extra columns are ignored.
+- Sizes, spans and sag are worked out exactly from the figures as they're written, so a span of 96 in fits a length of 8 ft, and a sag of just span/600 passes.
+- Order names and bin names that differ in case are different. An order's stiffness is a bin's name before it's a figure. A figure needs its `GPa`, in any case, and may be 0.
+- An order's length needn't be its longest side. A count of 2^63 or more is a bad cell, and a second `stiffness`, `span` or `load` column stops the run.
