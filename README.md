@@ -65,7 +65,7 @@ A tone that's damped less is taken for a hum, and ignored. That the fit finds su
 
 **Only tested**
 - Finding the taps, marking the bad ones, Prony's fit, and the rest of telling the vibration from its overtones.
-- That a recorder's steady offset changes no reading, and that a faint echo isn't a double hit.
+- That a recorder's steady offset changes no reading, that a faint echo isn't a double hit, and that a late one isn't a tap.
 - Reading the command line and the CSV and WAV files, checking a row's cells, and working out the density.
 - That a run with a readable sheet goes on to print a report, and the floors of the usual bins.
 - That copies of a recording get the same hash, and noticing that one is listed again where the other row has a repeated label or also names a file that can't be read.
@@ -86,5 +86,5 @@ The tests use made-up sound, including boards simulated as masses and springs, w
 - A rotten board, of under 1,940 m/s, can pass for nine times as stiff if its first harmonic has under 1% of the ring's energy and its second is lost.
 - Bending makes a good tap unclear if it puts one tone with 1% of the ring's energy, or two fainter ones, on the halves or thirds of the pitch. Made-up boards were given all of a beam's bending tones. With each up to 0.3% of the fundamental's amplitude, about 1.5% of taps were unclear. With each up to 3%, it was 5%, and another 4% were counted as double hits. With each up to a sixth, it was 16% and 9%. A board bends at the same pitches each time, so a retest may not help.
 - An early echo can pass for such tones too. One at 12% of the tap and within 10 ms made about 5% of taps unclear, and 3% double hits. One at 3% and within 15 ms cost about one tap in 400.
-- An echo that comes more than 150 ms after its tap can be counted as another tap, and so help to sort the board, even if the tap itself was clipped. That takes a wall over 25 m away.
+- A sound that starts 150 to 500 ms after a tap of any kind, and peaks under a fifth as loud, is taken for its echo and isn't counted, even if it was a soft tap. An echo that's later or louder can be counted as another tap, and so help to sort the board. A later one takes a wall over 85 m away. A clipped tap is only as loud as it was recorded, so its echo reaches a fifth more easily.
 - Clipping that's followed by a high-pass filter shows only if enough samples were cut. Over varied made-up rings with faint noise, it was caught in 97% of taps that peaked at twice the ceiling or more, 88% at 1.5 times, 65% at 1.25 times and 25% at 1.1 times. Loud hiss that's added after the clipping hides more, and nothing looks for clipping that was then resampled or compressed. After resampling, about a third of taps at two to four times the ceiling were measured, though none with a pitch over 1.5% too high. So leave the recorder some headroom. About one clean tap in 5,000 was wrongly counted as clipped.

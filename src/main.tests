@@ -158,6 +158,12 @@ test "a faint echo isn't counted as a double hit, but a bounce is" with scenario
   expect_row(with_repeats(delay, 0.3), "A 3 0 3 0 fewer than three clean taps")
 }
 
+test "late echoes don't sort a board that was tapped only twice" with scenarios {
+  delay = each(0.16, 0.22, 0.49)
+  hits = [(0.1, 1.0), (0.1 + delay, 0.1), (1.1, 1.0), (1.1 + delay, 0.1)]
+  expect_row(recording_of(plain_ring, hits), "A 2 0 0 0 fewer than three clean taps")
+}
+
 test "a coarse recorder with an offset of half its scale gives the same rows" with scenarios {
   bounced = even_taps + even_taps.map(((time, _)) => (time + 0.05, 0.3))
   (waves, hits, row): (List<Wave>, [(F64, F64)], Str) = each(

@@ -10,6 +10,9 @@ pub type Tap = ring(Span) | clipped | double_hit
 // Hits that are no further apart than this are one double hit.
 pub const double_hit_millis = 150
 
+// A faint sound that starts up to this long after a hit is its echo.
+const echo_millis = 500
+
 // Loudness is measured in blocks of a millisecond, so these counts are also milliseconds.
 const blocks_per_second = 1_000
 const attack_blocks = 6
@@ -30,11 +33,20 @@ const min_swing = 0.002
 
 pub fn isolate(sound: Sound) -> List<Tap> {
   block_size = sound.rate.ceil_div(blocks_per_second)
-  groups = group_hits(find_hits(sound.samples.chunks(block_size).map(block => swing(block))))
+  levels = sound.samples.chunks(block_size).map(block => swing(block))
+  sounds = find_hits(levels)
+
+  // A block can be a little over a millisecond, which adds up over an echo's delay.
+  echo_blocks = (echo_millis * sound.rate).ceil_div(1_000 * block_size)
   var taps = List<Tap>()
-  for i, hits in groups {
-    var end_block = hits[hits.size - 1] + ring_blocks
-    if groups.get(i + 1) is some(next) { end_block = min(end_block, next[0]) }
+  for hits in group_hits(without_echoes(sounds, levels, echo_blocks)) {
+    // A ring ends at the next sound, even if that's an echo.
+    last = hits[hits.size - 1]
+    var end_block = last + ring_blocks
+    if sounds.get(sounds.partition_point(at => at <= last)) is some(next) {
+      end_block = min(end_block, next)
+    }
+
     span = Span {
       start: hits[0] * block_size,
       end: min(end_block * block_size, sound.samples.size),
@@ -109,6 +121,24 @@ fn find_hits(levels: [F64]) -> List<Int> {
   }
 
   hits
+}
+
+data Hit { at: Int, loudness: F64 }
+
+// Leaves out each sound that comes within `echo_blocks` of a far louder hit.
+fn without_echoes(sounds: [Int], levels: [F64], echo_blocks: Int) -> List<Int> {
+  var hits = List<Hit>()
+  for i, at in sounds {
+    loudness = peak(levels, at, min(at + double_hit_blocks, sounds.get(i + 1) else levels.size))
+    recent = hits[hits.partition_point(hit => at - hit.at > echo_blocks)..]
+    is_faint = recent.any(hit => loudness < faintest_hit * hit.loudness)
+
+    // A soft tap's bounce can be as faint as an earlier tap's echo, and mustn't be lost.
+    may_be_bounce = hits.last() is some(last) and at - last.at <= double_hit_blocks
+    if may_be_bounce or not is_faint { hits.push(Hit { at, loudness }) }
+  }
+
+  hits.map(hit => hit.at)
 }
 
 // Hits that follow one another closely belong to one swing of the hammer.

@@ -17,7 +17,7 @@ test "silence and noise have no taps" {
 }
 
 test "each ring runs from its hit to the next" {
-  [:ring(first), :ring(second)] = isolate(recording(1_000.0, [(0.0, 1.0), (0.2005, 0.1)], 20_000))
+  [:ring(first), :ring(second)] = isolate(recording(1_000.0, [(0.0, 1.0), (0.2005, 0.3)], 20_000))
     else panic("there are two rings")
   expect first == Span { start: 0, end: 4_000 }
   expect second == Span { start: 4_000, end: 9_000 }
@@ -55,6 +55,46 @@ test "a double hit's weaker half is a fifth of the stronger, and within 150 ms o
   expect kinds(clicks(0.0, [(300, 0.5), (inside, 0.101)])) == "double"
   expect kinds(clicks(0.0, [(300, 0.5), (inside, 0.099)])) == "ring"
   expect kinds(clicks(0.0, [(300, 0.5), (outside, 0.101)])) == "ring ring"
+}
+
+test "an echo is under a fifth as loud as its tap, and starts within 500 ms of it" {
+  at = each(250, 251, 400, 600)
+  expect kinds(clicks(0.0, [(100, 0.5), (at, 0.099)])) == "ring"
+  expect kinds(clicks(0.0, [(100, 0.5), (at + 1, 0.101)])) == "ring ring"
+  expect kinds(clicks(0.0, [(100, 0.5), (601, 0.099)])) == "ring ring"
+}
+
+test "those are true milliseconds at any sample rate" {
+  (rate, start) = (each(8_000, 11_025, 22_050, 44_100, 48_000), each(0.1, 0.1004, 0.1008))
+  for delay in [0.15, 0.153, 0.16, 0.17, 0.5] {
+    expect kinds(recording(1_000.0, [(start, 1.0), (start + delay, 0.1)], rate)) == "ring"
+  }
+
+  expect kinds(recording(1_000.0, [(start, 1.0), (start + 0.503, 0.1)], rate)) == "ring ring"
+}
+
+test "clipped taps and double hits have echoes too" {
+  delay = each(0.16, 0.3, 0.49)
+  expect kinds(recording(1_000.0, [(0.1, 3.0), (0.1 + delay, 0.3)])) == "clipped"
+
+  hits = each([(0.1, 1.0), (0.2, 0.4)], [(0.1, 0.4), (0.2, 1.0)])
+  echoes = hits.map(((time, strength)) => (time + delay, 0.15 * strength))
+  expect kinds(recording(1_000.0, hits + echoes)) == "double"
+}
+
+test "an echo can come after another tap, but never before its own or from an echo" {
+  expect kinds(clicks(0.0, [(100, 0.5), (300, 0.15), (550, 0.09)])) == "ring ring"
+  expect kinds(clicks(0.0, [(100, 0.05), (400, 0.5)])) == "ring ring"
+  expect kinds(clicks(0.0, [(100, 0.5), (500, 0.09), (900, 0.01)])) == "ring ring"
+}
+
+test "an echo doesn't spoil the soft tap after it, but a soft tap's bounce isn't an echo" {
+  expect kinds(clicks(0.0, [(100, 0.5), (400, 0.09), (500, 0.2)])) == "ring ring"
+  expect kinds(clicks(0.0, [(100, 0.5), (400, 0.2), (500, 0.09)])) == "ring double"
+}
+
+test "a ring ends where its echo starts" {
+  expect isolate(clicks(0.0, [(100, 0.5), (300, 0.05)])) == [:ring(Span { start: 400, end: 1_200 })]
 }
 
 test "clipping shows even if the sound was turned down afterward" {
