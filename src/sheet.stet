@@ -1,7 +1,7 @@
 // Reads the clerk's sheet, which is a CSV file with a row for each board.
-import csv
-import unicode
 import ./board { Board }
+import ./quantity { lengths, read_quantity, weights }
+import ./spreadsheet { BadCell, Cells, Unreadable }
 
 // A row that's wrong doesn't stop the others, so it carries what's wrong with it.
 pub type Details = measured(Board) | invalid(Text)
@@ -12,14 +12,6 @@ pub fn Entry.length(self) -> F64? {
 
   if @details is :measured(board) { board.length } else { none }
 }
-
-// A mistake that leaves it unclear which boards the sheet lists.
-pub data Unreadable { message: Text }
-
-// One row's cells, by the names of their columns.
-type Cells = Map<Text, Text>
-
-data BadCell { message: Text }
 
 const columns: List<Text> = ["board", "length", "width", "thickness", "weight", "recordings"]
 
@@ -44,27 +36,12 @@ pub fn parse(text: Str) -> List<Entry> {
 
   claim if read_rows(text) returns rows { succeeds and accounts_for(result, rows) }
 
-  merge_repeats(read_rows(text) catch csv.ParseError(e) { fail Unreadable { message: "{e}" } })
+  merge_repeats(read_rows(text))
 }
 
 fn read_rows(text: Str) -> List<Entry> {
-  var reader = csv.reader(text, ',')
-  names = read_header(edit reader)
   var rows = List<Entry>()
-  while next_filled_row(edit reader) {
-    line = reader.line
-    if reader.row.size != names.size {
-      fail Unreadable {
-        message: "line {line}: the row doesn't have the header's {names.size} cells",
-      }
-    }
-
-    if reader.row.any(value => may_hold_a_row(value, names.size)) {
-      fail Unreadable { message: "line {line}: a quote mark runs on into another row" }
-    }
-
-    var cells = Cells()
-    for i, name in names { cells[name] = unicode.trim(reader.row[i]) }
+  spreadsheet.each_row(text, columns, [], (line, cells) => {
     label = cells["board"]
     if label.is_empty() {
       fail Unreadable { message: "line {line}: the board has no label" }
@@ -73,42 +50,9 @@ fn read_rows(text: Str) -> List<Entry> {
     recordings = recording_names(cells["recordings"])
     details = read_details(cells, recordings) catch e { Details.invalid(e.message) }
     rows.push(Entry { label, line, details, recordings })
-  }
+  })
 
   rows
-}
-
-// Returns the names of the sheet's columns.
-fn read_header(edit reader: csv.Reader) -> List<Text> {
-  names: List<Text> = if next_filled_row(edit reader) {
-    reader.row.map(name => name.trim().lower_ascii())
-  } else {
-    []
-  }
-
-  for column in columns {
-    times = names.count(name => name == column)
-    if times == 0 { fail Unreadable { message: "there's no {column} column" } }
-    if times > 1 {
-      fail Unreadable { message: "there's more than one {column} column" }
-    }
-  }
-
-  names
-}
-
-fn next_filled_row(edit reader: csv.Reader) -> Bool {
-  while reader.next() {
-    if reader.row.any(value => not value.is_blank()) { return true }
-  }
-
-  false
-}
-
-// Two stray quotes, such as ditto marks, make one cell of all that's between them. If they're on
-// different rows and the cells still add up, that includes at least a whole row's commas.
-fn may_hold_a_row(value: Str, width: Int) -> Bool {
-  value.has('\n') and value.count(",") >= width - 1
 }
 
 // Nobody could tell which of two boards with one label a result is for, so neither gets one.
@@ -158,40 +102,4 @@ fn read_details(cells: Cells, recordings: [Text]) -> Details {
 
   if recordings.is_empty() { fail BadCell { message: "no recording is named" } }
   :measured(board)
-}
-
-// The size is in meters or kilograms.
-data Unit { name: Text, size: F64 }
-
-const lengths: List<Unit> = [
-  Unit { name: "mm", size: 0.001 },
-  Unit { name: "cm", size: 0.01 },
-  Unit { name: "m", size: 1.0 },
-  Unit { name: "in", size: 0.0254 },
-  Unit { name: "ft", size: 0.3048 },
-]
-
-const weights: List<Unit> = [
-  Unit { name: "g", size: 0.001 },
-  Unit { name: "kg", size: 1.0 },
-  Unit { name: "lb", size: 0.45359237 },
-]
-
-fn read_quantity(cells: Cells, column: Str, units: [Unit]) -> F64 {
-  text = cells[column]
-  parse_quantity(text.lower_ascii(), units) else {
-    names = units.map(unit => unit.name).join(", ")
-    fail BadCell { message: "the {column} \"{text}\" needs a number above 0 and a unit ({names})" }
-  }
-}
-
-// There's no default unit, since a wrong guess at one could still give a believable stiffness.
-fn parse_quantity(text: Str, units: [Unit]) -> F64? {
-  for unit in units {
-    digits = text.strip_suffix(unit.name) else continue
-    quantity = (digits.trim().to_float() else continue) * unit.size
-    if quantity > 0.0 and quantity.is_finite() { return quantity }
-  }
-
-  none
 }

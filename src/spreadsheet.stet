@@ -1,0 +1,79 @@
+// Reads a CSV file with a header, as a clerk or a spreadsheet writes one.
+import csv
+import unicode
+
+// A mistake that stops the run.
+pub data Unreadable { message: Text }
+
+pub data BadCell { message: Text }
+
+// One row's cells, by the names of their columns.
+pub type Cells = Map<Text, Text>
+
+// Passes on each row that isn't empty, with its line. An optional column that's absent is blank.
+pub fn each_row(
+  text: Str,
+  required: [Text],
+  optional: [Text],
+  handle: fn(Int, Cells) fails Unreadable,
+) {
+  {
+    var reader = csv.reader(text, ',')
+    names = read_header(edit reader, required, optional)
+    while next_filled_row(edit reader) {
+      line = reader.line
+      if reader.row.size != names.size {
+        fail Unreadable {
+          message: "line {line}: the row doesn't have the header's {names.size} cells",
+        }
+      }
+
+      if reader.row.any(value => may_hold_a_row(value, names.size)) {
+        fail Unreadable { message: "line {line}: a quote mark runs on into another row" }
+      }
+
+      var cells = Cells()
+      for name in optional { cells[name] = "" }
+      for i, name in names { cells[name] = unicode.trim(reader.row[i]) }
+      handle(line, cells)
+    }
+  } catch csv.ParseError(e) {
+    fail Unreadable { message: "{e}" }
+  }
+}
+
+// Returns the names of the file's columns.
+fn read_header(edit reader: csv.Reader, required: [Text], optional: [Text]) -> List<Text> {
+  names: List<Text> = if next_filled_row(edit reader) {
+    reader.row.map(name => name.trim().lower_ascii())
+  } else {
+    []
+  }
+
+  for column in required + optional {
+    times = names.count(name => name == column)
+    if times == 0 and required.has(column) {
+      fail Unreadable { message: "there's no {column} column" }
+    }
+
+    if times > 1 {
+      fail Unreadable { message: "there's more than one {column} column" }
+    }
+  }
+
+  names
+}
+
+fn next_filled_row(edit reader: csv.Reader) -> Bool {
+  while reader.next() {
+    if reader.row.any(value => not value.is_blank()) { return true }
+  }
+
+  false
+}
+
+// Two stray quotes, such as ditto marks, make one cell of all that's between them. If they're on
+// different rows and the cells still add up, that includes at least a whole row's commas.
+fn may_hold_a_row(value: Str, width: Int) -> Bool {
+  value.has('\n') and value.count(",") >= width - 1
+}
