@@ -1,8 +1,8 @@
 test "converts units" {
   expect parse_quantity(each("8 ft", "96in"), lengths) is some(meters)
-    and meters.is_near(2.4384, 1e-12)
+    and meters.float.is_near(2.4384, 1e-12)
   expect parse_quantity(each("10 lb", "4535.9237 g"), weights) is some(kg)
-    and kg.is_near(4.5359237, 1e-12)
+    and kg.float.is_near(4.5359237, 1e-12)
 }
 
 test "refuses a quantity that isn't a positive number and a unit" {

@@ -90,10 +90,10 @@ fn recording_names(text: Str) -> List<Text> {
 
 fn read_details(cells: Cells, recordings: [Text]) -> Details {
   board = Board {
-    length: read_quantity(cells, "length", lengths),
-    width: read_quantity(cells, "width", lengths),
-    thickness: read_quantity(cells, "thickness", lengths),
-    weight: read_quantity(cells, "weight", weights),
+    length: read_quantity(cells, "length", lengths).float,
+    width: read_quantity(cells, "width", lengths).float,
+    thickness: read_quantity(cells, "thickness", lengths).float,
+    weight: read_quantity(cells, "weight", weights).float,
   }
 
   if board.length <= max(board.width, board.thickness) {
