@@ -1,0 +1,71 @@
+const header = "order,count,length,width,thickness,stiffness,span,load\n"
+
+fn order_of(row: Str, shop: [Bin] = bins.shop_bins) -> Order { parse("{header}{row}", shop)[0] }
+
+fn mistake_in(text: Str) -> Text {
+  _ = parse(text, bins.shop_bins) catch e { return e.message }
+  "none"
+}
+
+expect parse(header, []).is_empty()
+
+test "reads orders as the sheet is read, without the last three columns" {
+  text = "\u{feff}Count, Order,phone,length,width,thickness\r\n\r\n 2 , bench ,555,2 M,4cm,9cm\r\n"
+  expect parse(text, []) == [order_of("bench,2,2m,9cm,4cm,,,")]
+  expect parse(text, []) is [Order { name: "bench", count: 2, shelf: none, .. }]
+}
+
+fn stiffness_of(cell: Str) -> Text { order_of("a,1,2m,9cm,4cm,{cell},,").stiffness.text() }
+
+test stiffness_of {
+  ""         => "0.00"
+  "utility"  => "0.00"
+  "select"   => "14.00"
+  "12.5 GPa" => "12.50"
+  "11.79gpa" => "11.79"
+  "0 GPa"    => "0.00"
+}
+
+test "the bins are this run's" {
+  shop = [Bin { name: "boat", floor: 13_050 }]
+  expect order_of("a,1,2m,9cm,4cm,boat,,", shop).stiffness == 13.05
+  expect order_of("a,1,2m,9cm,4cm,utility,,", shop).stiffness == 0
+  expect order_of("a,1,2m,9cm,4cm,select,,", shop) fails Unreadable { .. }
+}
+
+test "a span may be the whole length, in any unit" {
+  (length, span) = (each("8 ft", "96 in", "2438.4 mm"), each("8 ft", "96 in", "2.4384 m"))
+  expect order_of("a,1,{length},9cm,4cm,,{span},1 lb").shelf is not none
+}
+
+expect order_of("offcut,1,20cm,25cm,4cm,,,") succeeds
+
+test "a bad cell is refused with its line and column" {
+  (row, column) = each(
+    (" ,1,2m,9cm,4cm,,,", "order"),
+    ("a ,1,2m,9cm,4cm,,,", "order"),
+    ("b,,2m,9cm,4cm,,,", "count"),
+    ("b,0,2m,9cm,4cm,,,", "count"),
+    ("b,-1,2m,9cm,4cm,,,", "count"),
+    ("b,1.5,2m,9cm,4cm,,,", "count"),
+    ("b,1,2,9cm,4cm,,,", "length"),
+    ("b,1,2m,0cm,4cm,,,", "width"),
+    ("b,1,2m,9cm,,,,", "thickness"),
+    ("b,1,2m,9cm,4cm,Select,,", "stiffness"),
+    ("b,1,2m,9cm,4cm,12.5,,", "stiffness"),
+    ("b,1,2m,9cm,4cm,12.505 GPa,,", "stiffness"),
+    ("b,1,2m,9cm,4cm,-1 GPa,,", "stiffness"),
+    ("b,1,2m,9cm,4cm,,,5kg", "span"),
+    ("b,1,2m,9cm,4cm,,2000.1mm,5kg", "span"),
+    ("b,1,2m,9cm,4cm,,1m,", "load"),
+    ("b,1,2m,9cm,4cm,,1m,5m", "load"),
+  )
+  expect mistake_in("{header}a,1,2m,9cm,4cm,,,\n\n{row}").starts_with("line 4: the {column} ")
+}
+
+test "so is a file with a column missing or repeated, or a row that's malformed" {
+  expect mistake_in("") == "there's no order column"
+  expect mistake_in("order,count,length,width\n") == "there's no thickness column"
+  expect mistake_in("Span,{header}") == "there's more than one span column"
+  expect mistake_in(header + each("a,1,2m", "\"a,1,2m,9cm,4cm,,,")).contains("line 2")
+}
