@@ -21,6 +21,13 @@ pub fn gigapascals(megapascals: Int, rounding: Round) -> Gigapascals {
   Gigapascals.units(megapascals).div(10, rounding)
 }
 
+// The low end of the uncertainty, as it's printed.
+pub fn sure_stiffness(estimate: Estimate) -> Gigapascals {
+  claim result.units * 1_000 <= estimate.lowest * 97 < (result.units + 1) * 1_000
+
+  gigapascals(estimate.at_least(), :down)
+}
+
 pub Bin is Shown {
   fn text(self) -> Text { "{@name}={gigapascals(@floor, :down)}" }
 }

@@ -1,6 +1,7 @@
 // Exact numbers from 0 up. A float can land on either side of a half millimeter, or of a limit.
 import big { Nat }
 
+// It isn't reduced, so `==` tells 1/2 from 2/4.
 pub data Fraction { top: Nat, bottom: Nat } where not bottom.is_zero()
 
 pub fn Fraction.new(top: u64, bottom: u64 = 1) -> Fraction {

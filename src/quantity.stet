@@ -18,12 +18,12 @@ fn Unit.new(name: Str, size: Str) -> Unit {
 pub const lengths: List<Unit> = [
   Unit("mm", "0.001"),
   Unit("cm", "0.01"),
-  Unit("m", "1.0"),
+  Unit("m", "1"),
   Unit("in", "0.0254"),
   Unit("ft", "0.3048"),
 ]
 
-pub const weights: List<Unit> = [Unit("g", "0.001"), Unit("kg", "1.0"), Unit("lb", "0.45359237")]
+pub const weights: List<Unit> = [Unit("g", "0.001"), Unit("kg", "1"), Unit("lb", "0.45359237")]
 
 pub fn read_quantity(cells: Cells, column: Str, units: [Unit]) -> Quantity {
   text = cells[column]

@@ -1,9 +1,15 @@
 // Lays out the sorted boards and the retest list.
 import unicode { Align }
 import ./bins { gigapascals }
+import ./dimensions { Dimensions }
 import ./verdict { Placement, Reason, Tally, Verdict }
 
-pub data Outcome { label: Text, verdict: Verdict, tally: Tally = Tally {} }
+pub data Outcome {
+  label: Text,
+  verdict: Verdict,
+  tally: Tally = Tally {},
+  size: Dimensions? = none,
+}
 
 data Row { label: Text, cells: List<Text> }
 data Tables { sorted: List<Row> = [], retest: List<Row> = [] }
@@ -95,7 +101,7 @@ fn sorted_cells(placement: Placement, tally: Tally) -> List<Text> {
   cells: List<Text> = [
     bin.name,
     "{gigapascals(estimate.median, :half_up)}",
-    "{gigapascals(estimate.at_least(), :down)}-{gigapascals(estimate.at_most(), :up)}",
+    "{bins.sure_stiffness(estimate)}-{gigapascals(estimate.at_most(), :up)}",
     "{estimate.spread_percent().to_fixed(1)}%",
     board.frequency_at(estimate.median).to_fixed(0),
     board.density().to_fixed(0),

@@ -1,11 +1,19 @@
 // Reads the clerk's sheet, which is a CSV file with a row for each board.
 import ./board { Board }
+import ./dimensions { Dimensions }
 import ./quantity { lengths, read_quantity, weights }
 import ./spreadsheet { BadCell, Cells, Unreadable }
 
 // A row that's wrong doesn't stop the others, so it carries what's wrong with it.
 pub type Details = measured(Board) | invalid(Text)
-pub data Entry { label: Text, line: Int, details: Details, recordings: List<Text> }
+
+pub data Entry {
+  label: Text,
+  line: Int,
+  details: Details,
+  recordings: List<Text>,
+  size: Dimensions?,  // A row that's wrong in some other way can still have one.
+}
 
 pub fn Entry.length(self) -> F64? {
   claim if @details is :measured(board) { identical(result, some(board.length)) }
@@ -23,7 +31,11 @@ spec fn accounts_for(entries: [Entry], rows: [Entry]) -> Bool {
 
 spec fn stands_for(entry: Entry, rows: [Entry]) -> Bool {
   repeats = rows.count(row => row.label == entry.label)
-  if repeats > 1 { entry.details is :invalid(_) } else { rows.any(row => identical(row, entry)) }
+  if repeats > 1 {
+    entry.details is :invalid(_) and entry.size is none
+  } else {
+    rows.any(row => identical(row, entry))
+  }
 }
 
 // Returns one entry for each label, in the sheet's order.
@@ -49,7 +61,8 @@ fn read_rows(text: Str) -> List<Entry> {
 
     recordings = recording_names(cells["recordings"])
     details = read_details(cells, recordings) catch e { Details.invalid(e.message) }
-    rows.push(Entry { label, line, details, recordings })
+    size: Dimensions? = Dimensions.read(cells) catch BadCell(_) { none }
+    rows.push(Entry { label, line, details, recordings, size })
   })
 
   rows
@@ -70,6 +83,7 @@ fn merge_repeats(rows: [Entry]) -> List<Entry> {
 
     if edit by_label.get(row.label) is some(first) {
       first.details = :invalid("lines {first.line} and {row.line} both have this label")
+      first.size = none
       first.recordings.extend(row.recordings)
     } else {
       by_label[row.label] = row

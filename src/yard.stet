@@ -65,6 +65,8 @@ fn assess(entries: [Entry], evidence: [Evidence], shop: [Bin]) -> List<Outcome> 
     outcome.label == entries[i].label and outcome.tally == Tally.of(evidence[i].readings())
   }
 
+  claim every i, outcome in result { outcome.size == entries[i].size }
+
   // A board is judged on its own taps, unless its row or one of its recordings can't be used.
   claim every i, outcome in result {
     if entries[i].details is :measured(board) and evidence[i].is_usable(evidence) {
@@ -79,6 +81,7 @@ fn assess(entries: [Entry], evidence: [Evidence], shop: [Bin]) -> List<Outcome> 
     label: entries[i].label,
     verdict: decide(entries[i], evidence[i], times_listed, shop),
     tally: Tally.of(evidence[i].readings()),
+    size: entries[i].size,
   })
 }
 
