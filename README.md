@@ -42,7 +42,42 @@ Rest each board on two soft supports, put a microphone near one end, and tap the
 
 Give measured sizes, not nominal ones, in mm, cm, m, in or ft, and weights in g, kg or lb.
 
-The exit code is 0 when the report is printed, even with boards to retest, 2 if the command line or the sheet can't be read, and 3 if the report can't be written.
+## Picking for orders
+
+    tmp/main tmp/demo --orders tmp/demo/orders.csv
+
+The orders are read as the sheet is, with the same units:
+
+    order,count,length,width,thickness,stiffness,span,load
+    bench,1,10 ft,3.5 in,1.5 in,,900 mm,50 kg
+    mast,1,8 ft,3.5 in,1.5 in,select,,
+    oars,2,8 ft,3.5 in,1.5 in,9.5 GPa,,
+
+The last three columns may be blank or absent. `stiffness` is one of this run's bins, meaning its floor, or a figure in GPa with at most two decimals. `span` and `load` come together, and the span can't exceed the length. The usual report is followed by
+
+    PICKED
+    Order  Board   Bin        Sure  Sag
+    bench  pine-1  standard   9.10  1.3
+    mast   fir-1   select    15.14    -
+
+    UNFILLED
+    Order  Wanted  Available  Retest
+    oars        2          0  pine-2
+
+    3 orders: 2 filled, 1 unfilled
+
+`Sure` is the low end of the board's uncertainty. A sorted board suits an order if:
+- It's 0 to 300 mm longer, and within 2 mm in width and in thickness, once each size is rounded to whole millimeters, halves up. On either sheet, the smaller of width and thickness is the thickness.
+- Its sure stiffness is at least the order's.
+- Its sag is at most span/600. That's 5 × 9.81 × load × span³ / (32 × sure stiffness × width × thickness³), with the board's own measurements, as for an evenly spread load. `Sag` is in millimeters, rounded up.
+
+Boards are sold whole, and an order gets its full count or nothing. Going down the file, an order is filled if some sharing of the boards fills both it and every earlier filled order. The filled orders then choose in turn, by highest sure stiffness and then in the sheet's order, skipping any board that would leave a later filled order short.
+
+`Available` is the most boards that an order could have had, with the earlier filled ones still filled. `Retest` names the right-sized boards on the retest list, even untapped ones.
+
+## Exit codes
+
+The exit code is 0 when the report is printed, even with boards to retest or orders unfilled, 2 if the command line, the sheet or the orders can't be read, and 3 if the report can't be written.
 
 ## What's checked
 

@@ -1,10 +1,13 @@
-// taptest FOLDER [--bin NAME=GPA]...
+// taptest FOLDER [--bin NAME=GPA]... [--orders FILE]
 import cli
 import io
 import system
 import ./bins
-import ./report
+import ./orders { Order }
+import ./pick_list
+import ./report { Outcome }
 import ./sheet
+import ./spreadsheet { Unreadable }
 import ./yard
 
 // Sorts boards by stiffness, from the sound of hammer taps on their ends.
@@ -14,12 +17,21 @@ import ./yard
 //   board,length,width,thickness,weight,recordings
 //   A1,8 ft,3.5 in,1.5 in,9.4 lb,a1.wav
 //   A2,2.4 m,140 mm,19 mm,3.1 kg,a2.wav;a2-again.wav
+//
+// The FILE of orders is like this, and its last three columns may be blank or absent:
+//
+//   order,count,length,width,thickness,stiffness,span,load
+//   dinghy,4,12 ft,3.5 in,0.75 in,select,,
+//   pantry,2,8 ft,9.25 in,0.75 in,,800 mm,25 kg
 data Options {
   folder: cli.File,
   own_bins: List<bins.Bin>,  // a bin and its least GPa, as in boat=12.5; replaces the usual bins
+  orders: cli.File?,         // a CSV file of customers' orders, to pick boards for
 } where bins.are_distinct(own_bins), "two bins have the same name or stiffness"
 
-Options is cli.Cli { folder as "FOLDER", own_bins as "--bin BIN" }
+Options is cli.Cli {
+  folder as "FOLDER", own_bins as "--bin BIN", orders as "--orders FILE"
+}
 
 fn main() -> u8 {
   // The boards are all those of the sheet, and the bins are the shop's own if it names any.
@@ -30,9 +42,11 @@ fn main() -> u8 {
       }
   }
 
-  // A run that succeeds prints the report on those boards, and nothing else.
+  // A run that succeeds prints the report on those boards and any orders, and nothing else.
   claim if result == 0 {
-    any yard.assess_all(_, _, _) returned outcomes { io.printed() == report.render(outcomes).bytes }
+    any yard.assess_all(_, _, _) returned outcomes {
+      any read_orders(_, _) returned wanted { io.printed() == full_report(outcomes, wanted).bytes }
+    }
   }
 
   options = cli.read<Options>("taptest") catch e { return cli.report(e) }
@@ -43,10 +57,25 @@ fn main() -> u8 {
   }
 
   shop = if options.own_bins.is_empty() { bins.shop_bins } else { options.own_bins }
-  output = report.render(yard.assess_all(folder, entries, shop))
+  ordered = read_orders(options.orders, shop) catch e {
+    return io.report(2, "taptest: {system.unquoted_line(e.message)}")
+  }
+
+  output = full_report(yard.assess_all(folder, entries, shop), ordered)
   io.with_stdout(add => add(output)) catch e {
     return io.report(3, "taptest: the report is incomplete: {e}")
   }
 
   0
+}
+
+fn read_orders(given: cli.File?, shop: [bins.Bin]) -> List<Order>? {
+  file = try given
+  text = io.read_text(file.path()) catch e { fail Unreadable { message: "{e}" } }
+  orders.parse(text, shop) catch e { fail Unreadable { message: "{file.text()}: {e.message}" } }
+}
+
+fn full_report(outcomes: [Outcome], ordered: List<Order>?) -> Text {
+  boards = report.render(outcomes)
+  if ordered is some(wanted) { "{boards}\n{pick_list.render(wanted, outcomes)}" } else { boards }
 }

@@ -11,13 +11,13 @@ pub data Outcome {
   size: Dimensions? = none,
 }
 
-data Row { label: Text, cells: List<Text> }
+pub data Row { label: Text, cells: List<Text> }
 data Tables { sorted: List<Row> = [], retest: List<Row> = [] }
 
 pub fn render(outcomes: [Outcome]) -> Text {
   Tables { sorted, retest } = tabulate(outcomes)
-  section("SORTED, stiffest first", sorted_columns, sorted)
-    + section("RETEST", retest_columns, retest)
+  section("SORTED, stiffest first", "Board", sorted_columns, sorted)
+    + section("RETEST", "Board", retest_columns, retest)
     + "{outcomes.size.with_noun("board", "boards")}: {sorted.size.with_commas()} sorted, "
     + "{retest.size.with_commas()} to retest\n"
     + tap_totals(outcomes.map(outcome => outcome.tally))
@@ -72,7 +72,7 @@ fn rank(verdict: Verdict) -> (Int, Int) {
   }
 }
 
-data Column { heading: Text, align: Align = :right }
+pub data Column { heading: Text, align: Align = :right }
 
 const discard_columns: List<Column> = [
   Column { heading: "Clipped" },
@@ -130,9 +130,10 @@ fn explain(reason: Reason) -> Text {
   }
 }
 
-fn section(title: Str, columns: [Column], rows: [Row]) -> Text {
+// The subject is the heading of the rows' labels.
+pub fn section(title: Str, subject: Str, columns: [Column], rows: [Row]) -> Text {
   if rows.is_empty() { return "" }
-  all_columns = [Column { heading: "Board", align: :left }] + columns
+  all_columns = [Column { heading: subject, align: :left }] + columns
   lines = [all_columns.map(column => column.heading)] + rows.map(row => [row.label] + row.cells)
   "{title}\n{unicode.format_table(lines, all_columns.map(column => column.align))}\n"
 }

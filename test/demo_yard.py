@@ -25,6 +25,13 @@ BOARDS = [
     ("cedar-1", 1.83, 350, 6.5, [SOFT, FIRM, FIRM]),
 ]
 
+ORDERS = """\
+order,count,length,width,thickness,stiffness,span,load
+bench,1,10 ft,3.5 in,1.5 in,,900 mm,50 kg
+mast,1,8 ft,3.5 in,1.5 in,select,,
+oars,2,8 ft,3.5 in,1.5 in,9.5 GPa,,
+"""
+
 
 def ring(length, density, gigapascals):
     """Returns the acceleration of the far end after one hit, scaled to a peak of 1."""
@@ -78,6 +85,7 @@ def write_yard(folder):
         write_wav(folder / f"{label}.wav", record(ring(length, density, gigapascals), taps, label))
         sheet += row(label, length, density)
     (folder / "boards.csv").write_text(sheet)
+    (folder / "orders.csv").write_text(ORDERS)
 
 
 if __name__ == "__main__":

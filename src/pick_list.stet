@@ -1,0 +1,76 @@
+// Picks the boards for the orders, and lays out what was picked and what's unfilled.
+import ./fraction { Fraction }
+import ./orders { Order }
+import ./report { Column, Outcome, Row, section }
+import ./sharing { Request, Sharing }
+import ./stock { SortedBoard }
+
+pub fn render(orders: [Order], outcomes: [Outcome]) -> Text {
+  boards = stock.for_sale(outcomes)
+  Sharing { holders, available } = pick(orders, boards)
+  var picked = List<Row>(), unfilled = List<Row>()
+  for number, order in orders {
+    for at, board in boards {
+      if holders[at] == number { picked.push(picked_row(order, board)) }
+    }
+
+    if available[number] < order.count {
+      unfilled.push(unfilled_row(order, available[number], outcomes))
+    }
+  }
+
+  section("PICKED", "Order", picked_columns, picked)
+    + section("UNFILLED", "Order", unfilled_columns, unfilled)
+    + "{orders.size.with_noun("order", "orders")}: "
+    + "{(orders.size - unfilled.size).with_commas()} filled, "
+    + "{unfilled.size.with_commas()} unfilled\n"
+}
+
+fn pick(orders: [Order], boards: [SortedBoard]) -> Sharing {
+  sharing.share(orders.map(order => request_for(order, boards)), boards.size)
+}
+
+fn request_for(order: Order, boards: [SortedBoard]) -> Request {
+  var suitable = List<Int>()
+  for at, board in boards {
+    if board.suits(order) { suitable.push(at) }
+  }
+
+  Request { count: order.count, suitable }
+}
+
+const picked_columns: List<Column> = [
+  Column { heading: "Board", align: :left },
+  Column { heading: "Bin", align: :left },
+  Column { heading: "Sure" },
+  Column { heading: "Sag" },
+]
+
+fn picked_row(order: Order, board: SortedBoard) -> Row {
+  sag = if order.shelf is some(shelf) { millimeters_up(board.sag(shelf)) } else { "-" }
+  Row { label: order.name, cells: [board.label, board.bin, "{board.sure}", sag] }
+}
+
+fn millimeters_up(meters: Fraction) -> Text {
+  tenths = meters.times(Fraction(10_000)).round(:up).decimal().pad_start(2, '0')
+  "{tenths[..tenths.size - 1]}.{tenths.last_bytes(1)}"
+}
+
+const unfilled_columns: List<Column> = [
+  Column { heading: "Wanted" },
+  Column { heading: "Available" },
+  Column { heading: "Retest", align: :left },
+]
+
+fn unfilled_row(order: Order, available: Int, outcomes: [Outcome]) -> Row {
+  labels = stock.worth_retesting(outcomes, order)
+  retest = if labels.is_empty() { "-" } else { labels.join(", ") }
+  Row { label: order.name, cells: ["{order.count}", "{available}", retest] }
+}
+
+test millimeters_up {
+  Fraction(1, 1_000_000_000)         => "0.1"
+  Fraction(11, 10_000)               => "1.1"
+  Fraction(1_100_001, 1_000_000_000) => "1.2"
+  Fraction(1, 100)                   => "10.0"
+}
