@@ -1,7 +1,7 @@
 # Notes
 
 ## Open questions for the owner
-- **Is a faint hit just after a soft tap an echo, or a bounce?** If it's within 150 ms after the soft tap, and also within 500 ms of a tap over five times as loud, it could be either. It still makes a double hit, since rule 4 outranks the rule on echoes.
+- **Is a faint hit just after a soft tap an echo, or a bounce?** If it's within 150 ms after the soft tap, and also within 500 ms of a tap over five times as loud, it could be either. It still makes a double hit, since rule 4 outranks the rule on echoes. One just *before* the soft tap is taken for an echo, as the ticket says, though it could be a light first hit.
 - **Should a louder sound count as the echo of a clipped tap?** The fifth is of the tap as it was recorded. So a 10% echo of a tap at over twice the recorder's ceiling still counts as a tap, and could help to sort a board, against rule 4. Ignoring every sound for 500 ms after a clipped tap would stop that, but would drop taps that come quickly.
 
 ## Rules that must always hold
@@ -37,5 +37,5 @@
 - A recording that's listed twice, even as a copy with another name, tags or encoding, sends each board that lists it to be retested. A copy whose samples differ, because it was trimmed or turned down, passes for a new recording.
 - Malformed CSV, a missing column or a row with no label stops the run, since a board could otherwise go missing. So does a quoted cell with a line break and a whole row's commas, which is what two ditto marks make. Empty rows and extra columns are ignored.
 - Sizes, spans and sag are worked out exactly from the figures as they're written, so a span of 96 in fits a length of 8 ft, and a sag of just span/600 passes.
-- Order names and bin names that differ in case are different. An order's stiffness is a bin's name before it's a figure. A figure needs its `GPa`, in any case, and may be 0.
+- Order names and bin names that differ in case are different. An order's stiffness is a bin's name before it's a figure. A figure needs its `GPa`, in any case, and may be 0. Zeros after its second decimal are ignored, as for `--bin`.
 - An order's length needn't be its longest side. A count of 2^63 or more is a bad cell, and a second `stiffness`, `span` or `load` column stops the run.

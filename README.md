@@ -73,7 +73,7 @@ The last three columns may be blank or absent. `stiffness` is one of this run's 
 
 Boards are sold whole, and an order gets its full count or nothing. Going down the file, an order is filled if some sharing of the boards fills both it and every earlier filled order. The filled orders then choose in turn, by highest sure stiffness and then in the sheet's order, skipping any board that would leave a later filled order short.
 
-`Available` is the most boards that an order could have had, with the earlier filled ones still filled. `Retest` names the right-sized boards on the retest list, even untapped ones.
+`Available` is the most boards that an order could have had, with the earlier filled ones still filled. `Retest` names the right-sized boards on the retest list, even untapped ones. Picking among 2,000 boards for 200 orders adds about a second.
 
 ## Exit codes
 
@@ -92,6 +92,12 @@ The proofs start from the rows that were read from the sheet, and from what each
 - A board's bin never starts above what any three agreeing taps show, less 3%. It gets the best bin that meets that rule, so one that straddles two goes in the lower.
 - For boards of 0.1 to 30 m, a tap's stiffness follows the formula above to the nearest megapascal, given the density.
 
+For orders, the proofs start from the orders and sizes as they were read, and end at which order each board goes to.
+- The boards on offer are just the sorted ones, each once, with its own row's size and its sure stiffness.
+- A board goes to at most one order, and suits it in size, stiffness and sag, by the rules above. No order gets a board whose lowest agreeing tap, less 3%, is under the stiffness that it asked for.
+- An order gets exactly its count or nothing.
+- An order is unfilled only if no sharing of the boards fills it along with the earlier filled ones.
+
 Two things are also proved about the sound. A pitch is refused if the fit found either of these, to within 3%:
 - Tones at both 1/2 and 3/2 of it, however faint, with damping ratios from 0.001 to 0.025.
 - One tone at 1/3, 1/2, 3/2 or 5/2 of it, with at least 1% of the ring's energy and a damping ratio from 0.001 to 0.08. At 1/3 and 1/2 that covers thuds too, with any ratio under 1.
@@ -104,6 +110,8 @@ A tone that's damped less is taken for a hum, and ignored. That the fit finds su
 - Reading the command line and the CSV and WAV files, checking a row's cells, and working out the density.
 - That a run with a readable sheet goes on to print a report, and the floors of the usual bins.
 - That copies of a recording get the same hash, and noticing that one is listed again where the other row has a repeated label or also names a file that can't be read.
+- Which of the suitable boards an order chooses, the `Available` figure, and the boards named under `Retest`. The first two are compared with a model that tries every sharing.
+- Reading the orders, and turning what was picked into the rows and totals of the pick list.
 - Putting the numbers in the report's cells and totals, and ordering and laying out its rows.
 
 **Checked at run time**

@@ -18,10 +18,14 @@ pub fn Dimensions.read(cells: Cells) -> Dimensions {
   Dimensions { length, width, thickness }
 }
 
-pub data Millimeters { length: Integer, width: Integer, thickness: Integer }
-
-pub spec fn nearest_millimeter(meters: Fraction) -> Int {
+spec fn nearest_millimeter(meters: Fraction) -> Int {
   (2_000 * meters.top.value() + meters.bottom.value()) / (2 * meters.bottom.value())
+}
+
+pub spec fn Dimensions.is_right_for(self, ordered: Dimensions) -> Bool {
+  0 <= nearest_millimeter(@length) - nearest_millimeter(ordered.length) <= 300
+    and -2 <= nearest_millimeter(@width) - nearest_millimeter(ordered.width) <= 2
+    and -2 <= nearest_millimeter(@thickness) - nearest_millimeter(ordered.thickness) <= 2
 }
 
 fn round_to_millimeter(meters: Fraction) -> Integer {
@@ -30,21 +34,18 @@ fn round_to_millimeter(meters: Fraction) -> Integer {
   meters.times(Fraction(1_000)).round(:half_up)
 }
 
-pub fn Dimensions.rounded(self) -> Millimeters {
-  Millimeters {
-    length: round_to_millimeter(@length),
-    width: round_to_millimeter(@width),
-    thickness: round_to_millimeter(@thickness),
-  }
-}
-
 // Whether a board of this size is the right size for an order.
-pub fn Millimeters.fits(self, ordered: Millimeters) -> Bool {
+pub fn Dimensions.fits(self, ordered: Dimensions) -> Bool {
+  claim result == @is_right_for(ordered)
+
   exceeds_by(@length, ordered.length, 0, 300)
     and exceeds_by(@width, ordered.width, -2, 2)
     and exceeds_by(@thickness, ordered.thickness, -2, 2)
 }
 
-fn exceeds_by(actual: Integer, ordered: Integer, least: Int, most: Int) -> Bool {
-  actual.sub(ordered).to_int() is some(excess) and least <= excess <= most
+fn exceeds_by(actual: Fraction, ordered: Fraction, least: Int, most: Int) -> Bool {
+  claim result == (least <= nearest_millimeter(actual) - nearest_millimeter(ordered) <= most)
+
+  excess = round_to_millimeter(actual).sub(round_to_millimeter(ordered))
+  excess.to_int() is some(millimeters) and least <= millimeters <= most
 }

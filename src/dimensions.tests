@@ -1,11 +1,11 @@
 // The text is a length, a width and a thickness, with commas between them.
-fn size_of(text: Str) -> Millimeters {
+fn size_of(text: Str) -> Dimensions {
   cells = text.split(',').map(cell => "{cell}")
   Dimensions.read(Map.of_pairs([
     ("length", cells[0]),
     ("width", cells[1]),
     ("thickness", cells[2]),
-  ])).rounded()
+  ]))
 }
 
 fn fits_shelf(board: Str) -> Bool { size_of(board).fits(size_of("8 ft,9.25 in,0.75 in")) }
@@ -25,11 +25,16 @@ test fits_shelf {
   "96in,235mm,1e-300m"        => false
 }
 
+fn rounded(text: Str) -> List<Integer> {
+  size = size_of(text)
+  [size.length, size.width, size.thickness].map(side => round_to_millimeter(side))
+}
+
 test "every half millimeter rounds up, in any unit" {
   for whole in 0..1_500 {
-    expect size_of("{whole}.5mm,{whole}.5e-1cm,{whole}.5e-3m")
-      == size_of("{whole + 1}mm,{whole + 1}mm,{whole + 1}mm")
+    expect rounded("{whole}.5mm,{whole}.5e-1cm,{whole}.5e-3m")
+      == rounded("{whole + 1}mm,{whole + 1}mm,{whole + 1}mm")
   }
 
-  expect size_of("8.125ft,7.5in,2.5in") == size_of("2477mm,191mm,64mm")
+  expect rounded("8.125ft,7.5in,2.5in") == rounded("2477mm,191mm,64mm")
 }

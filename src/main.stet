@@ -76,6 +76,10 @@ fn read_orders(given: cli.File?, shop: [bins.Bin]) -> List<Order>? {
 }
 
 fn full_report(outcomes: [Outcome], ordered: List<Order>?) -> Text {
+  // Orders only add to the report on the boards.
+  claim result.starts_with(report.render(outcomes))
+  claim if ordered is none { result == report.render(outcomes) }
+
   boards = report.render(outcomes)
   if ordered is some(wanted) { "{boards}\n{pick_list.render(wanted, outcomes)}" } else { boards }
 }

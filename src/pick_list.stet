@@ -2,10 +2,12 @@
 import ./fraction { Fraction }
 import ./orders { Order }
 import ./report { Column, Outcome, Row, section }
-import ./sharing { Request, Sharing }
+import ./sharing { Holder, Request, Sharing, held }
 import ./stock { SortedBoard }
 
 pub fn render(orders: [Order], outcomes: [Outcome]) -> Text {
+  claim before pick(wanted, offered) { wanted == orders and offered == stock.for_sale(outcomes) }
+
   boards = stock.for_sale(outcomes)
   Sharing { holders, available } = pick(orders, boards)
   var picked = List<Row>(), unfilled = List<Row>()
@@ -26,11 +28,49 @@ pub fn render(orders: [Order], outcomes: [Outcome]) -> Text {
     + "{unfilled.size.with_commas()} unfilled\n"
 }
 
+// Whether each board goes to no order, or to one that it suits.
+spec fn is_sharing_of(holders: [Holder], boards: [SortedBoard], orders: [Order]) -> Bool {
+  holders.size == boards.size and every at, holder in holders {
+    if holder is some(number) {
+      0 <= number < orders.size and boards[at].meets(orders[number])
+    }
+  }
+}
+
+spec fn fills(holders: [Holder], orders: [Order], number: Int) -> Bool {
+  0 <= number < orders.size and held(holders, number) == orders[number].count
+}
+
 fn pick(orders: [Order], boards: [SortedBoard]) -> Sharing {
+  claim is_sharing_of(result.holders, boards, orders)
+
+  // An order gets exactly its count, unless fewer were available, and then it gets nothing.
+  claim result.available.size == orders.size
+  claim every number, order in orders {
+    held(result.holders, number)
+      == if result.available[number] < order.count { 0 } else { order.count }
+  }
+
+  // An order is filled if any sharing fills it along with the earlier filled ones.
+  claim every other: List<Holder> {
+    every number in 0..orders.size {
+      if is_sharing_of(other, boards, orders)
+          and fills(other, orders, number)
+          and (every earlier in 0..number {
+            if fills(result.holders, orders, earlier) { fills(other, orders, earlier) }
+          }) {
+        fills(result.holders, orders, number)
+      }
+    }
+  }
+
   sharing.share(orders.map(order => request_for(order, boards)), boards.size)
 }
 
 fn request_for(order: Order, boards: [SortedBoard]) -> Request {
+  claim result.count == order.count
+  claim every at, board in boards { result.suitable.has(at) == board.meets(order) }
+
   var suitable = List<Int>()
   for at, board in boards {
     if board.suits(order) { suitable.push(at) }
