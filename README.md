@@ -116,6 +116,7 @@ A tone that's damped less is taken for a hum, and ignored. That the fit finds su
 
 **Checked at run time**
 - A tap's stiffness is from 1 MPa to 1,000 GPa. The limits on density and speed should keep it there, and the run stops if they don't.
+- A sorted board has three sizes, and its sag isn't divided by 0. The checks on its row and those same limits should ensure that.
 
 The tests use made-up sound, including boards simulated as masses and springs, whose stiffness is recovered within 0.5%. **No recording of a real board has been tried.**
 

@@ -39,6 +39,7 @@ pub spec fn fills_earlier(
   }
 }
 
+// An order gets its count or nothing.
 pub spec fn due(count: Int, available: Int) -> Int {
   if available == count { count } else { 0 }
 }
@@ -91,22 +92,7 @@ fn fill_in_turn(edit holders: [Holder], requests: [Request]) -> List<Int> {
 
   var available = List<Int>()
   for order, request in requests {
-    invariant available.size == order and is_suitable(holders, requests)
     invariant every later in order..requests.size { held(holders, later) == 0 }
-    invariant every done, most in available {
-      most <= requests[done].count and held(holders, done) == due(requests[done].count, most)
-    }
-
-    invariant every other: List<Holder> {
-      every done, most in available {
-        if other.size == holders.size
-            and is_suitable(other, requests)
-            and fills_earlier(other, requests, available, done)
-            and most < requests[done].count {
-          held(other, done) <= most
-        }
-      }
-    }
 
     taken = take_boards(edit holders, requests, order, settled: 0)
     if taken < request.count { release(edit holders, order) }
@@ -127,9 +113,6 @@ fn choose_in_turn(edit holders: [Holder], requests: [Request]) {
   claim every order in 0..requests.size { held(holders, order) == held(old holders, order) }
 
   for order in 0..requests.size {
-    invariant is_suitable(holders, requests)
-    invariant every each in 0..requests.size { held(holders, each) == held(old holders, each) }
-
     if not holders.has(order) { continue }
     spec before = holders
     release(edit holders, order)
@@ -186,6 +169,7 @@ fn take_boards(edit holders: [Holder], requests: [Request], order: Int, settled:
     held(holders, each) == if each == order { result } else { held(old holders, each) }
   }
 
+  // If it falls short, no way of moving the unsettled orders would get it more.
   claim every other: List<Holder> {
     if result < requests[order].count and is_alternative(other, old holders, requests, settled) {
       held(other, order) <= result
@@ -196,17 +180,16 @@ fn take_boards(edit holders: [Holder], requests: [Request], order: Int, settled:
   var is_stuck = List.filled_by(requests.size, other => other < settled or other == order)
   var taken = 0
   for at, board in requests[order].suitable {
-    invariant is_suitable(holders, requests) and taken <= requests[order].count
     invariant keeps_settled(old holders, holders, settled)
     invariant every each in 0..requests.size {
       held(holders, each) == if each == order { taken } else { held(old holders, each) }
     }
 
-    invariant is_stuck.size == requests.size
     invariant every each in 0..requests.size {
       if each < settled or each == order { is_stuck[each] }
     }
 
+    // Stuck orders hold the boards so far, and all that suit an order that failed to move.
     invariant are_held_by(is_stuck, holders, requests[order].suitable[..at])
     invariant every each in 0..requests.size {
       if is_stuck[each] and each >= settled and each != order {
@@ -290,7 +273,6 @@ fn find_another(
   }
 
   for at, board in reverse suitable {
-    invariant holders == old holders
     invariant are_held_by(was_asked, holders, suitable[at..])
     invariant every each in 0..requests.size {
       if (old was_asked)[each] or each == order { was_asked[each] }

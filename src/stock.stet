@@ -8,7 +8,7 @@ import ./report { Outcome }
 
 pub data SortedBoard { label: Text, bin: Text, sure: Gigapascals, size: Dimensions }
 
-spec fn SortedBoard.stands_for(self, outcome: Outcome) -> Bool {
+pub spec fn SortedBoard.stands_for(self, outcome: Outcome) -> Bool {
   outcome.verdict is :sorted(placement)
     and @label == outcome.label
     and @bin == placement.bin.name
@@ -92,7 +92,7 @@ pub fn SortedBoard.sag(self, shelf: Shelf) -> Fraction {
 }
 
 // No customer is promised more stiffness than the lowest agreeing tap shows, less 3%.
-proof fn is_never_oversold(board: SortedBoard, outcome: Outcome, order: Order) {
+pub proof fn is_never_oversold(board: SortedBoard, outcome: Outcome, order: Order) {
   claim if board.stands_for(outcome) and board.suits(order) {
     outcome.verdict is :sorted(placement)
       and order.stiffness.units * 10 * 100 <= placement.estimate.lowest * 97

@@ -30,6 +30,8 @@ proof fn gains_add_up(group: [Bool], holders: [Holder], other: [Holder], order: 
 
   if end > 0 {
     gains_add_up(group, holders, other, order, end - 1)
+
+    // Each side grows by what the last of these orders holds.
     one_more_order(group, holders, end - 1)
     one_more_order(group, other, end - 1)
   }
