@@ -1,4 +1,3 @@
-import arrays
 import random
 import ./board { Board }
 import ./ring { Reading }
@@ -48,7 +47,8 @@ test "absurd loads and spans are still worked out" {
 
 test "sag agrees with the formula in floats" (seed: u32) {
   var rng = random.new(seed)
-  [width, thickness, span, load] = arrays.map([6.0, 0.5, 2.0, 30.0], low => low + low * rng.float())
+  (width, thickness) = (6.0 + 6.0 * rng.float(), 0.5 + 0.5 * rng.float())
+  (span, load) = (2.0 + 2.0 * rng.float(), 30.0 + 30.0 * rng.float())
   hundredths = 30 + rng.below(3_000)
   size = "8ft,{width}in,{thickness}in"
   shelf = order_of("{size},,{span}ft,{load}lb").shelf else panic("it has a span")
