@@ -1,8 +1,10 @@
 # Notes
 
 ## Open questions for the owner
-- **Is a faint hit just after a soft tap an echo, or a bounce?** If it's within 150 ms after the soft tap, and also within 500 ms of a tap over five times as loud, it could be either. It still makes a double hit, since rule 4 outranks the rule on echoes. One just *before* the soft tap is taken for an echo, as the ticket says, though it could be a light first hit.
-- **Should a louder sound count as the echo of a clipped tap?** The fifth is of the tap as it was recorded. So a 10% echo of a tap at over twice the recorder's ceiling still counts as a tap, and could help to sort a board, against rule 4. Ignoring every sound for 500 ms after a clipped tap would stop that, but would drop taps that come quickly.
+- **Should an order wait for a reserved board that it can't have?** The ticket says that an order gets the boards that it reserves. But one may be on the retest list, or be the wrong size, too limp or sag too much, and then rule 9 keeps it from being picked. By rule 11 the order is still filled if other boards will do. The board is kept from every other order, and a warning names it.
+- **Who gets a board that two orders reserve?** Neither does, by rule 12. Both are warned about, and are filled from other boards if they can be. It could stop the run instead.
+- **What if an order reserves more boards than its count?** By rule 10 it gets just its count, the stiffest of them. The others are still kept from every other order, with a warning.
+- **Should `Retest` leave out a board that's reserved for another order?** The ticket doesn't change that column, so it still names every right-sized board on the retest list.
 
 ## Rules that must always hold
 1. Every board appears once, in a bin or on the retest list.
@@ -16,13 +18,16 @@
 9. A picked board is a sorted one, suits its order, and is picked only once.
 10. An order gets exactly its count or nothing.
 11. An order is unfilled only if no sharing of the boards fills it along with the earlier filled ones.
+12. A board that's reserved for one order never goes to another. It suits no other, even if its own is unfilled.
+13. Orders that reserve nothing at all get the same answer as they did before boards could be reserved.
 
 ## Other rules
 - A tap agrees if it's one of any three that are all within 2% of their lowest, in stiffness. The median of an even number is the lower middle one.
 - If two sets of three taps agree on different answers, the lower one picks the bin. If the agreeing taps span more than 10%, the board is retested.
 - A board is retested if a tap that agrees is within 6% of four or nine times as stiff as any other of its taps.
 - Hits within 150 ms of one another are one double hit, unless the weaker is under about a fifth of the stronger. A faint echo isn't one, at any delay.
-- A sound that starts 150 to 500 ms after a tap of any kind, and peaks under a fifth as loud, is its echo and isn't counted. Each hit of a double hit can have one. An echo has no echo of its own, and doesn't make a double hit of a tap that follows it.
+- A sound that starts 150 to 500 ms after a tap of any kind, and peaks under a fifth as loud, is its echo and isn't counted. Each hit of a double hit can have one. An echo has no echo of its own, and doesn't make a double hit of a tap that follows it. The fifth is of the tap as it was recorded, even if it was clipped.
+- A faint hit within 150 ms after a soft tap makes a double hit, even if it could be the echo of an earlier, louder tap. One just before the soft tap is taken for that echo.
 - A tap is clipped if it reaches 99% of full scale, with or without its offset, or has a flat top of three samples, so normalizing a recording costs its loudest tap, and floats above full scale count as clipped. A top also counts if it was flat before a high-pass filter. One that's also a double hit is counted as clipped.
 - A sound under -60 dB of full scale, or under four times the background, isn't a tap. Nor is one that's under both twice the spikes of a steady buzz and a fifth of the recording's loudest sound.
 - The lengthwise vibration needs two of its first three harmonics, in tune within 3%, with at least half the energy of the tones in its range, and a speed of sound from 2,000 to 7,000 m/s. Steady tones are ignored. If two readings of the tones compete, the tap is unclear.
@@ -38,4 +43,5 @@
 - Malformed CSV, a missing column or a row with no label stops the run, since a board could otherwise go missing. So does a quoted cell with a line break and a whole row's commas, which is what two ditto marks make. Empty rows and extra columns are ignored.
 - Sizes, spans and sag are worked out exactly from the figures as they're written, so a span of 96 in fits a length of 8 ft, and a sag of just span/600 passes.
 - Order names and bin names that differ in case are different. An order's stiffness is a bin's name before it's a figure. A figure needs its `GPa`, in any case, and may be 0. Zeros after its second decimal are ignored, as for `--bin`.
-- An order's length needn't be its longest side. A count of 2^63 or more is a bad cell, and a second `stiffness`, `span` or `load` column stops the run.
+- An order's length needn't be its longest side. A count of 2^63 or more is a bad cell, and a second `stiffness`, `span`, `load` or `reserved` column stops the run.
+- A label that's repeated in one order's `reserved` cell counts once. A board whose label has a semicolon can't be reserved.
