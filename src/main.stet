@@ -45,7 +45,9 @@ fn main() -> u8 {
   // A run that succeeds prints the report on those boards and any orders, and nothing else.
   claim if result == 0 {
     any yard.assess_all(_, _, _) returned outcomes {
-      any read_orders(_, _) returned wanted { io.printed() == full_report(outcomes, wanted).bytes }
+      any read_orders(_, _, _) returned wanted {
+        io.printed() == full_report(outcomes, wanted).bytes
+      }
     }
   }
 
@@ -57,7 +59,7 @@ fn main() -> u8 {
   }
 
   shop = if options.own_bins.is_empty() { bins.shop_bins } else { options.own_bins }
-  ordered = read_orders(options.orders, shop) catch e {
+  ordered = read_orders(options.orders, shop, entries) catch e {
     return io.report(2, "taptest: {system.unquoted_line(e.message)}")
   }
 
@@ -69,10 +71,13 @@ fn main() -> u8 {
   0
 }
 
-fn read_orders(given: cli.File?, shop: [bins.Bin]) -> List<Order>? {
+fn read_orders(given: cli.File?, shop: [bins.Bin], entries: [sheet.Entry]) -> List<Order>? {
   file = try given
   text = io.read_text(file.path()) catch e { fail Unreadable { message: "{e}" } }
-  orders.parse(text, shop) catch e { fail Unreadable { message: "{file.text()}: {e.message}" } }
+  labels = Set.of(entries.map(entry => entry.label))
+  orders.parse(text, shop, labels) catch e {
+    fail Unreadable { message: "{file.text()}: {e.message}" }
+  }
 }
 
 fn full_report(outcomes: [Outcome], ordered: List<Order>?) -> Text {

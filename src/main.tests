@@ -537,3 +537,16 @@ test "orders that can't be read stop the run" with scenarios {
       .starts_with(`taptest: bad.csv: line 2: the stiffness "standard" needs a bin (boat, utility)`)
   })
 }
+
+const reserving_header = "order,count,length,width,thickness,stiffness,reserved\n"
+
+test "so does a reserved board that isn't on the sheet" with scenarios {
+  label = each("A9", "a4")
+  with_tool(() => {
+    write_studs()
+    rows = "bench,2,2.4 m,100 mm,40 mm,standard,A1\nmast,1,2.4 m,100 mm,40 mm,select,{label}\n"
+    write_file("slip.csv", reserving_header + rows)
+    expect refusal("yard --orders slip.csv")
+      == "taptest: slip.csv: line 3: the reserved board \"{label}\" isn't in boards.csv\n"
+  })
+}

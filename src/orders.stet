@@ -10,15 +10,23 @@ pub type Count = Int where it >= 1
 // The span is in meters, and the load is in kilograms.
 pub data Shelf { span: Fraction, load: Fraction }
 
-pub data Order { name: Text, count: Count, size: Dimensions, stiffness: Gigapascals, shelf: Shelf? }
+pub data Order {
+  name: Text,
+  count: Count,
+  size: Dimensions,
+  stiffness: Gigapascals,
+  shelf: Shelf?,
+  reserved: Set<Text>,  // The labels of the boards that the customer has chosen.
+}
 
 const required_columns: List<Text> = ["order", "count", "length", "width", "thickness"]
-const optional_columns: List<Text> = ["stiffness", "span", "load"]
+const optional_columns: List<Text> = ["stiffness", "span", "load", "reserved"]
 
-pub fn parse(text: Str, shop: [Bin]) -> List<Order> {
+// The labels are those on the sheet of boards.
+pub fn parse(text: Str, shop: [Bin], labels: Set<Text>) -> List<Order> {
   var orders = List<Order>(), lines = Map<Text, Int>()
   spreadsheet.each_row(text, required_columns, optional_columns, (line, cells) => {
-    order = read_order(cells, shop) catch e {
+    order = read_order(cells, shop, labels) catch e {
       fail Unreadable { message: "line {line}: {e.message}" }
     }
 
@@ -33,7 +41,7 @@ pub fn parse(text: Str, shop: [Bin]) -> List<Order> {
   orders
 }
 
-fn read_order(cells: Cells, shop: [Bin]) -> Order {
+fn read_order(cells: Cells, shop: [Bin], labels: Set<Text>) -> Order {
   name = cells["order"]
   if name.is_empty() { fail BadCell { message: "the order has no name" } }
 
@@ -41,7 +49,8 @@ fn read_order(cells: Cells, shop: [Bin]) -> Order {
   size = Dimensions.read(cells)
   stiffness = read_stiffness(cells["stiffness"], shop)
   shelf = read_shelf(cells, size.length)
-  Order { name, count, size, stiffness, shelf }
+  reserved = read_reserved(cells["reserved"], labels)
+  Order { name, count, size, stiffness, shelf, reserved }
 }
 
 fn read_count(text: Str) -> Count {
@@ -77,4 +86,13 @@ fn read_shelf(cells: Cells, length: Fraction) -> Shelf? {
   span = read_quantity(cells, "span", lengths).exact
   if not span.is_at_most(length) { fail BadCell { message: "the span exceeds the length" } }
   Shelf { span, load: read_quantity(cells, "load", weights).exact }
+}
+
+fn read_reserved(text: Str, labels: Set<Text>) -> Set<Text> {
+  reserved = spreadsheet.names_in(text)
+  if reserved.first_where(label => not labels.has(label)) is some(unknown) {
+    fail BadCell { message: "the reserved board \"{unknown}\" isn't in boards.csv" }
+  }
+
+  Set.of(reserved)
 }

@@ -1,18 +1,21 @@
 const header = "order,count,length,width,thickness,stiffness,span,load\n"
+const on_sheet: Set<Text> = Set.of(["A7", "B2", "old oak"])
 
-fn order_of(row: Str, shop: [Bin] = bins.shop_bins) -> Order { parse("{header}{row}", shop)[0] }
+fn order_of(row: Str, shop: [Bin] = bins.shop_bins) -> Order {
+  parse("{header}{row}", shop, on_sheet)[0]
+}
 
 fn mistake_in(text: Str) -> Text {
-  _ = parse(text, bins.shop_bins) catch e { return e.message }
+  _ = parse(text, bins.shop_bins, on_sheet) catch e { return e.message }
   "none"
 }
 
-expect parse(header, []).is_empty()
+expect parse(header, [], on_sheet).is_empty()
 
-test "reads orders as the sheet is read, without the last three columns" {
+test "reads orders as the sheet is read, without the optional columns" {
   text = "\u{feff}Count, Order,phone,length,width,thickness\r\n\r\n 2 , bench ,555,2 M,4cm,9cm\r\n"
-  expect parse(text, []) == [order_of("bench,2,2m,9cm,4cm,,,")]
-  expect parse(text, []) is [Order { name: "bench", count: 2, shelf: none, .. }]
+  expect parse(text, [], on_sheet) == [order_of("bench,2,2m,9cm,4cm,,,")]
+  expect parse(text, [], on_sheet) is [Order { name: "bench", count: 2, shelf: none, .. }]
 }
 
 fn stiffness_of(cell: Str) -> Text { order_of("a,1,2m,9cm,4cm,{cell},,").stiffness.text() }
@@ -69,3 +72,24 @@ test "so is a file with a column missing or repeated, or a row that's malformed"
   expect mistake_in("Span,{header}") == "there's more than one span column"
   expect mistake_in(header + each("a,1,2m", "\"a,1,2m,9cm,4cm,,,")).contains("line 2")
 }
+
+const reserving = "order,count,length,width,thickness,reserved\na,1,2m,9cm,4cm,"
+
+fn reserved_by(cell: Str) -> List<Text> { parse(reserving + cell, [], on_sheet)[0].reserved.keys() }
+
+test reserved_by {
+  ""           => []
+  " ; "        => []
+  "A7;B2"      => ["A7", "B2"]
+  " B2 ;; A7;" => ["B2", "A7"]
+  "A7;A7"      => ["A7"]
+  "old oak"    => ["old oak"]
+}
+
+test "a reserved label has to be on the sheet, in the same case" {
+  label = each("A9", "a7", "A7 B2")
+  expect mistake_in("{reserving}B2; {label}")
+    == "line 2: the reserved board \"{label}\" isn't in boards.csv"
+}
+
+expect mistake_in("Reserved,{reserving}") == "there's more than one reserved column"

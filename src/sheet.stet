@@ -59,7 +59,7 @@ fn read_rows(text: Str) -> List<Entry> {
       fail Unreadable { message: "line {line}: the board has no label" }
     }
 
-    recordings = recording_names(cells["recordings"])
+    recordings = spreadsheet.names_in(cells["recordings"])
     details = read_details(cells, recordings) catch e { Details.invalid(e.message) }
     size: Dimensions? = Dimensions.read(cells) catch BadCell(_) { none }
     rows.push(Entry { label, line, details, recordings, size })
@@ -91,15 +91,6 @@ fn merge_repeats(rows: [Entry]) -> List<Entry> {
   }
 
   by_label.values()
-}
-
-fn recording_names(text: Str) -> List<Text> {
-  var names = List<Text>()
-  for name in text.split(';') {
-    if not name.is_blank() { names.push(name.trim()) }
-  }
-
-  names
 }
 
 fn read_details(cells: Cells, recordings: [Text]) -> Details {

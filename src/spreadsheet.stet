@@ -42,6 +42,16 @@ pub fn each_row(
   }
 }
 
+// Returns the names that a cell lists between semicolons, without spaces or empty items.
+pub fn names_in(cell: Str) -> List<Text> {
+  var names = List<Text>()
+  for name in cell.split(';') {
+    if not name.is_blank() { names.push(name.trim()) }
+  }
+
+  names
+}
+
 // Returns the names of the file's columns.
 fn read_header(edit reader: csv.Reader, required: [Text], optional: [Text]) -> List<Text> {
   names: List<Text> = if next_filled_row(edit reader) {

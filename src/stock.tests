@@ -5,7 +5,7 @@ import ./verdict
 
 // The cells are the length, width, thickness, stiffness, span and load.
 fn order_of(cells: Str) -> Order {
-  orders.parse("order,count,length,width,thickness,stiffness,span,load\na,1,{cells}", [])[0]
+  orders.parse("order,count,length,width,thickness,stiffness,span,load\na,1,{cells}", [], Set())[0]
 }
 
 fn board_of(sure: Gigapascals, size: Str) -> SortedBoard {
