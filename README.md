@@ -75,6 +75,17 @@ Boards are sold whole, and an order gets its full count or nothing. Going down t
 
 `Available` is the most boards that an order could have had, with the earlier filled ones still filled. `Retest` names the right-sized boards on the retest list, even untapped ones. Picking among 2,000 boards for 200 orders adds about a second.
 
+### Keeping the boards that a customer has chosen
+
+Add a `reserved` column, with the boards' labels separated by semicolons. It may be blank or absent, and spaces around a label and empty items are ignored.
+
+    order,count,length,width,thickness,stiffness,reserved
+    table,3,8 ft,5.5 in,0.75 in,stiff,A7;B2
+
+An order gets the boards that it reserves, even if stiffer ones are free. They're part of its count and of its `Available`, and the rest are chosen as above, so `table` gets A7, B2 and one more. `PICKED` lists an order's boards by highest sure stiffness, reserved or not.
+
+A reserved board suits no other order, earlier or later, even if its own order is unfilled. A label that isn't in `boards.csv`, in the same case, stops the run.
+
 ## Exit codes
 
 The exit code is 0 when the report is printed, even with boards to retest or orders unfilled, 2 if the command line, the sheet or the orders can't be read, and 3 if the report can't be written.

@@ -18,11 +18,14 @@ import ./yard
 //   A1,8 ft,3.5 in,1.5 in,9.4 lb,a1.wav
 //   A2,2.4 m,140 mm,19 mm,3.1 kg,a2.wav;a2-again.wav
 //
-// The FILE of orders is like this, and its last three columns may be blank or absent:
+// The FILE of orders is like this, and its last four columns may be blank or absent:
 //
-//   order,count,length,width,thickness,stiffness,span,load
-//   dinghy,4,12 ft,3.5 in,0.75 in,select,,
-//   pantry,2,8 ft,9.25 in,0.75 in,,800 mm,25 kg
+//   order,count,length,width,thickness,stiffness,span,load,reserved
+//   dinghy,4,12 ft,3.5 in,0.75 in,select,,,
+//   pantry,2,8 ft,9.25 in,0.75 in,,800 mm,25 kg,
+//   table,3,8 ft,5.5 in,0.75 in,stiff,,,A7;B2
+//
+// An order gets the boards that it reserves, if they suit it, and no other order does.
 data Options {
   folder: cli.File,
   own_bins: List<bins.Bin>,  // a bin and its least GPa, as in boat=12.5; replaces the usual bins

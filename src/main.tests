@@ -550,3 +550,112 @@ test "so does a reserved board that isn't on the sheet" with scenarios {
       == "taptest: slip.csv: line 3: the reserved board \"{label}\" isn't in boards.csv\n"
   })
 }
+
+test "an order gets the board that it reserves, though stiffer ones are free" with scenarios {
+  with_tool(() => {
+    write_studs()
+    wanted = """
+      order,count,length,width,thickness,stiffness,reserved
+      bench,2,2.4 m,100 mm,40 mm,standard,A1
+      mast,1,2.4 m,100 mm,40 mm,select,
+      """
+    expect picks(wanted) == """
+      PICKED
+      Order  Board  Bin        Sure  Sag
+      bench  A2     stiff     11.78    -
+      bench  A1     standard   9.37    -
+      mast   A4     select    14.70    -
+
+      2 orders: 2 filled, 0 unfilled
+      """
+  })
+}
+
+test "a board that a later order reserves is kept from the earlier ones" with scenarios {
+  with_tool(() => {
+    write_studs()
+    wanted = """
+      order,count,length,width,thickness,stiffness,reserved
+      mast,1,2.4 m,100 mm,40 mm,select,
+      oars,1,2.4 m,100 mm,40 mm,stiff,
+      shelf,1,2.4 m,100 mm,40 mm,,A4
+      """
+    expect picks(wanted) == """
+      PICKED
+      Order  Board  Bin      Sure  Sag
+      oars   A2     stiff   11.78    -
+      shelf  A4     select  14.70    -
+
+      UNFILLED
+      Order  Wanted  Available  Retest
+      mast        1          0  A5, A6
+
+      3 orders: 2 filled, 1 unfilled
+      """
+  })
+}
+
+test "an unfilled order keeps its reserved board, and counts it as available" with scenarios {
+  with_tool(() => {
+    write_studs()
+    wanted = """
+      order,count,length,width,thickness,stiffness,reserved
+      keel,4,2.4 m,100 mm,40 mm,stiff,A4
+      oars,1,2.4 m,100 mm,40 mm,stiff,
+      crate,3,2.4 m,100 mm,40 mm,,
+      """
+    expect picks(wanted) == """
+      PICKED
+      Order  Board  Bin     Sure  Sag
+      oars   A2     stiff  11.78    -
+
+      UNFILLED
+      Order  Wanted  Available  Retest
+      keel        4          3  A5, A6
+      crate       3          2  A5, A6
+
+      3 orders: 1 filled, 2 unfilled
+      """
+  })
+}
+
+test "an order can reserve its whole count" with scenarios {
+  with_tool(() => {
+    write_studs()
+    wanted = """
+      order,reserved,count,length,width,thickness,stiffness,span,load
+      stool,,2,2.4 m,100 mm,40 mm,,,
+      table, A1 ; A2;,2,2.4 m,100 mm,40 mm,,1 m,40 kg
+      """
+    expect picks(wanted) == """
+      PICKED
+      Order  Board  Bin        Sure  Sag
+      stool  A4     select    14.70    -
+      stool  A3     stiff     11.78    -
+      table  A2     stiff     11.78  0.9
+      table  A1     standard   9.37  1.1
+
+      2 orders: 2 filled, 0 unfilled
+      """
+  })
+}
+
+test "a blank cell reserves nothing" with scenarios {
+  with_tool(() => {
+    write_studs()
+    wanted = """
+      order,count,length,width,thickness,stiffness,reserved
+      bench,2,2.4 m,100 mm,40 mm,standard,
+      mast,1,2.4 m,100 mm,40 mm,select, ;
+      """
+    expect picks(wanted) == """
+      PICKED
+      Order  Board  Bin      Sure  Sag
+      bench  A2     stiff   11.78    -
+      bench  A3     stiff   11.78    -
+      mast   A4     select  14.70    -
+
+      2 orders: 2 filled, 0 unfilled
+      """
+  })
+}

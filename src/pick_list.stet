@@ -2,6 +2,7 @@
 import ./fraction { Fraction }
 import ./orders { Order }
 import ./report { Column, Outcome, Row, section }
+import ./reservations { Reservations }
 import ./sharing { Holder, Request, Sharing, held }
 import ./stock { SortedBoard }
 
@@ -64,19 +65,30 @@ fn pick(orders: [Order], boards: [SortedBoard]) -> Sharing {
     }
   }
 
-  sharing.share(orders.map(order => request_for(order, boards)), boards.size)
+  reserved = Reservations(orders)
+  requests =
+    List.filled_by(orders.size, number => { request_for(orders[number], number, boards, reserved) })
+
+  sharing.share(requests, boards.size)
 }
 
-fn request_for(order: Order, boards: [SortedBoard]) -> Request {
+// The order's own reserved boards come first. No other order asks for them, so it gets those first.
+fn request_for(
+  order: Order,
+  number: Int,
+  boards: [SortedBoard],
+  reserved: Reservations,
+) -> Request {
   claim result.count == order.count
   claim every at, board in boards { result.suitable.has(at) == board.meets(order) }
 
-  var suitable = List<Int>()
+  var own = List<Int>(), free = List<Int>()
   for at, board in boards {
-    if board.suits(order) { suitable.push(at) }
+    if reserved.keep_from(number, board.label) or not board.suits(order) { continue }
+    if order.reserved.has(board.label) { own.push(at) } else { free.push(at) }
   }
 
-  Request { count: order.count, suitable }
+  Request { count: order.count, suitable: own + free }
 }
 
 const picked_columns: List<Column> = [
