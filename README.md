@@ -86,9 +86,13 @@ An order gets the boards that it reserves, even if stiffer ones are free. They'r
 
 A reserved board suits no other order, earlier or later, even if its own order is unfilled. A label that isn't in `boards.csv`, in the same case, stops the run.
 
+An order can't have a reserved board that's on the retest list, doesn't suit it, or is reserved by another order too. If it reserves more than its count, it gets the stiffest of them. The board that's left out goes to nobody, and the order is still filled if other boards will do. So look for a warning on standard error, after the report:
+
+    taptest: warning: table can't have its reserved board B2: it's on the retest list
+
 ## Exit codes
 
-The exit code is 0 when the report is printed, even with boards to retest or orders unfilled, 2 if the command line, the sheet or the orders can't be read, and 3 if the report can't be written.
+The exit code is 0 when the report is printed, even with boards to retest, orders unfilled or warnings, 2 if the command line, the sheet or the orders can't be read, and 3 if the report can't be written.
 
 ## What's checked
 

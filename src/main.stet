@@ -6,6 +6,7 @@ import ./bins
 import ./orders { Order }
 import ./pick_list
 import ./report { Outcome }
+import ./reservations
 import ./sheet
 import ./spreadsheet { Unreadable }
 import ./yard
@@ -66,9 +67,16 @@ fn main() -> u8 {
     return io.report(2, "taptest: {system.unquoted_line(e.message)}")
   }
 
-  output = full_report(yard.assess_all(folder, entries, shop), ordered)
+  assessed = yard.assess_all(folder, entries, shop)
+  output = full_report(assessed, ordered)
   io.with_stdout(add => add(output)) catch e {
     return io.report(3, "taptest: the report is incomplete: {e}")
+  }
+
+  if ordered is some(all_orders) {
+    for warning in reservations.warnings(all_orders, assessed) {
+      Log.line("taptest: warning: {system.unquoted_line(warning)}")
+    }
   }
 
   0

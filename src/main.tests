@@ -354,11 +354,12 @@ test "bins that make no sense are refused" with scenarios {
 const orders_header = "order,count,length,width,thickness,stiffness,span,load\n"
 
 // Returns what these orders add to the report, which has to be otherwise unchanged.
-fn picks(wanted: Str, options: Str = "") -> Text {
+fn picks(wanted: Str, options: Str = "", warnings: [Text] = []) -> Text {
   write_file("orders.csv", wanted)
   plain = run_command("yard{options}").stdout
   run = run_command("yard --orders orders.csv{options}")
-  expect run.exit_code == 0 and run.stderr == ""
+  expect run.exit_code == 0
+  expect run.stderr == warnings.map(warning => "taptest: warning: {warning}\n").join("")
   expect run.stdout.starts_with("{plain}\n") and run.stdout.ends_with("\n")
   run.stdout[plain.size + 1..run.stdout.size - 1]
 }
@@ -656,6 +657,86 @@ test "a blank cell reserves nothing" with scenarios {
       mast   A4     select  14.70    -
 
       2 orders: 2 filled, 0 unfilled
+      """
+  })
+}
+
+test "a reserved board that's unsorted or unsuitable is only warned about" with scenarios {
+  with_tool(() => {
+    write_studs()
+    wanted = """
+      order,count,length,width,thickness,stiffness,reserved
+      mast,1,2.4 m,100 mm,40 mm,select,A1;A5
+      beam,1,4 m,100 mm,40 mm,,A2
+      crate,2,2.4 m,100 mm,40 mm,,
+      """
+    warnings: List<Text> = [
+      "mast can't have its reserved board A1: its size, stiffness or sag doesn't suit the order",
+      "mast can't have its reserved board A5: it's on the retest list",
+      "beam can't have its reserved board A2: its size, stiffness or sag doesn't suit the order",
+    ]
+    expect picks(wanted, warnings: warnings) == """
+      PICKED
+      Order  Board  Bin      Sure  Sag
+      mast   A4     select  14.70    -
+
+      UNFILLED
+      Order  Wanted  Available  Retest
+      beam        1          0  -
+      crate       2          1  A5, A6
+
+      3 orders: 1 filled, 2 unfilled
+      """
+  })
+}
+
+test "a board that two orders reserve goes to neither" with scenarios {
+  with_tool(() => {
+    write_studs()
+    wanted = """
+      order,count,length,width,thickness,stiffness,reserved
+      mast,1,2.4 m,100 mm,40 mm,select,A4
+      oars,1,2.4 m,100 mm,40 mm,,A4
+      """
+    warnings: List<Text> = [
+      "mast can't have its reserved board A4: another order reserves it too",
+      "oars can't have its reserved board A4: another order reserves it too",
+    ]
+    expect picks(wanted, warnings: warnings) == """
+      PICKED
+      Order  Board  Bin     Sure  Sag
+      oars   A2     stiff  11.78    -
+
+      UNFILLED
+      Order  Wanted  Available  Retest
+      mast        1          0  A5, A6
+
+      2 orders: 1 filled, 1 unfilled
+      """
+  })
+}
+
+test "an order that reserves too many gets its count, and the rest are kept" with scenarios {
+  with_tool(() => {
+    write_studs()
+    wanted = """
+      order,count,length,width,thickness,stiffness,reserved
+      stool,1,2.4 m,100 mm,40 mm,,A1;A3;A3
+      crate,3,2.4 m,100 mm,40 mm,,
+      """
+    warnings: List<Text> = [
+      "stool can't have its reserved board A1: the order reserves more than its count",
+    ]
+    expect picks(wanted, warnings: warnings) == """
+      PICKED
+      Order  Board  Bin     Sure  Sag
+      stool  A3     stiff  11.78    -
+
+      UNFILLED
+      Order  Wanted  Available  Retest
+      crate       3          2  A5, A6
+
+      2 orders: 1 filled, 1 unfilled
       """
   })
 }
