@@ -74,3 +74,27 @@ check(
     [(10, ranked[1_999 - 10 * number]) for number in range(100)]
     + [(2_000, ranked[number * 731 % 2_000]) for number in range(100)]
 )
+
+# Each order reserves five boards from all over the rack. Those that want 2,000 only keep theirs.
+labels = sorted(sure, key=lambda label: (-sure[label], int(label[1:])))
+reserved = [labels[2 * number::400] for number in range(200)]
+pathlib.Path("orders.csv").write_text(
+    "order,count,length,width,thickness,span,load,reserved\n"
+    + "".join(
+        f"{name},{2_000 if name % 2 else 15},8 ft,3.5 in,1.5 in,2 ft,20 lb,{';'.join(own)}\n"
+        for name, own in enumerate(reserved)
+    )
+)
+report, seconds = run("--orders", "orders.csv")
+print(f"{report.splitlines()[-1]}, with reserved boards, in {seconds - plain_seconds:.1f} s more")
+assert seconds < plain_seconds + 30
+
+free = labels[1::2]
+assert [cells[:2] for cells in table(report, "PICKED")] == [
+    [str(name), label]
+    for name in range(0, 200, 2)
+    for label in sorted(reserved[name] + free[5 * name:5 * name + 10], key=labels.index)
+]
+assert [cells[:3] for cells in table(report, "UNFILLED")] == [
+    [str(name), "2000", str(5 + 1_000 - 5 * (name + 1))] for name in range(1, 200, 2)
+]
