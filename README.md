@@ -69,6 +69,7 @@ The last three columns may be blank or absent. `stiffness` is one of this run's 
 `Sure` is the low end of the board's uncertainty. A sorted board suits an order if:
 - It's 0 to 300 mm longer, and within 2 mm in width and in thickness, once each size is rounded to whole millimeters, halves up. On either sheet, the smaller of width and thickness is the thickness.
 - Its sure stiffness is at least the order's.
+- No other order has reserved it, as below.
 - Its sag is at most span/600. That's 5 × 9.81 × load × span³ / (32 × sure stiffness × width × thickness³), with the board's own measurements, as for an evenly spread load. `Sag` is in millimeters, rounded up.
 
 Boards are sold whole, and an order gets its full count or nothing. Going down the file, an order is filled if some sharing of the boards fills both it and every earlier filled order. The filled orders then choose in turn, by highest sure stiffness and then in the sheet's order, skipping any board that would leave a later filled order short.
@@ -110,8 +111,10 @@ The proofs start from the rows that were read from the sheet, and from what each
 For orders, the proofs start from the orders and sizes as they were read, and end at which order each board goes to.
 - The boards on offer are just the sorted ones, each once, with its own row's size and its sure stiffness.
 - A board goes to at most one order, and suits it in size, stiffness and sag, by the rules above. No order gets a board whose lowest agreeing tap, less 3%, is under the stiffness that it asked for.
+- A board that's reserved for one order never goes to another, even if its own is unfilled.
+- An order gets a board that it didn't reserve only if it also gets every sorted board that it did, that suits it, and that no other order reserves.
 - An order gets exactly its count or nothing.
-- An order is unfilled only if no sharing of the boards fills it along with the earlier filled ones.
+- An order is unfilled only if no sharing of the boards fills it along with the earlier filled ones. No sharing may give an order a board that another reserves.
 
 Two things are also proved about the sound. A pitch is refused if the fit found either of these, to within 3%:
 - Tones at both 1/2 and 3/2 of it, however faint, with damping ratios from 0.001 to 0.025.
@@ -125,8 +128,9 @@ A tone that's damped less is taken for a hum, and ignored. That the fit finds su
 - Reading the command line and the CSV and WAV files, checking a row's cells, and working out the density.
 - That a run with a readable sheet goes on to print a report, and the floors of the usual bins.
 - That copies of a recording get the same hash, and noticing that one is listed again where the other row has a repeated label or also names a file that can't be read.
-- Which of the suitable boards an order chooses, the `Available` figure, and the boards named under `Retest`. The first two are compared with a model that tries every sharing.
-- Reading the orders, and turning what was picked into the rows and totals of the pick list.
+- Which of the suitable boards an order chooses, apart from taking its reserved ones first, the `Available` figure, and the boards named under `Retest`. The first two are compared with a model that tries every sharing.
+- That orders which reserve nothing choose the same boards as before there were reservations.
+- Reading the orders, refusing a reserved label that isn't on the sheet, the warnings, and turning what was picked into the rows and totals of the pick list.
 - Putting the numbers in the report's cells and totals, and ordering and laying out its rows.
 
 **Checked at run time**

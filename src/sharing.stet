@@ -44,9 +44,25 @@ pub spec fn due(count: Int, available: Int) -> Int {
   if available == count { count } else { 0 }
 }
 
+// Whether a board that no other order asks for is passed over only for those listed before it.
+pub spec fn gets_own_boards(holders: [Holder], requests: [Request], order: Int) -> Bool {
+  0 <= order < requests.size and every rank, own in requests[order].suitable {
+    if 0 <= own < holders.size and is_only_for(requests, order, own) and holders[own] != order {
+      every board, holder in holders {
+        if holder == order { requests[order].suitable[..rank].has(board) }
+      }
+    }
+  }
+}
+
+pub spec fn is_only_for(requests: [Request], order: Int, board: Int) -> Bool {
+  every other, request in requests { other == order or not request.suitable.has(board) }
+}
+
 pub fn share(requests: [Request], board_count: Size) -> Sharing {
   claim result.holders.size == board_count and result.available.size == requests.size
   claim is_suitable(result.holders, requests)
+  claim every order in 0..requests.size { gets_own_boards(result.holders, requests, order) }
   claim every order, most in result.available {
     most <= requests[order].count
       and held(result.holders, order) == due(requests[order].count, most)
@@ -111,8 +127,11 @@ fn choose_in_turn(edit holders: [Holder], requests: [Request]) {
 
   claim is_suitable(holders, requests)
   claim every order in 0..requests.size { held(holders, order) == held(old holders, order) }
+  claim every order in 0..requests.size { gets_own_boards(holders, requests, order) }
 
   for order in 0..requests.size {
+    invariant every done in 0..order { gets_own_boards(holders, requests, done) }
+
     if not holders.has(order) { continue }
     spec before = holders
     release(edit holders, order)
@@ -162,12 +181,16 @@ spec fn keeps_settled(before: [Holder], after: [Holder], settled: Int) -> Bool {
 // give up none.
 fn take_boards(edit holders: [Holder], requests: [Request], order: Int, settled: Int) -> Int {
   proved require 0 <= order < requests.size and is_suitable(holders, requests)
-  proved require held(holders, order) == 0
+  proved require held(holders, order) == 0 and settled <= order
 
   claim is_suitable(holders, requests) and result <= requests[order].count
   claim every each in 0..requests.size {
     held(holders, each) == if each == order { result } else { held(old holders, each) }
   }
+
+  claim gets_own_boards(holders, requests, order)
+  claim keeps_settled(old holders, holders, settled)
+    and keeps_settled(holders, old holders, settled)
 
   // If it falls short, no way of moving the unsettled orders would get it more.
   claim every other: List<Holder> {
@@ -181,12 +204,22 @@ fn take_boards(edit holders: [Holder], requests: [Request], order: Int, settled:
   var taken = 0
   for at, board in requests[order].suitable {
     invariant keeps_settled(old holders, holders, settled)
+    invariant keeps_settled(holders, old holders, settled)
     invariant every each in 0..requests.size {
       held(holders, each) == if each == order { taken } else { held(old holders, each) }
     }
 
     invariant every each in 0..requests.size {
       if each < settled or each == order { is_stuck[each] }
+    }
+
+    // Its boards are among those so far, and include each of them that no other order asks for.
+    invariant every each, holder in holders {
+      if holder == order { requests[order].suitable[..at].has(each) }
+    }
+
+    invariant every own in requests[order].suitable[..at] {
+      if is_only_for(requests, order, own) { holders[own] == order }
     }
 
     // Stuck orders hold the boards so far, and all that suit an order that failed to move.
@@ -249,6 +282,10 @@ fn find_another(
 
   claim every board, holder in old holders {
     if is_among(old was_asked, holder) or holder == order { holders[board] == holder }
+  }
+
+  claim every board, holder in holders {
+    if is_among(old was_asked, holder) { (old holders)[board] == holder }
   }
 
   claim every each in 0..requests.size {
