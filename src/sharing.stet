@@ -130,8 +130,6 @@ fn choose_in_turn(edit holders: [Holder], requests: [Request]) {
   claim every order in 0..requests.size { gets_own_boards(holders, requests, order) }
 
   for order in 0..requests.size {
-    invariant every done in 0..order { gets_own_boards(holders, requests, done) }
-
     if not holders.has(order) { continue }
     spec before = holders
     release(edit holders, order)

@@ -33,7 +33,7 @@ proof fn gains_add_up(group: [Bool], holders: [Holder], other: [Holder], order: 
 
     // Each side grows by what the last of these orders holds.
     one_more_order(group, holders, end - 1)
-    one_more_order(group, other, end - 1)
+    one_more_order(group, other, end - 1)  // The same goes for the other sharing.
   }
 }
 
