@@ -102,17 +102,21 @@ The proofs start from the rows that were read from the sheet, and from what each
 **Proved**
 - Each label on those rows gets exactly one row of the report, in the sorted table with its bin's name or on the retest list. A run that sorts a folder and exits with 0 has printed all the text that was laid out for the sheet's boards. That the text has every row is only tested.
 - A board is judged on the taps of the files that its own row names, with its own measurements, and by the bins of the command line or else the usual ones.
-- It's sorted exactly when three of its measured taps agree within 2%, the taps that agree span no more than 10%, none of them is within 6% of four or nine times as stiff as another tap, its density is that of wood, its row is valid and has a label of its own, and its recordings were all read and are each listed once.
+- A board is sorted exactly when all of these hold:
+  - Three of its measured taps agree within 2%, and the taps that agree span no more than 10%.
+  - No tap that agrees is within 6% of four or nine times as stiff as another tap.
+  - Its row is valid and has a label of its own, and its density is that of wood.
+  - Its recordings were all read, and none has the same samples as another that's listed.
 - Taps that were marked as clipped or as double hits have no say, and every tap that was found is counted once, as what it was marked.
 - A board's estimate holds the number of its taps that agree, and their lowest, median and highest. The uncertainty reaches 3% past those ends.
 - A board's bin never starts above what any three agreeing taps show, less 3%. It gets the best bin that meets that rule, so one that straddles two goes in the lower.
 - For boards of 0.1 to 30 m, a tap's stiffness follows the formula above to the nearest megapascal, given the density.
 
-For orders, the proofs start from the orders and sizes as they were read, and end at which order each board goes to.
+For orders, the proofs cover the picking itself, and end at which order each board goes to. Reading the orders, handing them and the boards to the picking, and printing what it picked are only tested. So check the headings: a misspelled `reserved` or `stiffness` is ignored without a warning, and the rules below then don't protect those orders.
 - The boards on offer are just the sorted ones, each once, with its own row's size and its sure stiffness.
 - A board goes to at most one order, and suits it in size, stiffness and sag, by the rules above. No order gets a board whose lowest agreeing tap, less 3%, is under the stiffness that it asked for.
 - A board that's reserved for one order never goes to another, even if its own is unfilled.
-- An order gets a board that it didn't reserve only if it also gets every sorted board that it did, that suits it, and that no other order reserves.
+- An order gets its own reserved boards before any others, provided that they're sorted, suit it, and aren't reserved by another order too.
 - An order gets exactly its count or nothing.
 - An order is unfilled only if no sharing of the boards fills it along with the earlier filled ones. No sharing may give an order a board that another reserves.
 
@@ -120,17 +124,18 @@ Two things are also proved about the sound. A pitch is refused if the fit found 
 - Tones at both 1/2 and 3/2 of it, however faint, with damping ratios from 0.001 to 0.025.
 - One tone at 1/3, 1/2, 3/2 or 5/2 of it, with at least 1% of the ring's energy and a damping ratio from 0.001 to 0.08. At 1/3 and 1/2 that covers thuds too, with any ratio under 1.
 
-A tone that's damped less is taken for a hum, and ignored. That the fit finds such tones, and gets their energy and the ring's right, is only tested. So is letting a fainter lone tone pass.
+A tone that's damped less is taken for a hum, and ignored. Only that refusal is proved. Finding the tones, measuring their damping and energy, and counting the tap as unclear are only tested. So is letting a fainter lone tone pass.
 
 **Only tested**
 - Finding the taps, marking the bad ones, Prony's fit, and the rest of telling the vibration from its overtones.
 - That a recorder's steady offset changes no reading, that a faint echo isn't a double hit, and that a late one isn't a tap.
 - Reading the command line and the CSV and WAV files, checking a row's cells, and working out the density.
 - That a run with a readable sheet goes on to print a report, and the floors of the usual bins.
-- That copies of a recording get the same hash, and noticing that one is listed again where the other row has a repeated label or also names a file that can't be read.
+- Recognizing a copy of a recording. Its samples have to be the same, so a 16-bit copy of a 24-bit recording passes for a new one.
+- Noticing that a recording is listed again, where the other row has a repeated label or also names a file that can't be read.
 - Which of the suitable boards an order chooses, apart from taking its reserved ones first, the `Available` figure, and the boards named under `Retest`. The first two are compared with a model that tries every sharing.
 - That orders which reserve nothing choose the same boards as before there were reservations.
-- Reading the orders, refusing a reserved label that isn't on the sheet, the warnings, and turning what was picked into the rows and totals of the pick list.
+- Turning a bin's name into an order's stiffness, refusing a reserved label that isn't on the sheet, and the warnings.
 - Putting the numbers in the report's cells and totals, and ordering and laying out its rows.
 
 **Checked at run time**
