@@ -106,7 +106,7 @@ The proofs start from the rows that were read from the sheet, and from what each
   - Three of its measured taps agree within 2%, and the taps that agree span no more than 10%.
   - No tap that agrees is within 6% of four or nine times as stiff as another tap.
   - Its row is valid and has a label of its own, and its density is that of wood.
-  - Its recordings were all read, and none has the same samples as another that's listed.
+  - Its recordings were all read, and none was found to be listed twice.
 - Taps that were marked as clipped or as double hits have no say, and every tap that was found is counted once, as what it was marked.
 - A board's estimate holds the number of its taps that agree, and their lowest, median and highest. The uncertainty reaches 3% past those ends.
 - A board's bin never starts above what any three agreeing taps show, less 3%. It gets the best bin that meets that rule, so one that straddles two goes in the lower.
@@ -124,7 +124,7 @@ Two things are also proved about the sound. A pitch is refused if the fit found 
 - Tones at both 1/2 and 3/2 of it, however faint, with damping ratios from 0.001 to 0.025.
 - One tone at 1/3, 1/2, 3/2 or 5/2 of it, with at least 1% of the ring's energy and a damping ratio from 0.001 to 0.08. At 1/3 and 1/2 that covers thuds too, with any ratio under 1.
 
-A tone that's damped less is taken for a hum, and ignored. Only that refusal is proved. Finding the tones, measuring their damping and energy, and counting the tap as unclear are only tested. So is letting a fainter lone tone pass.
+A tone that's damped less is taken for a hum, and ignored. Finding the tones, measuring their damping and energy, and counting a tap as unclear once its pitch is refused are only tested. So is letting a fainter lone tone pass.
 
 **Only tested**
 - Finding the taps, marking the bad ones, Prony's fit, and the rest of telling the vibration from its overtones.
@@ -133,7 +133,8 @@ A tone that's damped less is taken for a hum, and ignored. Only that refusal is 
 - That a run with a readable sheet goes on to print a report, and the floors of the usual bins.
 - Recognizing a copy of a recording. Its samples have to be the same, so a 16-bit copy of a 24-bit recording passes for a new one.
 - Noticing that a recording is listed again, where the other row has a repeated label or also names a file that can't be read.
-- Which of the suitable boards an order chooses, apart from taking its reserved ones first, the `Available` figure, and the boards named under `Retest`. The first two are compared with a model that tries every sharing.
+- Which suitable boards an order chooses after its reserved ones, and the `Available` figure. Both are compared with a model that tries every sharing.
+- The boards named under `Retest`.
 - That orders which reserve nothing choose the same boards as before there were reservations.
 - Turning a bin's name into an order's stiffness, refusing a reserved label that isn't on the sheet, and the warnings.
 - Putting the numbers in the report's cells and totals, and ordering and laying out its rows.
