@@ -53,3 +53,47 @@ README.md or NOTES.md names each of these, and each was seen.
 - **Bad taps can be measured.** Three taps with a bounce at 3 ms sorted a board. So did two taps after the tail of a clipped one. On a board of 0.6 m, so did three that were clipped at 1.3 times the ceiling and then turned down, or at 1.5 times with dither. Each of these still read the true stiffness.
 - **An order is filled without a reserved board that's on the retest list or doesn't suit it.** It takes another board, and a later order can go short. The only sign is on standard error, so a saved or printed pick list has none. NOTES.md already asks about this.
 - **Clean taps are more often called clipped at 96 and 192 kHz.** It was 9 in 4,000, against README.md's 1 in 5,000, and none in 2,000 at 48 kHz. They cluster on one board, so a retest may not help.
+
+## 2027-01-08, a second look at the same code (0cc7ed9)
+
+The bugs above are still open. Tried with the built program, on made-up sound:
+- Boards of 0.6 to 6.1 m, struck by simulated hammers that push for 0.1 to 2 ms, with up to 40 harmonics. None that was sorted read over 3% high.
+- Bounces that are softer than the first hit, hiss, motors, beepers, limiters, long reverberation, very quiet taps, and rates of 8 to 384 kHz.
+- WAV files with two channels, extra or reordered chunks, or an unfinished header, and 3,000 with damaged headers. Also odd bins and labels. Nothing panicked.
+- Up to 2,000 shelf orders competing for 2,000 boards of one size, and 4,900 taps on one board. Each took under 10 s.
+
+The *board* and a *tap at f* are as above. *Three taps* start at 0.2, 1.2 and 2.2 s. *Varied boards* are 1.22 to 3.66 m long, with sound at 3,800 to 5,800 m/s.
+
+### Bugs, worst first
+
+**6. A long board of ordinary wood is never sorted, though it's cleanly hit with the demo's own hammer.**
+- Input: a 16 ft board of 10 GPa from the project's simulator, and then `tmp/main tmp/long`.
+
+      PYTHONPATH=test python3 -c 'import demo_yard as d, pathlib
+      d.BOARDS = [("long", 4.88, 500, 10, [d.FIRM] * 5)]
+      d.write_yard(pathlib.Path("tmp/long"))'
+
+- Right: `standard`, at 10 GPa and 458 Hz. The first three harmonics are all there and in tune, with no bending, echo or muffling. SPEC.md has the overtones identify the vibration, and none of README.md's known limits covers this.
+- Seen: five unclear taps, and a retest that says to use "a hard hammer". That advice is backward: a harder one that pushes for 0.2 ms fails too, and a softer one of 0.6 ms sorts the board. The demo's pushes for 0.4 ms.
+- At 500 kg/m³, every tap was unclear for 6 GPa from 3.66 m up, 8 GPa from 4.27 m, 10 GPa from 4.88 m, and 12 GPa at 6.1 m. A separate model, with a damping ratio of 0.01, needed a harder hammer to show it. At 0.2 ms, 8 of 30 boards of 4.88 m were retested, and at 0.4 ms none.
+
+**7. A bounce that's duller than the first hit is missed, so double hits sort a board.**
+- Input: the board, with three taps at 1,025 Hz, each convolved with a half sine of 0.5 ms for the hammer's push. Each has a bounce 15 ms later, which is the same tap convolved with a half sine of 1 ms. The hits are scaled to peak at 0.6, and the bounces at 0.18.
+- Right: three double hits, and a retest, by rule 4. The bounce is 30% of the hit, well over NOTES.md's fifth. README.md excuses only a bounce within about 4 ms, or one on a very long board.
+- Seen: `stiff`, `3/3`, with no double hits. It read 12.61 GPa, against a true 12.52.
+- Of 600 such bounces on varied boards, at 6 to 30 ms, 249 were measured at 30% of the hit, 97 at 40% and 24 at 50%. At 30%, it was 86 for a push of 0.75 ms, and none for 0.5 ms.
+
+**8. A faint, steady whine near the board's pitch turns clean taps into double hits.**
+- Input: the board, with three taps at 1,025 Hz. From the start of the recording, add steady sines at 1,010, 2,020 and 3,030 Hz, with amplitudes of 0.003, 0.0015 and 0.001. The loudest is 1/200 of a tap.
+- Right: `stiff`, `3/3`, as it is without the whine. Nothing was hit twice, and NOTES.md says that steady tones are ignored.
+- Seen: three double hits, and a retest. On varied boards, with such a whine up to 6% above the pitch, that befell 57 of 1,000 taps, and none without it. A lone sine did no harm.
+
+### Gaps that could hurt, for the owner to decide
+
+Each was seen. README.md or NOTES.md names or implies the first three.
+- **A room's reverberation can be counted as taps, and sort a board that was tapped twice.** Two taps at 1,025 Hz were each given 2,000 random echoes, starting at about 1% and fading by 60 dB over 2 s, with hiss of 0.0003. Of 300 such rooms, 55 showed extra taps and 4 sorted the board. README.md says that a late echo takes a wall 85 m away, but a shed that rings for 2 s will do.
+- **A limiter hides an overload.** Three taps at four times the ceiling, rounded off by tanh to peak at 0.89, sorted the board with none clipped. It read the true stiffness.
+- **One tap that's pasted three times into a recording sorts a board.** Only whole recordings are compared.
+- **Should taps far fainter than the rest count?** They may be from the next bench. Two taps at 750 Hz, which is 6.7 GPa, and then three at 1,200 Hz and 2% as loud, gave `select`, `3/5`.
+- **Sound past the length in a WAV's header is dropped without a word.** Two files that were joined by `cat`, with three taps at 1,200 Hz and then three at 1,000 Hz, gave `select`, `3/3`. A file whose data size was left at 0, as when a recorder dies, has no taps. Two different such files are each called "the same recording".
+- **Labels that look the same can be different boards.** `A1` with and without an invisible U+200E after it printed as two rows of `A1`, one `stiff` and one `utility`. So did the two Unicode spellings of `café`.
