@@ -1,10 +1,7 @@
 # Notes
 
 ## Open questions for the owner
-- **Should an order wait for a reserved board that it can't have?** The ticket says that an order gets the boards that it reserves. But one may be on the retest list, or be the wrong size, too limp or sag too much, and then rule 9 keeps it from being picked. By rule 11 the order is still filled if other boards will do. The board is kept from every other order, and a warning names it.
-- **Who gets a board that two orders reserve?** Neither does, by rule 12. Both are warned about, and are filled from other boards if they can be. It could stop the run instead.
-- **What if an order reserves more boards than its count?** By rule 10 it gets just its count, the stiffest of them. The others are still kept from every other order, with a warning.
-- **Should `Retest` leave out a board that's reserved for another order?** The ticket doesn't change that column, so it still names every right-sized board on the retest list.
+None.
 
 ## Rules that must always hold
 1. Every board appears once, in a bin or on the retest list.
@@ -45,3 +42,4 @@
 - Order names and bin names that differ in case are different. An order's stiffness is a bin's name before it's a figure. A figure needs its `GPa`, in any case, and may be 0. Zeros after its second decimal are ignored, as for `--bin`.
 - An order's length needn't be its longest side. A count of 2^63 or more is a bad cell, and a second `stiffness`, `span`, `load` or `reserved` column stops the run.
 - A label that's repeated in one order's `reserved` cell counts once. A board whose label has a semicolon can't be reserved.
+- `Retest` may name a board that another order reserves.
