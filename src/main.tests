@@ -740,3 +740,48 @@ test "an order that reserves too many gets its count, and the rest are kept" wit
       """
   })
 }
+
+// Writes a select board, a stiff one and a utility one, all of 8 ft.
+fn write_one_of_each() {
+  labels = ["A1", "B2", "C3"]
+  rows = List.filled_by(3, i => "{labels[i]},2.44 m,89 mm,38 mm,4.11 kg,{i + 1}.wav\n")
+  write_file("yard/boards.csv", header + rows.join(""))
+  write_rings([1_156.0, 1_015.0, 759.0])
+}
+
+test "a no-break space after its heading doesn't drop an order's stiffness" with scenarios {
+  with_tool(() => {
+    write_one_of_each()
+    wanted = """
+      order,count,length,width,thickness,stiffness\u{a0},phone
+      mast,2,8 ft,3.5 in,1.5 in,select,555
+      """
+    expect picks(wanted) == """
+      UNFILLED
+      Order  Wanted  Available  Retest
+      mast        2          1  -
+
+      1 order: 0 filled, 1 unfilled
+      """
+  })
+}
+
+test "nor do such spaces drop the boards that it reserves" with scenarios {
+  with_tool(() => {
+    write_one_of_each()
+    wanted = """
+      order,count,length,width,thickness,\u{a0}reserved\u{a0}
+      bench,1,8 ft,3.5 in,1.5 in,
+      table,2,8 ft,3.5 in,1.5 in,B2;\u{a0}A1;\u{a0};
+      """
+    expect picks(wanted) == """
+      PICKED
+      Order  Board  Bin       Sure  Sag
+      bench  C3     utility   6.62    -
+      table  A1     select   15.37    -
+      table  B2     stiff    11.85    -
+
+      2 orders: 2 filled, 0 unfilled
+      """
+  })
+}
