@@ -46,7 +46,7 @@ pub fn each_row(
 pub fn names_in(cell: Str) -> List<Text> {
   var names = List<Text>()
   for name in cell.split(';') {
-    if not name.is_blank() { names.push(name.trim()) }
+    if not name.is_blank() { names.push(unicode.trim(name)) }
   }
 
   names
@@ -55,7 +55,7 @@ pub fn names_in(cell: Str) -> List<Text> {
 // Returns the names of the file's columns.
 fn read_header(edit reader: csv.Reader, required: [Text], optional: [Text]) -> List<Text> {
   names: List<Text> = if next_filled_row(edit reader) {
-    reader.row.map(name => name.trim().lower_ascii())
+    reader.row.map(name => unicode.trim(name).lower_ascii())
   } else {
     []
   }
