@@ -785,3 +785,15 @@ test "nor do such spaces drop the boards that it reserves" with scenarios {
       """
   })
 }
+
+test "a heading that's nearly right stops the run" with scenarios {
+  (heading, cell, column) =
+    each(("stiffness (GPa)", "14", "stiffness"), ("Reserve", "A1", "reserved"))
+  with_tool(() => {
+    write_sheet([("A1", "")])
+    wanted = "order,count,length,width,thickness,{heading}\nmast,2,8 ft,3.5 in,1.5 in,{cell}\n"
+    write_file("slip.csv", wanted)
+    expect refusal("yard --orders slip.csv")
+      == "taptest: slip.csv: the heading \"{heading}\" resembles the {column} column; rename it\n"
+  })
+}
