@@ -1,3 +1,6 @@
+import random
+import unicode
+
 const header = "order,count,length,width,thickness,stiffness,span,load\n"
 const on_sheet: Set<Text> = Set.of(["A7", "B2", "old oak"])
 
@@ -93,3 +96,48 @@ test "a reserved label has to be on the sheet, in the same case" {
 }
 
 expect mistake_in("Reserved,{reserving}") == "there's more than one reserved column"
+
+test "a heading that resembles a column is read as it, or else is refused" (seed: u32) {
+  var rng = random.new(seed)
+  (column, stem, cell) = each(
+    ("stiffness", "stif", "select"),
+    ("span", "span", "1m"),
+    ("load", "load", "5kg"),
+    ("reserved", "reserv", "A7"),
+  )
+  (before, after) = (each("", " ", "max ", "un"), each("", "\u{a0}", "s", " (kg)", "\u{200b}"))
+  word = column[..rng.between(stem.size, column.size)].char_list().map(letter => {
+    if rng.chance(0.5) { "{letter}".upper_ascii() } else { "{letter}" }
+  })
+
+  var columns: List<(Text, Text)> = [
+    ("order", "a"),
+    ("count", "1"),
+    ("length", "2m"),
+    ("width", "9cm"),
+    ("thickness", "4cm"),
+    ("stiffness", "select"),
+    ("span", "1m"),
+    ("load", "5kg"),
+    ("reserved", "A7"),
+    ("phone", "555"),
+  ]
+  meant = parse(file_of(columns), bins.shop_bins, on_sheet)
+  heading = "{before}{word.join("")}{after}"
+  is_right = unicode.trim(heading).lower_ascii() == column
+
+  // A heading that's wrong is refused even beside the right one.
+  if is_right or rng.chance(0.5) { columns.retain(((name, _)) => name != column) }
+  columns.push((heading, cell))
+  rng.shuffle(edit columns)
+  if is_right {
+    expect parse(file_of(columns), bins.shop_bins, on_sheet) == meant
+  } else {
+    expect mistake_in(file_of(columns)).contains("\"{heading}\" resembles the {column} column")
+  }
+}
+
+// Each column is a heading and its one cell.
+fn file_of(columns: [(Text, Text)]) -> Text {
+  "{columns.map(column => column.0).join(",")}\n{columns.map(column => column.1).join(",")}"
+}

@@ -101,7 +101,7 @@ test "a line of spaces or a second note column doesn't stop the run" {
 
 test "empty rows and extra columns change nothing, wherever they are" {
   var rows = [header.trim(), "A,2m,9cm,4cm,4kg,a.wav"].map(line => line.split(',').list())
-  (name, column) = (each("", "note"), each(0..=6))
+  (name, column) = (each("", "note", "stiffness (GPa)"), each(0..=6))
   for extra in [name, "NOTE"] {
     rows[0].insert(column, extra)
     rows[1].insert(column, "1m")
