@@ -17,6 +17,7 @@ None.
 11. An order is unfilled only if no sharing of the boards fills it along with the earlier filled ones.
 12. A board that's reserved for one order never goes to another. It suits no other, even if its own is unfilled.
 13. Orders that reserve nothing at all get the same answer as they did before boards could be reserved.
+14. An order's stiffness, span, load or reservation is never dropped silently because its heading has spaces around it, or only contains `stif`, `span`, `load` or `reserv`.
 
 ## Other rules
 - A tap agrees if it's one of any three that are all within 2% of their lowest, in stiffness. The median of an even number is the lower middle one.
@@ -37,7 +38,7 @@ None.
 - A board is retested if its row has a bad cell, its length isn't its longest side, its density is outside 80 to 1,400 kg/m³, or any of its recordings can't be read or is outside the folder.
 - A label on several rows appears once, on the retest list. Labels that differ in case are different boards.
 - A recording that's listed twice, even as a copy with another name, tags or encoding, sends each board that lists it to be retested. A copy whose samples differ, because it was trimmed or turned down, passes for a new recording.
-- Malformed CSV, a missing column or a row with no label stops the run, since a board could otherwise go missing. So does a quoted cell with a line break and a whole row's commas, which is what two ditto marks make. Empty rows and extra columns are ignored.
+- Malformed CSV, a missing column or a row with no label stops the run, since a board could otherwise go missing. So does a quoted cell with a line break and a whole row's commas, which is what two ditto marks make. Empty rows and extra columns are ignored, except that a heading of the orders that's nearly right stops the run, even beside the right one.
 - On both sheets, any Unicode space is ignored around a cell, a heading or an item between semicolons. That includes a no-break space, but not a zero-width one.
 - Sizes, spans and sag are worked out exactly from the figures as they're written, so a span of 96 in fits a length of 8 ft, and a sag of just span/600 passes.
 - Order names and bin names that differ in case are different. An order's stiffness is a bin's name before it's a figure. A figure needs its `GPa`, in any case, and may be 0. Zeros after its second decimal are ignored, as for `--bin`.

@@ -53,7 +53,11 @@ The orders are read as the sheet is, with the same units:
     mast,1,8 ft,3.5 in,1.5 in,select,,
     oars,2,8 ft,3.5 in,1.5 in,9.5 GPa,,
 
-The last three columns may be blank or absent. `stiffness` is one of this run's bins, meaning its floor, or a figure in GPa with at most two decimals. `span` and `load` come together, and the span can't exceed the length. The usual report is followed by
+The last three columns may be blank or absent. `stiffness` is one of this run's bins, meaning its floor, or a figure in GPa with at most two decimals. `span` and `load` come together, and the span can't exceed the length.
+
+Extra columns, such as `phone`, are ignored. But one whose heading contains `stif`, `span`, `load` or `reserv`, in any case, stops the run, since it may be a slip for the real column.
+
+The usual report is followed by
 
     PICKED
     Order  Board   Bin        Sure  Sag
@@ -112,7 +116,7 @@ The proofs start from the rows that were read from the sheet, and from what each
 - A board's bin never starts above what any three agreeing taps show, less 3%. It gets the best bin that meets that rule, so one that straddles two goes in the lower.
 - For boards of 0.1 to 30 m, a tap's stiffness follows the formula above to the nearest megapascal, given the density.
 
-For orders, the proofs cover the picking itself, and end at which order each board goes to. Reading the orders, handing them and the boards to the picking, and printing what it picked are only tested. So check the headings: a misspelled `reserved` or `stiffness` is ignored without a warning, and the rules below then don't protect those orders.
+For orders, the proofs cover the picking itself, and end at which order each board goes to. Reading the orders, handing them and the boards to the picking, and printing what it picked are only tested. So is refusing a heading that's nearly right. One that's further off, such as `GPa`, is ignored without a warning, and the rules below then don't protect those orders.
 - The boards on offer are just the sorted ones, each once, with its own row's size and its sure stiffness.
 - A board goes to at most one order, and suits it in size, stiffness and sag, by the rules above. No order gets a board whose lowest agreeing tap, less 3%, is under the stiffness that it asked for.
 - A board that's reserved for one order never goes to another, even if its own is unfilled.

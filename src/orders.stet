@@ -3,7 +3,7 @@ import ./bins { Bin, Gigapascals }
 import ./dimensions { Dimensions }
 import ./fraction { Fraction }
 import ./quantity { lengths, read_quantity, weights }
-import ./spreadsheet { BadCell, Cells, Unreadable }
+import ./spreadsheet { BadCell, Cells, OptionalColumn, Unreadable }
 
 pub type Count = Int where it >= 1
 
@@ -20,7 +20,13 @@ pub data Order {
 }
 
 const required_columns: List<Text> = ["order", "count", "length", "width", "thickness"]
-const optional_columns: List<Text> = ["stiffness", "span", "load", "reserved"]
+
+const optional_columns: List<OptionalColumn> = [
+  OptionalColumn { name: "stiffness", stem: "stif" },
+  OptionalColumn { name: "span", stem: "span" },
+  OptionalColumn { name: "load", stem: "load" },
+  OptionalColumn { name: "reserved", stem: "reserv" },
+]
 
 // The labels are those on the sheet of boards.
 pub fn parse(text: Str, shop: [Bin], labels: Set<Text>) -> List<Order> {

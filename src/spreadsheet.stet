@@ -10,11 +10,15 @@ pub data BadCell { message: Text }
 // One row's cells, by the names of their columns.
 pub type Cells = Map<Text, Text>
 
+// A column that may be absent. A slip in its heading would silently drop it, so any other heading
+// that contains its stem is refused.
+pub data OptionalColumn { name: Text, stem: Text }
+
 // Passes on each row that isn't empty, with its line. An optional column that's absent is blank.
 pub fn each_row(
   text: Str,
   required: [Text],
-  optional: [Text],
+  optional: [OptionalColumn],
   handle: fn(Int, Cells) fails Unreadable,
 ) {
   {
@@ -33,7 +37,7 @@ pub fn each_row(
       }
 
       var cells = Cells()
-      for name in optional { cells[name] = "" }
+      for column in optional { cells[column.name] = "" }
       for i, name in names { cells[name] = unicode.trim(reader.row[i]) }
       handle(line, cells)
     }
@@ -53,14 +57,15 @@ pub fn names_in(cell: Str) -> List<Text> {
 }
 
 // Returns the names of the file's columns.
-fn read_header(edit reader: csv.Reader, required: [Text], optional: [Text]) -> List<Text> {
-  names: List<Text> = if next_filled_row(edit reader) {
-    reader.row.map(name => unicode.trim(name).lower_ascii())
-  } else {
-    []
-  }
-
-  for column in required + optional {
+fn read_header(
+  edit reader: csv.Reader,
+  required: [Text],
+  optional: [OptionalColumn],
+) -> List<Text> {
+  headings: List<Text> = if next_filled_row(edit reader) { reader.row } else { [] }
+  names = headings.map(heading => unicode.trim(heading).lower_ascii())
+  known = required + optional.map(column => column.name)
+  for column in known {
     times = names.count(name => name == column)
     if times == 0 and required.has(column) {
       fail Unreadable { message: "there's no {column} column" }
@@ -68,6 +73,14 @@ fn read_header(edit reader: csv.Reader, required: [Text], optional: [Text]) -> L
 
     if times > 1 {
       fail Unreadable { message: "there's more than one {column} column" }
+    }
+  }
+
+  for i, name in names {
+    if known.has(name) { continue }
+    column = optional.first_where(each => name.contains(each.stem)) else continue
+    fail Unreadable {
+      message: "the heading \"{headings[i]}\" resembles the {column.name} column; rename it",
     }
   }
 

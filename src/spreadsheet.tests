@@ -1,7 +1,12 @@
 // Reads a file that has a name for each row, and may have tags.
 fn rows_of(text: Str) -> List<Cells> {
   var rows = List<Cells>()
-  each_row(text, ["name"], ["tags"], (_, cells) => rows.push(cells))
+  each_row(
+    text,
+    ["name"],
+    [OptionalColumn { name: "tags", stem: "tag" }],
+    (_, cells) => rows.push(cells),
+  )
   rows
 }
 
