@@ -797,3 +797,19 @@ test "a heading that's nearly right stops the run" with scenarios {
       == "taptest: slip.csv: the heading \"{heading}\" resembles the {column} column; rename it\n"
   })
 }
+
+test "a stray quote in the header stops the run" with scenarios {
+  with_tool(() => {
+    rows = "A1,2.44 m,89 mm,38 mm,4.13 kg,,\"\nB2,2.44 m,89 mm,38 mm,4.13 kg,,\n"
+    write_file("yard/boards.csv", "{header.trim()},\"\n{rows}")
+    expect refusal("yard") == "taptest: boards.csv: line 1: a quote mark runs on into another row\n"
+
+    write_sheet([])
+    write_file(
+      "o.csv",
+      "order,count,length,width,thickness,\"\na,1,2m,9cm,4cm,\"\nb,1,2m,9cm,4cm,\n",
+    )
+    expect refusal("yard --orders o.csv")
+      == "taptest: o.csv: line 1: a quote mark runs on into another row\n"
+  })
+}
