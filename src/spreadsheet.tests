@@ -25,3 +25,21 @@ test "any space is ignored around a cell, a heading or an item between semicolon
   expect cells["name"] == "old oak"
   expect names_in(cells["tags"]) == ["a", "b c"]
 }
+
+test "wherever two quote marks stray, even in the header, a file is refused or has every row" {
+  (header, row) = each(("name,note,", "a,b,"), (",name,tags", ",a,b"), ("name,,,", "a,b,c,d"))
+  (count, ending) = (each(1..=3), each("\n", "\r\n"))
+  text = "{header}{ending}" + "{row}{ending}".repeat(count)
+  for second in 0..=text.size {
+    for first in 0..=second {
+      marked = [text[..first], text[first..second], text[second..]].join("\"")
+      rows = rows_of(marked) catch _ { continue }
+      expect rows.size == count
+    }
+  }
+}
+
+test "a heading may still run over two lines" {
+  expect rows_of("name,tags,\"phone,\nif any\",a,b,c\noak,,,,,").size == 1
+  expect rows_of(each("name,tags,\"home\nphone\"", "\"home\nphone\",name,tags")).is_empty()
+}
