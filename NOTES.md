@@ -4,7 +4,7 @@
 None.
 
 ## Rules that must always hold
-1. Every board appears once, in a bin or on the retest list.
+1. Every board appears once, in a bin or on the retest list, and every order is picked or unfilled. Otherwise the run stops.
 2. A board is sorted only when at least three of its taps agree.
 3. A board whose uncertainty straddles two bins goes in the lower.
 4. Double hits and clipped taps are counted, and never help to sort a board.
@@ -38,7 +38,7 @@ None.
 - A board is retested if its row has a bad cell, its length isn't its longest side, its density is outside 80 to 1,400 kg/m³, or any of its recordings can't be read or is outside the folder.
 - A label on several rows appears once, on the retest list. Labels that differ in case are different boards.
 - A recording that's listed twice, even as a copy with another name, tags or encoding, sends each board that lists it to be retested. A copy whose samples differ, because it was trimmed or turned down, passes for a new recording.
-- Malformed CSV, a missing column or a row with no label stops the run, since a board could otherwise go missing. So does a quoted cell with a line break and a whole row's commas, which is what two ditto marks make. Empty rows and extra columns are ignored, except that a heading of the orders that's nearly right stops the run, even beside the right one.
+- Malformed CSV, a missing column or a row with no label stops the run, since a board could otherwise go missing. So does a quoted cell with a line break and a whole row's commas, even in the header, which is what two ditto marks make. So does a header with no rows below it, if it runs on to a line with as many commas as its first. Empty rows and extra columns are ignored, except that a heading of the orders that's nearly right stops the run, even beside the right one.
 - On both sheets, any Unicode space is ignored around a cell, a heading or an item between semicolons. That includes a no-break space, but not a zero-width one.
 - Sizes, spans and sag are worked out exactly from the figures as they're written, so a span of 96 in fits a length of 8 ft, and a sag of just span/600 passes.
 - Order names and bin names that differ in case are different. An order's stiffness is a bin's name before it's a figure. A figure needs its `GPa`, in any case, and may be 0. Zeros after its second decimal are ignored, as for `--bin`.

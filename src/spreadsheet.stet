@@ -23,8 +23,14 @@ pub fn each_row(
 ) {
   {
     var reader = csv.reader(text, ',')
-    names = read_header(edit reader, required, optional)
+    headings: List<Text> = if next_filled_row(edit reader) { reader.row } else { [] }
+    header_line = reader.line
+    if may_hold_a_row(headings) { fail quote_runs_on(header_line) }
+
+    names = column_names(headings, required, optional)
+    var has_rows = false
     while next_filled_row(edit reader) {
+      has_rows = true
       line = reader.line
       if reader.row.size != names.size {
         fail Unreadable {
@@ -32,15 +38,15 @@ pub fn each_row(
         }
       }
 
-      if reader.row.any(value => may_hold_a_row(value, names.size)) {
-        fail Unreadable { message: "line {line}: a quote mark runs on into another row" }
-      }
+      if may_hold_a_row(reader.row) { fail quote_runs_on(line) }
 
       var cells = Cells()
       for column in optional { cells[column.name] = "" }
       for i, name in names { cells[name] = unicode.trim(reader.row[i]) }
       handle(line, cells)
     }
+
+    if not has_rows and may_end_in_a_row(headings) { fail quote_runs_on(header_line) }
   } catch csv.ParseError(e) {
     fail Unreadable { message: "{e}" }
   }
@@ -56,13 +62,7 @@ pub fn names_in(cell: Str) -> List<Text> {
   names
 }
 
-// Returns the names of the file's columns.
-fn read_header(
-  edit reader: csv.Reader,
-  required: [Text],
-  optional: [OptionalColumn],
-) -> List<Text> {
-  headings: List<Text> = if next_filled_row(edit reader) { reader.row } else { [] }
+fn column_names(headings: [Text], required: [Text], optional: [OptionalColumn]) -> List<Text> {
   names = headings.map(heading => unicode.trim(heading).lower_ascii())
   known = required + optional.map(column => column.name)
   for column in known {
@@ -97,6 +97,17 @@ fn next_filled_row(edit reader: csv.Reader) -> Bool {
 
 // Two stray quotes, such as ditto marks, make one cell of all that's between them. If they're on
 // different rows and the cells still add up, that includes at least a whole row's commas.
-fn may_hold_a_row(value: Str, width: Int) -> Bool {
-  value.has('\n') and value.count(",") >= width - 1
+fn may_hold_a_row(row: [Text]) -> Bool {
+  row.any(value => value.has('\n') and value.count(",") >= row.size - 1)
+}
+
+// Stray quotes in different columns change the header's width, which only a later row would show.
+// Without one, the sign is that a later line of the header has as many commas as its first.
+fn may_end_in_a_row(headings: [Text]) -> Bool {
+  commas = headings.join(",").lines().map(line => line.count(","))
+  commas is [first, ..] and first > 0 and commas[1..].any(count => count >= first)
+}
+
+fn quote_runs_on(line: Int) -> Unreadable {
+  Unreadable { message: "line {line}: a quote mark runs on into another row" }
 }
