@@ -813,3 +813,17 @@ test "a stray quote in the header stops the run" with scenarios {
       == "taptest: o.csv: line 1: a quote mark runs on into another row\n"
   })
 }
+
+test "a density that's absurd isn't printed" with scenarios {
+  tiny = "0.{"0".repeat(200)}1 m"
+  (cells, density) = each(
+    ("{tiny},{tiny},4 kg", "that dense"),
+    ("0.1 mm,0.04 mm,4 kg", "that dense"),
+    ("100 mm,40 mm,40 kg", "5000 kg/m3"),
+  )
+  with_tool(() => {
+    write_file("yard/boards.csv", "{header}A,2 m,{cells},a.wav\n")
+    write_file("yard/a.wav", good_file)
+    expect report_lines()[2] == "A 3 0 0 0 no wood is {density}; check the size and weight"
+  })
+}
