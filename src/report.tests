@@ -51,3 +51,15 @@ test "a long report prints each board once, and each bin's stiffest first" {
 test "a label can't add a line of its own" {
   expect render([outcome("A\nB", [])]).lines().size == render([outcome("A", [])]).lines().size
 }
+
+fn blames_density(density: F64, figure: Str) -> Bool {
+  explain(:odd_density(density)) == "no wood is {figure}; check the size and weight"
+}
+
+test "a density is printed only up to a million" (drawn: u32) {
+  printable = each(drawn % 1_000_000, 1_000_000)
+  expect blames_density(F64(printable), "{printable} kg/m3")
+
+  absurd = each(1_000_000.01 + F64(drawn), 1e21, F64.max_value(), F64.infinity(), F64.nan())
+  expect blames_density(absurd, "that dense")
+}
