@@ -35,7 +35,7 @@ None.
   - Two among the halves, or two among the thirds, are enough however faint. That leaves out any that's like an echo's, with a damping ratio over 0.025 and under 0.1% of the energy in the part of the ring that's fitted.
   - If sound wood couldn't ring at a third of the pitch, the only third that counts is 1/3, and only from 1% up. A thud with a damping ratio of 1 or more doesn't count there, since it has no pitch to speak of, and an echo can leave one.
 - Only one channel of a recording is used, the one with the loudest 20 ms, not counting its offset.
-- A board is retested if its row has a bad cell, its length isn't its longest side, its density is outside 80 to 1,400 kg/m³, or any of its recordings can't be read or is outside the folder.
+- A board is retested if its row has a bad cell, its length isn't its longest side, its density is outside 80 to 1,400 kg/m³, or any of its recordings can't be read or is outside the folder. A density that's above 1,000,000 kg/m³, or can't be worked out, is reported as `no wood is that dense`, with no figure.
 - A label on several rows appears once, on the retest list. Labels that differ in case are different boards.
 - A recording that's listed twice, even as a copy with another name, tags or encoding, sends each board that lists it to be retested. A copy whose samples differ, because it was trimmed or turned down, passes for a new recording.
 - Malformed CSV, a missing column or a row with no label stops the run, since a board could otherwise go missing. So does a quoted cell with a line break and a whole row's commas, even in the header, which is what two ditto marks make. So does a header with no rows below it, if it runs on to a line with as many commas as its first. Empty rows and extra columns are ignored, except that a heading of the orders that's nearly right stops the run, even beside the right one.

@@ -117,10 +117,14 @@ fn retest_cells(reason: Reason, tally: Tally) -> List<Text> {
   ["{tally.total()}"] + discard_cells(tally) + [explain(reason)]
 }
 
+const max_printed_density = 1_000_000.0
+
 fn explain(reason: Reason) -> Text {
   match reason {
     :bad_input(message) => message
-    :odd_density(density) => "no wood is {density.to_fixed(0)} kg/m3; check the size and weight"
+    :odd_density(density) if density <= max_printed_density =>
+      "no wood is {density.to_fixed(0)} kg/m3; check the size and weight"
+    :odd_density(_) => "no wood is that dense; check the size and weight"
     :too_few_taps => "fewer than three clean taps"
     :unclear_taps => "no clear lengthwise ring; check the length and supports, "
       + "and tap the end squarely with a hard hammer"
