@@ -1,8 +1,8 @@
 // These tests run the real main on a simulated machine.
 import server/scenarios { CommandResult, run_command, write_file }
 import ./synthetic {
-  Wave, chunk, format_fields, harmonics, recording, recording_of, through_recorder, wav_file,
-  wav_of, with_offset,
+  Blow, Wave, chunk, format_fields, hammered, harmonics, recording, recording_of, rising_harmonics,
+  through_recorder, wav_file, wav_of, with_offset,
 }
 import ./wav
 
@@ -178,9 +178,13 @@ test "a coarse recorder with an offset of half its scale gives the same rows" wi
     (wood([(1_000.0, 0.3)]), even_taps, unclear_row),
     (plain_ring, bounced, "A 3 0 3 0 fewer than three clean taps"),
   )
-  var sound = with_offset(recording_of(waves, hits, rate: 11_025), 0.5)
-  for edit sample in sound.samples { sample = (sample * 512.0).round() / 512.0 }
-  expect_row(sound, row)
+  expect_row(coarsely_recorded(recording_of(waves, hits, rate: 11_025)), row)
+}
+
+fn coarsely_recorded(sound: wav.Sound) -> wav.Sound {
+  var coarse = with_offset(sound, 0.5)
+  for edit sample in coarse.samples { sample = (sample * 512.0).round() / 512.0 }
+  coarse
 }
 
 test "taps that were clipped and then filtered are counted, and sort no board" with scenarios {
@@ -825,5 +829,26 @@ test "a density that's absurd isn't printed" with scenarios {
     write_file("yard/boards.csv", "{header}A,2 m,{cells},a.wav\n")
     write_file("yard/a.wav", good_file)
     expect report_lines()[2] == "A 3 0 0 0 no wood is {density}; check the size and weight"
+  })
+}
+
+// Writes three taps, each of which is made of these blows.
+fn write_blows(name: Str, waves: [Wave], tap: [Blow]) {
+  blows =
+    even_taps.flat_map(((start, _)) => tap.map(blow => Blow { ..blow, time: start + blow.time }))
+  write_file("yard/{name}", wav_of(coarsely_recorded(hammered(waves, blows, 11_025))))
+}
+
+test "sharp taps sort a long board" with scenarios {
+  rows = "long,4.88 m,89 mm,38 mm,8.22 kg,long.wav\nhard,3.05 m,89 mm,38 mm,5.12 kg,hard.wav\n"
+  hit = Blow { time: 0.0, push: 0.0004, peak: 0.4 }
+  with_tool(() => {
+    write_file("yard/boards.csv", header + rows)
+    write_blows("long.wav", rising_harmonics(463.0, 6), [hit])
+    write_blows("hard.wav", rising_harmonics(693.0, 6), [Blow { ..hit, push: 0.0002 }])
+    expect report_lines()[2..4].join("\n") == """
+      long standard 10.17 9.86-10.48 0.0% 463 498 3/3 0 0 0
+      hard standard 8.87 8.60-9.14 0.0% 693 496 3/3 0 0 0
+      """
   })
 }

@@ -80,6 +80,36 @@ pub fn recording_of(waves: [Wave], hits: [(F64, F64)], rate: Int = 44_100, seed:
   Sound { rate, samples: samples.map(sample => sample.clamp(-1.0, 1.0)) }
 }
 
+// Returns the harmonics of a board's acceleration, which grow with their pitch and die together.
+pub fn rising_harmonics(frequency: F64, count: Size) -> List<Wave> {
+  List.filled_by(count, i => {
+    pitch = frequency * F64(i + 1)
+    Wave { frequency: pitch, amplitude: F64(i + 1), damping_ratio: 45.0 / (tau * pitch) }
+  })
+}
+
+// A hammer lands at `time`, pushes in a half sine for `push` seconds, and makes a sound this loud.
+pub data Blow { time: F64, push: F64, peak: F64 = 0.6 }
+
+// Returns a recording of blows, in order, on a board in which an instant's push sets off `waves`.
+pub fn hammered(waves: [Wave], blows: [Blow], rate: Int = 48_000, seed: u32 = 1) -> Sound {
+  var ring = List.filled(sample_at(0.2, rate), 0.0)
+  add_ring(edit ring, F64(rate), 0, waves.filter(wave => 2.0 * wave.frequency < F64(rate)))
+
+  var samples = noise(sample_at(blows[blows.size - 1].time + 0.3, rate), 0.0005, seed)
+  for blow in blows {
+    last = sample_at(blow.push, rate)
+    force = List.filled_by(last + 1, at => (pi * F64(last - at) / (blow.push * F64(rate))).sin())
+    padded = List.filled(last, 0.0) + ring
+    heard = List.filled_by(ring.size, at => math.dot(force, padded[at..at + force.size]))
+    loudest = heard.map(sample => sample.abs()).max() else panic("the ring isn't empty")
+    start = sample_at(blow.time, rate)
+    for at, sample in heard { samples[start + at] += blow.peak * sample / loudest }
+  }
+
+  Sound { rate, samples }
+}
+
 pub fn with_offset(sound: Sound, offset: F64) -> Sound {
   Sound { rate: sound.rate, samples: sound.samples.map(sample => sample + offset) }
 }
