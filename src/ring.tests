@@ -1,6 +1,7 @@
 import random
 import ./synthetic {
-  Wave, add_ring, harmonics, noise, recording, recording_of, through_recorder, with_offset,
+  Blow, Wave, add_ring, hammered, harmonics, noise, recording, recording_of, rising_harmonics,
+  through_recorder, with_offset,
 }
 
 fn rings_at(sound: Sound, length: F64, expected: F64) -> Bool {
@@ -22,6 +23,19 @@ test "measures boards of any length and speed to 0.1%" (seed: u32) {
 
 test "a deep ring isn't clipped, though undoing a strong filter would flatten its crest" {
   expect_drawn_board_measured(7)
+}
+
+// About one such tap in 200 is lost, which is a known limit, so these are the same in every run.
+test "a tap of 0.2 to 0.6 ms is measured on any board, though its high harmonics are loudest" {
+  seed = u32(each(0..100))
+  var rng = random.new(seed)
+  length = 1.2 + 4.9 * rng.float()
+  frequency = (2_100.0 + 3_900.0 * rng.float()) / (2.0 * length)
+  blow = Blow { time: 0.02 + 0.001 * rng.float(), push: 0.0002 + 0.0004 * rng.float() }
+  rate = [11_025, 44_100, 48_000, 96_000][rng.below(4)]
+  sound = hammered(rising_harmonics(frequency, rng.between(4, 16)), [blow], rate, seed)
+  expect readings(sound, length) is [:hertz(found)]
+    and (found / frequency).powi(2).is_near(1.0, 0.01)
 }
 
 test "the hammer's own high ping doesn't fold down among the board's tones" {
@@ -66,6 +80,24 @@ test "no overtone is read as the pitch, however the supports damp the rest" (see
   [reading] =
     readings(recording_of(waves, [(0.01, 1.0)], seed: seed), length) else panic("there's one tap")
   if reading is :hertz(found) { expect (found / frequency - 1.0).abs() < 0.005 }
+}
+
+test "nor under a sharp tap, however far the supports turn the rest down" (seed: u32) {
+  var rng = random.new(seed)
+  spared = 2 + rng.below(2)
+  length = 2.4 + 3.7 * rng.float()
+  frequency = (2_000.0 + (7_000.0 / F64(spared) - 2_000.0) * rng.float()) / (2.0 * length)
+  var waves = rising_harmonics(frequency, 12)
+
+  // Much under this, they're lost in the hiss.
+  gain = 0.03.pow(rng.float())
+  for i in 0..waves.size {
+    if (i + 1) % spared != 0 { waves[i].amplitude *= gain }
+  }
+
+  sound = hammered(waves, [Blow { time: 0.02, push: 0.0002 + 0.0004 * rng.float() }], seed: seed)
+  [reading] = readings(sound, length) else panic("there's one tap")
+  if reading is :hertz(found) { expect (found / frequency).is_near(1.0, 0.005) }
 }
 
 test "a lone trace is weighed by all its energy, however quickly or slowly it dies" {

@@ -33,9 +33,9 @@ oars,2,8 ft,3.5 in,1.5 in,9.5 GPa,,
 """
 
 
-def ring(length, density, gigapascals):
+def ring(length, density, gigapascals, contact_seconds=0.0004):
     """Returns the acceleration of the far end after one hit, scaled to a peak of 1."""
-    masses, steps_per_sample, contact_seconds, drag = 32, 3, 0.0004, 90
+    masses, steps_per_sample, drag = 32, 3, 90
     dt = 1 / (RATE * steps_per_sample)
     spring = gigapascals * 1e9 / density / (length / masses) ** 2
     position, velocity, samples = [0.0] * masses, [0.0] * masses, []
