@@ -27,6 +27,13 @@ const pitchless_damping_ratio = 1.0
 // The best reading of the tones must have this many times the support of any other.
 const winning_margin = 4.0
 
+// A bright ring's harmonics have at least this many times the energy of the other tones in range.
+const bright_margin = 10.0
+
+// If an overtone and its own multiples have more than this share of a bright ring's energy, that
+// may be the pitch, and the rest may be bending.
+const max_overtone_share = 0.8
+
 // A lone trace of a lower vibration is taken for bending if it has under this share of the ring's
 // energy.
 const lone_trace_share = 0.01
@@ -39,8 +46,17 @@ const echo_damping_ratio = 0.025
 // The highest frequency that matters for a board of this length, in meters.
 pub fn highest_overtone(length: F64) -> F64 { F64(harmonics) * fastest_sound / (2.0 * length) }
 
+fn rings(tone: Tone) -> Bool {
+  min_damping_ratio <= tone.damping_ratio() <= max_damping_ratio
+}
+
 // A tone, taken to be this multiple of the fundamental.
 data Partial { harmonic: Int, tone: Tone }
+
+fn Partial.near(fundamental: F64, harmonic: Int, tones: [Tone]) -> Partial? {
+  in_tune = tones.filter(tone => is_in_tune(tone.frequency, fundamental * F64(harmonic)))
+  Partial { harmonic, tone: try in_tune.max_by(tone => tone.energy) }
+}
 
 fn Partial.pitch(self) -> F64 { @tone.frequency / F64(@harmonic) }
 
@@ -51,11 +67,7 @@ data Series { partials: List<Partial> } where partials.size >= 2
 fn Series.near(fundamental: F64, tones: [Tone]) -> Series? {
   var partials = List<Partial>()
   for harmonic in 1..=harmonics {
-    pitch = fundamental * F64(harmonic)
-    in_tune = tones.filter(tone => is_in_tune(tone.frequency, pitch))
-    if in_tune.max_by(tone => tone.energy) is some(tone) {
-      partials.push(Partial { harmonic, tone })
-    }
+    if Partial.near(fundamental, harmonic, tones) is some(partial) { partials.push(partial) }
   }
 
   if partials.size >= 2 { Series { partials } } else { none }
@@ -135,16 +147,20 @@ fn Series.traces_at(self, frequency: F64, tones: [Tone]) -> Size {
   traces.count(tone => is_more_than_echo(tone, self))
 }
 
-// Whether the series, at this pitch, could be every second or third harmonic of a lower vibration,
-// as `multiple` says.
-fn Series.may_be_overtones(self, pitch: F64, multiple: Int, tones: [Tone]) -> Bool {
+// Counts the traces of a vibration at half or a third of this pitch, as `multiple` says.
+fn Series.traces_under(self, pitch: F64, multiple: Int, tones: [Tone]) -> Int {
   lower = pitch / F64(multiple)
   var traces = 0
   for harmonic in 1..harmonics * multiple {
     if harmonic % multiple != 0 { traces += @traces_at(lower * F64(harmonic), tones) }
   }
 
-  traces >= enough_traces
+  traces
+}
+
+// Whether the series, at this pitch, could be every second or third harmonic of a lower vibration.
+fn Series.may_be_overtones(self, pitch: F64, multiple: Int, tones: [Tone]) -> Bool {
+  @traces_under(pitch, multiple, tones) >= enough_traces
 }
 
 // Whether the board may ring at a third of this pitch, however slow its wood would have to be.
@@ -211,6 +227,51 @@ fn every_series(tones: [Tone], anchors: [Tone]) -> List<Series> {
   found
 }
 
+// Returns the series that stands out by its first three harmonics, if one does.
+fn clear_winner(candidates: [Series], in_band: [Tone]) -> Series? {
+  best = try candidates.max_by(series => series.support())
+  has_rival = candidates.any(other => other.casts_doubt_on(best))
+
+  // A tap on the end puts most of its sound into the lengthwise vibration.
+  is_dominant = 2.0 * best.energy() >= in_band.sum(tone => tone.energy)
+  if is_dominant and not has_rival { best } else { none }
+}
+
+// Returns the partials, and the higher harmonics up to the first that's missing. Those drift flat,
+// so each is tuned to the one before it.
+fn Series.all_harmonics(self, tones: [Tone]) -> List<Partial> {
+  var found = @partials
+  for harmonic in harmonics + 1..=harmonics + tones.size - @partials.size {
+    found.push(Partial.near(found[found.size - 1].pitch(), harmonic, tones) else break)
+  }
+
+  found
+}
+
+// A sharp tap on a long board gives a bright ring, whose high harmonics are louder than its first
+// three. It's known by an unbroken run of harmonics, which share nearly all of the sound.
+fn Series.is_bright(self, ringing: [Tone], in_band: [Tone]) -> Bool {
+  run = @all_harmonics(ringing)
+  energy = run.sum(partial => partial.tone.energy)
+  others = in_band.filter(tone => not run.any(partial => partial.tone == tone))
+  is_shared = run.filter(partial => partial.harmonic > 1).all(overtone => {
+    multiples = run.filter(partial => partial.harmonic % overtone.harmonic == 0)
+    multiples.sum(partial => partial.tone.energy) <= max_overtone_share * energy
+  })
+
+  run.size > harmonics and is_shared and energy >= bright_margin * others.sum(tone => tone.energy)
+}
+
+// A sharp tap leaves a lower vibration's first harmonics faint even before the supports muffle
+// them. So the lone trace that's excused in any other ring rules out a bright one.
+fn bright_series(candidates: [Series], tones: [Tone], in_band: [Tone]) -> Series? {
+  ringing = tones.filter(rings)
+  suspects = tones.filter(tone => min_damping_ratio <= tone.damping_ratio())
+  bright = try candidates.first_where(series => series.is_bright(ringing, in_band))
+  traces = [2, 3].sum(multiple => bright.traces_under(bright.fundamental(), multiple, suspects))
+  if traces == 0 { bright } else { none }
+}
+
 // Returns the frequency of the lengthwise vibration, or none if the tones leave it in doubt.
 pub fn fundamental(tones: [Tone], length: F64) -> F64? {
   // The answer is never the pitch of a ring that has the traces of a lower vibration.
@@ -225,21 +286,24 @@ data Ring { frequency: F64, series: Series }
 
 fn identify(tones: [Tone], length: F64) -> Ring? {
   (lowest, highest) = (slowest_sound / (2.0 * length), fastest_sound / (2.0 * length))
-  ringing = tones.filter(tone => min_damping_ratio <= tone.damping_ratio() <= max_damping_ratio)
+  ringing = tones.filter(rings)
   in_band = ringing.filter(tone => lowest <= tone.frequency <= highest_overtone(length))
 
   // A series that's too slow for sound wood still competes. Otherwise a rotten board's overtones
   // would win, and pass for a stiff board's ring.
   candidates = every_series(ringing, anchors: in_band)
-  best = try candidates.max_by(series => series.support())
-  frequency = best.pitch(ringing)
-  has_rival = candidates.any(other => other.casts_doubt_on(best))
+  if clear_winner(candidates, in_band) is some(best)
+      and best.ring(tones, lowest, highest) is some(ring) {
+    return ring
+  }
 
-  if best.may_hide_lower(frequency, tones, lowest) { return none }
-  if best.may_hide_lower(best.fundamental(), tones, lowest) { return none }
+  (try bright_series(candidates, tones, in_band)).ring(tones, lowest, highest)
+}
 
-  // A tap on the end puts most of its sound into the lengthwise vibration.
-  is_dominant = 2.0 * best.energy() >= in_band.sum(tone => tone.energy)
-  is_clear = is_dominant and not has_rival and lowest <= frequency <= highest
-  if is_clear { Ring { frequency, series: best } } else { none }
+// Returns none if the series may be a lower vibration's overtones, or is out of sound wood's range.
+fn Series.ring(self, tones: [Tone], lowest: F64, highest: F64) -> Ring? {
+  frequency = @pitch(tones.filter(rings))
+  if @may_hide_lower(frequency, tones, lowest) { return none }
+  if @may_hide_lower(@fundamental(), tones, lowest) { return none }
+  if lowest <= frequency <= highest { Ring { frequency, series: self } } else { none }
 }

@@ -160,3 +160,34 @@ test "an odd harmonic under either of two pitches leaves a doubt" {
 test "a bright ring's higher overtones leave no doubt" {
   expect pitch(List.filled_by(6, i => tone(600.0 * F64(i + 1), 1.0 - 0.1 * F64(i)))) == 600.0
 }
+
+// These harmonics of a sharp tap, each of which is louder than the last.
+fn rising(frequency: F64, heard: [F64]) -> List<Tone> {
+  heard.map(harmonic => tone(frequency * harmonic, harmonic * harmonic))
+}
+
+const first_six: List<F64> = [1.0, 2.0, 3.0, 4.0, 5.0, 6.0]
+
+test "nor do they if they're the loudest, even without the fundamental" {
+  expect pitch(rising(600.0, first_six[each(0, 1)..each(5, 6)])) == 600.0
+}
+
+test "a bright ring's harmonics may drift flat" {
+  expect pitch(rising(500.0, [1.0, 2.0, 2.98, 3.94, 4.87, 5.76, 6.6, 7.4])) == 500.0
+}
+
+test "they need ten times the energy of the other tones in range" {
+  ring = rising(600.0, first_six)
+  expect pitch(ring + [tone(700.0, 9.0)]) == 600.0
+  expect pitch(ring + [tone(700.0, 9.2)]) is none
+}
+
+test "even one faint trace leaves a doubt about a bright ring" {
+  faint = tone(each(halves + thirds) / 2.0, each(1e-6, 0.1))
+  expect pitch(rising(600.0, first_six) + [faint]) is none
+}
+
+test "a rotten board's bright ring has no answer" {
+  heard = List.filled_by(each(4..=16), i => F64(i + 1))
+  expect pitch(rising(each(250.0, 300.0, 350.0, 399.0), heard)) is none
+}
