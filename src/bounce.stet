@@ -51,21 +51,34 @@ fn shows_forward(signal: [F64], marks: Marks, predictor: Predictor) -> Bool {
   // The first hit's own burst lasts for as long as the predictor can look back to it.
   settled_from = marks.free_from + order
   threshold = burst_threshold(errors[..marks.free_from], errors[settled_from..marks.fitted_to])
-  jumps(errors, marks.free_from, settled_from, threshold)
+  (jumps(errors, marks.free_from, settled_from, threshold) and not starts_cleanly(signal, marks))
     or errors[settled_from..].any(error => error.abs() > threshold)
+}
+
+// Returns the errors of the ring's start, played backward. They run through the settled part that's
+// fitted, then the `order` samples that follow the first hit, and then that hit.
+fn backward_errors(signal: [F64], marks: Marks) -> List<F64>? {
+  settled_from = marks.free_from + order
+  end = min(settled_from + prony.min_samples, marks.fitted_to)
+  backward = signal[..end].reversed()
+  errors_by_sample(backward, try Predictor.fit(backward[..end - settled_from]))
+}
+
+// A sharp hit's pulse comes back once in each cycle, so its own burst is a row of spikes. Unlike a
+// bounce, those are gone when the sound is played backward.
+fn starts_cleanly(signal: [F64], marks: Marks) -> Bool {
+  errors = backward_errors(signal, marks) else return false
+  hit = errors.size - marks.free_from
+  peak(errors, hit - order, hit) < faintest_burst * peak(errors, hit, errors.size)
 }
 
 // A quick bounce can hide in the first hit's burst. With the sound played backward, the bounce
 // comes first, and so stands alone.
 fn shows_backward(signal: [F64], marks: Marks) -> Bool {
-  settled_from = marks.free_from + order
-  end = min(settled_from + prony.min_samples, marks.fitted_to)
-  backward = signal[..end].reversed()
-  fitted_size = end - settled_from
-  predictor = Predictor.fit(backward[..fitted_size]) else return false
-  errors = errors_by_sample(backward, predictor)
-  threshold = burst_threshold(errors[end - marks.free_from..], errors[order..fitted_size])
-  jumps(errors, fitted_size, end - marks.rebound_from, threshold)
+  errors = backward_errors(signal, marks) else return false
+  hit = errors.size - marks.free_from
+  threshold = burst_threshold(errors[hit..], errors[order..hit - order])
+  jumps(errors, hit - order, errors.size - marks.rebound_from, threshold)
 }
 
 fn burst_threshold(first_burst: [F64], fitted: [F64]) -> F64 {

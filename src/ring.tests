@@ -25,7 +25,7 @@ test "a deep ring isn't clipped, though undoing a strong filter would flatten it
   expect_drawn_board_measured(7)
 }
 
-// About one such tap in 200 is lost, which is a known limit, so these are the same in every run.
+// A few such taps in 1,000 are lost, which is a known limit, so these are the same in every run.
 test "a tap of 0.2 to 0.6 ms is measured on any board, though its high harmonics are loudest" {
   seed = u32(each(0..100))
   var rng = random.new(seed)
