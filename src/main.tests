@@ -852,3 +852,19 @@ test "sharp taps sort a long board" with scenarios {
       """
   })
 }
+
+test "three hits with dull bounces don't sort a board" with scenarios {
+  (frequency, figures) =
+    each((1_025.0, "stiff 12.61 12.23-13.00"), (1_184.0, "select 16.83 16.32-17.34"))
+  waves = harmonics(frequency, [1.0, 0.5, 0.2], 0.01)
+  hit = Blow { time: 0.0, push: 0.0005, peak: 0.4 }
+  rows = ["clean", "dull"].map(label => "{label},2.44 m,89 mm,38 mm,4.16 kg,{label}.wav\n")
+  with_tool(() => {
+    write_file("yard/boards.csv", header + rows.join(""))
+    write_blows("clean.wav", waves, [hit])
+    write_blows("dull.wav", waves, [hit, Blow { time: 0.015, push: 0.001, peak: 0.12 }])
+    lines = report_lines()
+    expect lines.has("clean {figures} 0.0% {frequency} 504 3/3 0 0 0")
+    expect lines.has("dull 3 0 3 0 fewer than three clean taps")
+  })
+}
