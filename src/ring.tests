@@ -246,6 +246,31 @@ test "a second hit from 5 to 150 ms is caught, however long the board rings" (se
   expect readings(recording_of(waves, [(0.01, 1.0), second], rate, seed), length) == [:double_hit]
 }
 
+// A few in 1,000 of the faintest are missed, which is a known limit, so these are the same in every
+// run.
+test "a bounce of 30% is caught from 6 ms on, though it pushes twice as long as its hit" {
+  seed = u32(each(0..100))
+  var rng = random.new(seed)
+  length = 0.6 + 5.5 * rng.float()
+  frequency = (3_000.0 + 3_000.0 * rng.float()) / (2.0 * length)
+  waves = if rng.chance(0.5) {
+    harmonics(frequency, [1.0, 0.5, 0.2], 0.004 + 0.011 * rng.float())
+  } else {
+    rising_harmonics(frequency, 6)
+  }
+
+  rate = [44_100, 48_000, 96_000][rng.below(3)]
+  hit = Blow { time: 0.02 + 0.001 * rng.float(), push: 0.0002 + 0.0004 * rng.float(), peak: 0.5 }
+  time = hit.time + 0.006 * 24.0.pow(rng.float())
+  for (share, dullness) in [(0.3, 2.0), (0.3 + 0.6 * rng.float(), 1.0 + rng.float())] {
+    second = Blow { time, push: dullness * hit.push, peak: share * hit.peak }
+    expect readings(hammered(waves, [hit, second], rate, seed), length) == [:double_hit]
+  }
+
+  echo = Blow { ..hit, time, peak: 0.05 * hit.peak }
+  expect readings(hammered(waves, [hit, echo], rate, seed), length) is [:hertz(_) | :unclear]
+}
+
 test "a light hit just before a firm one is a double hit" {
   (frequency, light) =
     each((667.0, (0.0416, 0.39)), (578.0, (0.0398, 0.37)), (687.0, (0.0238, 0.3)))
