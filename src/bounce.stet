@@ -2,23 +2,24 @@
 //
 // It lands while the board is still loud, so the sound needn't get any louder. But a ring is
 // predictable and a hit isn't, so each hit shows as a burst of errors in Prony's predictor.
+import math
 import ./prony { Predictor, order }
 import ./taps { hit_rise, peak }
 
-// A burst has to reach this fraction of the first hit's, which an echo doesn't, and this many times
-// the median error, which noise doesn't.
-const faintest_burst = 0.15
-const burst_over_median = 9.0
-
-// A burst builds up within `attack` samples, and is compared with the `memory` before those.
-const attack = 6
-const memory = 16
+// A burst has to reach the `faintest` fraction of the first hit's, which an echo doesn't, and
+// `over_median` times the median error, which noise doesn't. It builds up within `attack` samples,
+// and is compared with the `memory` before those.
+table Bounce | faintest: F64 | over_median: F64 | attack: Int | memory: Int {
+  sharp      | 0.15          | 9.0              | 6           | 16
+  dull       | 0.2           | 15.0             | 16          | 48
+}
 
 // Places in a signal that starts `order` samples before the first hit.
 pub data Marks {
   free_from: Int,     // The board rings freely from here on.
   rebound_from: Int,  // Anything sooner may be part of one soft hit.
   fitted_to: Int,     // The predictor was fitted to the free ring up to here.
+  blur_reach: Size,   // A dull bounce's burst is gathered from this many samples to each side.
 } where order <= free_from <= rebound_from and free_from + order < fitted_to
 
 pub fn is_in(signal: [F64], marks: Marks, predictor: Predictor) -> Bool {
@@ -46,13 +47,22 @@ fn errors_by_sample(signal: [F64], predictor: Predictor) -> List<F64> {
 }
 
 fn shows_forward(signal: [F64], marks: Marks, predictor: Predictor) -> Bool {
-  errors = errors_by_sample(signal, predictor)
+  plain_errors = errors_by_sample(signal, predictor)
 
   // The first hit's own burst lasts for as long as the predictor can look back to it.
   settled_from = marks.free_from + order
-  threshold = burst_threshold(errors[..marks.free_from], errors[settled_from..marks.fitted_to])
-  (jumps(errors, marks.free_from, settled_from, threshold) and not starts_cleanly(signal, marks))
-    or errors[settled_from..].any(error => error.abs() > threshold)
+  Bounce.all.any(bounce => {
+    errors = bounce.bring_out(plain_errors, marks)
+    threshold = bounce.threshold(errors[..marks.free_from], errors[settled_from..marks.fitted_to])
+    match bounce {
+      :sharp => {
+        jumps_early = bounce.jumps(errors, marks.free_from, settled_from, threshold)
+        (jumps_early and not starts_cleanly(signal, marks))
+          or errors[settled_from..].any(error => error.abs() > threshold)
+      }
+      :dull => bounce.jumps(errors, marks.rebound_from, errors.size, threshold)
+    }
+  })
 }
 
 // Returns the errors of the ring's start, played backward. They run through the settled part that's
@@ -69,28 +79,45 @@ fn backward_errors(signal: [F64], marks: Marks) -> List<F64>? {
 fn starts_cleanly(signal: [F64], marks: Marks) -> Bool {
   errors = backward_errors(signal, marks) else return false
   hit = errors.size - marks.free_from
-  peak(errors, hit - order, hit) < faintest_burst * peak(errors, hit, errors.size)
+  peak(errors, hit - order, hit) < Bounce.sharp.faintest * peak(errors, hit, errors.size)
 }
 
 // A quick bounce can hide in the first hit's burst. With the sound played backward, the bounce
 // comes first, and so stands alone.
 fn shows_backward(signal: [F64], marks: Marks) -> Bool {
-  errors = backward_errors(signal, marks) else return false
-  hit = errors.size - marks.free_from
-  threshold = burst_threshold(errors[hit..], errors[order..hit - order])
-  jumps(errors, hit - order, errors.size - marks.rebound_from, threshold)
+  plain_errors = backward_errors(signal, marks) else return false
+  hit = plain_errors.size - marks.free_from
+  Bounce.all.any(bounce => {
+    errors = bounce.bring_out(plain_errors, marks)
+    threshold = bounce.threshold(errors[hit..], errors[order..hit - order])
+    bounce.jumps(errors, hit - order, errors.size - marks.rebound_from, threshold)
+  })
 }
 
-fn burst_threshold(first_burst: [F64], fitted: [F64]) -> F64 {
+// The errors are mostly a hit's highest pitches, which a bounce that pushes for longer hardly has.
+// Blurring leaves the low ones, where it's as strong as it sounds.
+fn Bounce.bring_out(self, errors: [F64], marks: Marks) -> List<F64> {
+  if self is :sharp { return copy errors }
+
+  width = 2 * marks.blur_reach + 1
+  weights = List.filled_by(width, at => F64((at + 1) * (width - at)))
+  silence = List.filled(marks.blur_reach, 0.0)
+  padded = silence + errors + silence
+  List.filled_by(errors.size, at => math.dot(weights, padded[at..at + width]))
+}
+
+fn Bounce.threshold(self, first_burst: [F64], fitted: [F64]) -> F64 {
   median = fitted.map(error => error.abs()).sorted()[fitted.size / 2]
-  max(faintest_burst * peak(first_burst, 0, first_burst.size), burst_over_median * median)
+  max(@faintest * peak(first_burst, 0, first_burst.size), @over_median * median)
 }
 
 // Whether an error from `from` up to `to` is over the threshold, and well above those before it.
-fn jumps(errors: [F64], from: Int, to: Int, threshold: F64) -> Bool {
+fn Bounce.jumps(self, errors: [F64], from: Int, to: Int, threshold: F64) -> Bool {
   for at in from..to {
-    before = peak(errors, at - attack - memory, at - attack)
-    if errors[at].abs() > max(threshold, hit_rise * before) { return true }
+    error = errors[at].abs()
+    if error > threshold and error > hit_rise * peak(errors, at - @attack - @memory, at - @attack) {
+      return true
+    }
   }
 
   false

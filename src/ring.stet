@@ -26,6 +26,11 @@ const contact_micros = 1_500
 // A soft mallet can go on pushing for about this long.
 const rebound_micros = 4_000
 
+// Most of a dull bounce's push is within this long of its middle. On a long board, the blur needs
+// this many thinned samples to leave out the overtones.
+const blur_micros = 350
+const min_blur_reach = 7
+
 // After thinning, this is some 60 cycles of a usual board, by when little of the ring is left.
 const fitted_samples = 768
 
@@ -51,6 +56,7 @@ fn measure(sound: Sound, span: Span, length: F64) -> Reading {
     free_from: lead_in,
     rebound_from: lead_in + max(rebound_from - free_from, 0) / step,
     fitted_to: lead_in + signal.size,
+    blur_reach: max(sound.rate * blur_micros / (1_000_000 * step), min_blur_reach),
   }
 
   if bounce.is_in(searched, marks, predictor) { return :double_hit }
