@@ -254,12 +254,19 @@ fn Series.is_bright(self, ringing: [Tone], in_band: [Tone]) -> Bool {
   run = @all_harmonics(ringing)
   energy = run.sum(partial => partial.tone.energy)
   others = in_band.filter(tone => not run.any(partial => partial.tone == tone))
-  is_shared = run.filter(partial => partial.harmonic > 1).all(overtone => {
+  if run.size <= harmonics or energy < bright_margin * others.sum(tone => tone.energy) {
+    return false
+  }
+
+  // A muffled lower vibration would be loudest between the high harmonics.
+  (low, high) = (@fundamental() * F64(harmonics), run[run.size - 1].tone.frequency)
+  between = others.count(tone => low < tone.frequency < high and is_more_than_echo(tone, self))
+  if between >= enough_traces { return false }
+
+  run.filter(partial => partial.harmonic > 1).all(overtone => {
     multiples = run.filter(partial => partial.harmonic % overtone.harmonic == 0)
     multiples.sum(partial => partial.tone.energy) <= max_overtone_share * energy
   })
-
-  run.size > harmonics and is_shared and energy >= bright_margin * others.sum(tone => tone.energy)
 }
 
 // A sharp tap leaves a lower vibration's first harmonics faint even before the supports muffle

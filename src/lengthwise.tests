@@ -187,6 +187,12 @@ test "even one faint trace leaves a doubt about a bright ring" {
   expect pitch(rising(600.0, first_six) + [faint]) is none
 }
 
+test "so do two between its high harmonics" {
+  ring = rising(600.0, first_six) + [tone(each(2_000.0, 2_100.0), 0.01)]
+  expect pitch(ring) == 600.0
+  expect pitch(ring + [tone(each(2_700.0, 3_300.0), 0.01)]) is none
+}
+
 test "a rotten board's bright ring has no answer" {
   heard = List.filled_by(each(4..=16), i => F64(i + 1))
   expect pitch(rising(each(250.0, 300.0, 350.0, 399.0), heard)) is none
