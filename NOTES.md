@@ -1,7 +1,7 @@
 # Notes
 
 ## Open questions for the owner
-None.
+- **Should a bright ring be trusted if it shows no trace of a lower vibration?** Clean sharp taps have to sort a board, and an overtone is to be taken for the pitch no more often than before they did. But a limp board whose other harmonics are all muffled, or lost in hiss, sounds just like a clean board four or nine times as stiff. Both used to be retested, and both are now sorted, under the exception in rule 6. On made-up boards with bad supports and sharp taps, that took the overtone readings from 8.5% to 8.8%, and on rotten ones from 22% to 24%.
 
 ## Rules that must always hold
 1. Every board appears once, in a bin or on the retest list, and every order is picked or unfilled. Otherwise the run stops.

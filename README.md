@@ -147,17 +147,20 @@ A tone that's damped less is taken for a hum, and ignored. Finding the tones, me
 - A tap's stiffness is from 1 MPa to 1,000 GPa. The limits on density and speed should keep it there, and the run stops if they don't.
 - A sorted board has three sizes, and its sag isn't divided by 0. The checks on its row and those same limits should ensure that.
 
-The tests use made-up sound, including boards simulated as masses and springs, whose stiffness is recovered within 0.5%. **No recording of a real board has been tried.**
+The tests use made-up sound, including boards simulated as masses and springs, whose stiffness is recovered within 0.5% for the demo, and within 1% for lengths up to 6.1 m under hammers that push for 0.2 to 0.6 ms. **No recording of a real board has been tried.**
 
 **Known limits**
-- A bounce within about 4 ms of the first hit can merge with it, and the two are then measured as one tap. On a very long board, a faint bounce is occasionally missed later than that too.
+- A bounce within about 4 ms of the first hit can merge with it, and the two are then measured as one tap. On a board of over 4.5 m and under 2,800 m/s, that can happen until about 7 ms.
+- From 6 ms on, a bounce that peaks at 30% of its hit and pushes twice as long is missed about 4 times in 1,000, and about once in 100 for the worst kind of made-up ring. A few of those are discarded as unclear, and the rest are measured. Louder or sharper ones were missed about once in 1,000.
+- Of clean taps that push for 0.2 to 0.6 ms, on boards of 1.2 to 6.1 m, about 2 in 1,000 weren't measured. On wood of under 3,000 m/s, about 7 in 1,000 were lost or read over 1% off.
+- A hammer that pushes for most of a cycle, or longer, can leave too few harmonics to identify the vibration. So on boards of 0.5 to 1.2 m, up to a sixth of such taps were unclear. Use a harder hammer on those.
 - A first hit of up to about a third of the second is occasionally missed, about once in 1,000 at 0.3 of it.
 - A recording that starts partway through a ring gives a measured tap, even if the part that's missing was clipped or a double hit. Hiss that begins after digital silence counts as an unclear tap.
-- A clean tap with many loud tones can be counted as a double hit. In made-up sound that was up to 2% of them, and far more for wood under 2,000 m/s.
+- A clean tap with many loud tones can be counted as a double hit. In made-up sound that was up to 0.5% of them, and about a tenth for wood under 2,000 m/s.
 - A tap that mostly bends the board is usually unclear, but is sometimes misread, mostly too low. So strike the end squarely.
-- **A limp board that leaves only one faint trace can pass.** If the supports muffle a board's first, third and fifth harmonics until at most one is left, with under 1% of the ring's energy, it sounds like a board four times as stiff, and can be sorted as one. That takes a board of under 3,500 m/s, which is about 6 GPa at 480 kg/m³. Likewise, one with only every third harmonic and one such trace can pass for nine times as stiff. So keep the supports soft, and away from the points a quarter of the way along, where they'd spare the second harmonic and damp the first.
+- **A limp board that leaves only one faint trace can pass.** If the supports muffle a board's first, third and fifth harmonics until at most one is left, with under 1% of the ring's energy, it sounds like a board four times as stiff, and can be sorted as one. That takes a board of under 3,500 m/s, which is about 6 GPa at 480 kg/m³. Likewise, one with only every third harmonic and one such trace can pass for nine times as stiff. A sharp tap makes that likelier, since it leaves the lowest harmonics faint to begin with. So keep the supports soft, and away from the points a quarter of the way along, where they'd spare the second harmonic and damp the first.
 - A rotten board, of under 1,940 m/s, can pass for nine times as stiff if its first harmonic has under 1% of the ring's energy and its second is lost.
 - Bending makes a good tap unclear if it puts one tone with 1% of the ring's energy, or two fainter ones, on the halves or thirds of the pitch. Made-up boards were given all of a beam's bending tones. With each up to 0.3% of the fundamental's amplitude, about 1.5% of taps were unclear. With each up to 3%, it was 5%, and another 4% were counted as double hits. With each up to a sixth, it was 16% and 9%. A board bends at the same pitches each time, so a retest may not help.
-- An early echo can pass for such tones too. One at 12% of the tap and within 10 ms made about 5% of taps unclear, and 3% double hits. One at 3% and within 15 ms cost about one tap in 400.
+- An early echo can pass for such tones too. One at 12% of the tap and within 10 ms made about 5% of taps unclear, and 3% double hits. One at 3% and within 15 ms cost about one tap in 400. Sharp taps, with their many harmonics, fare worse: within 15 ms, an echo of 3% made up to a tenth of them unclear, and one of 12% up to a quarter.
 - A sound that starts 150 to 500 ms after a tap of any kind, and peaks under a fifth as loud, is taken for its echo and isn't counted, even if it was a soft tap. An echo that's later or louder can be counted as another tap, and so help to sort the board. A later one takes a wall over 85 m away. A clipped tap is only as loud as it was recorded, so its echo reaches a fifth more easily.
 - Clipping that's followed by a high-pass filter shows only if enough samples were cut. Over varied made-up rings with faint noise, it was caught in 97% of taps that peaked at twice the ceiling or more, 88% at 1.5 times, 65% at 1.25 times and 25% at 1.1 times. Loud hiss that's added after the clipping hides more, and nothing looks for clipping that was then resampled or compressed. After resampling, about a third of taps at two to four times the ceiling were measured, though none with a pitch over 1.5% too high. So leave the recorder some headroom. About one clean tap in 5,000 was wrongly counted as clipped.
