@@ -1,5 +1,7 @@
 # Reviews
 
+Bugs 2, 5, 6 and 7 below have since been fixed, and a heading that's nearly right now stops the run.
+
 ## 2027-01-08, after reserved boards (3f02312)
 
 Tried with the built program, on made-up sound:
