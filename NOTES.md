@@ -1,7 +1,7 @@
 # Notes
 
 ## Open questions for the owner
-- **Should a bright ring be trusted if it shows no trace of a lower vibration?** Clean sharp taps have to sort a board, and an overtone is to be taken for the pitch no more often than before they did. But a limp board whose other harmonics are all muffled, or lost in hiss, sounds just like a clean board four or nine times as stiff. Both used to be retested, and both are now sorted, under the exception in rule 6. On made-up boards with bad supports and sharp taps, that took the overtone readings from 8.5% to 8.8%, and on rotten ones from 22% to 24%.
+None.
 
 ## Rules that must always hold
 1. Every board appears once, in a bin or on the retest list, and every order is picked or unfilled. Otherwise the run stops.
@@ -29,7 +29,7 @@
 - A tap is clipped if it reaches 99% of full scale, with or without its offset, or has a flat top of three samples, so normalizing a recording costs its loudest tap, and floats above full scale count as clipped. A top also counts if it was flat before a high-pass filter. One that's also a double hit is counted as clipped.
 - A sound under -60 dB of full scale, or under four times the background, isn't a tap. Nor is one that's under both twice the spikes of a steady buzz and a fifth of the recording's loudest sound.
 - The lengthwise vibration needs two of its first three harmonics, in tune within 3%, with at least half the energy of the tones in its range, and a speed of sound from 2,000 to 7,000 m/s. Steady tones are ignored. If two readings of the tones compete, the tap is unclear.
-- A bright ring is excused from the rules on half the energy and on competing readings. It has four or more harmonics, with no gap after the third, and each within 3% of where the one before points. Together they have ten times the energy of the other tones in range, and no overtone with its own multiples has over four fifths of theirs. A ring doesn't count as bright if it has even one trace of a lower vibration, or two other tones in range between its third harmonic and its last. That leaves out any that's like an echo's, as below.
+- A bright ring is excused from the rules on half the energy and on competing readings. It has four or more harmonics, with no gap after the third, and each within 3% of where the one before points. Together they have ten times the energy of the other tones in range, and no overtone with its own multiples has over four fifths of theirs. One with no trace of a lower vibration is trusted, since the sound can't say more. A ring doesn't count as bright if it has even one trace of a lower vibration, or two other tones in range between its third harmonic and its last. That leaves out any that's like an echo's, as below.
 - The pitch comes from the lowest of those harmonics. But if it's more than 1.5% above what each overtone gives, and two tones point lower, the highest of them gives the pitch.
 - A tap is also unclear if it has traces of a lower vibration. Those are ringing tones within 3% of the halves (1/2, 3/2, 5/2) or the thirds (1/3, 2/3, 4/3, 5/3, 7/3, 8/3) of the pitch that was found. Under the pitch, a thud counts too. A hum never does.
   - One trace is enough if it has 1% of the ring's energy. A lone one that has less is ignored, whatever its damping. For this, energy is counted from the hit until a tone dies.

@@ -160,6 +160,7 @@ The tests use made-up sound, including boards simulated as masses and springs, w
 - A tap that mostly bends the board is usually unclear, but is sometimes misread, mostly too low. So strike the end squarely.
 - **A limp board that leaves only one faint trace can pass.** If the supports muffle a board's first, third and fifth harmonics until at most one is left, with under 1% of the ring's energy, it sounds like a board four times as stiff, and can be sorted as one. That takes a board of under 3,500 m/s, which is about 6 GPa at 480 kg/m³. Likewise, one with only every third harmonic and one such trace can pass for nine times as stiff. A sharp tap makes that likelier, since it leaves the lowest harmonics faint to begin with. So keep the supports soft, and away from the points a quarter of the way along, where they'd spare the second harmonic and damp the first.
 - A rotten board, of under 1,940 m/s, can pass for nine times as stiff if its first harmonic has under 1% of the ring's energy and its second is lost.
+- A bright ring with no trace of a lower vibration is trusted, so that sharp taps can sort a board. But a limp board whose other harmonics are all muffled, or lost in hiss, sounds just the same. On made-up boards with bad supports and sharp taps, that trust takes the overtone readings from 8.5% to 8.8%, and on rotten ones from 22% to 24%.
 - Bending makes a good tap unclear if it puts one tone with 1% of the ring's energy, or two fainter ones, on the halves or thirds of the pitch. Made-up boards were given all of a beam's bending tones. With each up to 0.3% of the fundamental's amplitude, about 1.5% of taps were unclear. With each up to 3%, it was 5%, and another 4% were counted as double hits. With each up to a sixth, it was 16% and 9%. A board bends at the same pitches each time, so a retest may not help.
 - An early echo can pass for such tones too. One at 12% of the tap and within 10 ms made about 5% of taps unclear, and 3% double hits. One at 3% and within 15 ms cost about one tap in 400. Sharp taps, with their many harmonics, fare worse: within 15 ms, an echo of 3% made up to a tenth of them unclear, and one of 12% up to a quarter.
 - A sound that starts 150 to 500 ms after a tap of any kind, and peaks under a fifth as loud, is taken for its echo and isn't counted, even if it was a soft tap. An echo that's later or louder can be counted as another tap, and so help to sort the board. A later one takes a wall over 85 m away. A clipped tap is only as loud as it was recorded, so its echo reaches a fifth more easily.
