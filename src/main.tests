@@ -868,3 +868,13 @@ test "three hits with dull bounces don't sort a board" with scenarios {
     expect lines.has("dull 3 0 3 0 fewer than three clean taps")
   })
 }
+
+test "sharp taps sort a board behind a gentle low-cut filter" with scenarios {
+  blows = even_taps.map(((time, _)) => Blow { time, push: 0.0004, peak: 0.4 })
+  sound = hammered(rising_harmonics(450.0, 8), blows)
+  with_tool(() => {
+    write_file("yard/boards.csv", "{header}A,4.27 m,89 mm,38 mm,7.22 kg,a.wav\n")
+    write_file("yard/a.wav", wav_of(through_recorder(sound, 1.0, cutoff: 40.0, poles: 1)))
+    expect report_lines()[2] == "A utility 7.38 7.16-7.61 0.0% 450 500 3/3 0 0 0"
+  })
+}
