@@ -1,3 +1,4 @@
+import random
 import ./synthetic { Wave, add_ring, noise }
 
 const rate = 12_000.0
@@ -52,6 +53,22 @@ test "what's left of an offset doesn't hide a faint tone" {
   predictor = Predictor.fit(signal) else panic("the signal isn't silent")
   expect predictor.tones([], signal, rate) is some([faint, _])
     and faint.frequency.is_near(640.0, 3.0)
+}
+
+test "nor does a loud drift, such as a low-cut filter leaves" (seed: u32) {
+  var rng = random.new(seed)
+  (level, decay) = (rng.float() - 0.5, tau * (5.0 + 145.0 * rng.float()))
+  var signal = noise(600, 0.0005, seed +% 1)
+  for at in 0..signal.size { signal[at] += level * (-decay * F64(at) / rate).exp() }
+
+  frequency = 400.0 + 1_000.0 * rng.float()
+  add_ring(edit signal, rate, 0, [
+    Wave { frequency, amplitude: 0.01 },
+    Wave { frequency: 2.0 * frequency, amplitude: 0.3 },
+  ])
+  predictor = Predictor.fit(signal) else panic("the signal isn't silent")
+  tones = predictor.tones([], signal, rate) else panic("the fit succeeds")
+  expect tones.any(tone => (tone.frequency / frequency).is_near(1.0, 0.005))
 }
 
 test "noise is refused" (seed: u32) { expect Predictor.fit(noise(600, 0.1, seed)) is none }
