@@ -20,6 +20,9 @@ const min_energy_in_noise_samples = 50.0
 // A root that grows by more than this over the signal is no part of a ring, and could overflow.
 const max_growth = 100.0
 
+// A root counts as real if its imaginary part is no larger than this.
+const real_tolerance = 1e-6
+
 // The frequency is in hertz, and the amplitude after t seconds has fallen by e^(-decay t).
 pub data Tone {
   frequency: F64,
@@ -61,10 +64,12 @@ pub fn Predictor.tones(self, attack: [F64], signal: [F64], sample_rate: F64) -> 
 
   // A wave has two conjugate roots, so keep the upper one. A real root is a drift, with no pitch.
   poles = roots.filter(root => {
-    root.imaginary > 1e-6 and root.magnitude().powi(signal.size) < max_growth
+    root.imaginary > real_tolerance and root.magnitude().powi(signal.size) < max_growth
   })
 
-  modes = try significant(poles.map(pole => Mode.new(pole, signal.size)), signal)
+  dying = roots.filter(root => root.imaginary.abs() <= real_tolerance and 0.0 < root.real < 1.0)
+  drifts = dying.map(root => Mode.new(root, signal.size).waves[0])
+  modes = try significant(poles.map(pole => Mode.new(pole, signal.size)), drifts, signal)
   from_hit = attack + signal
   fitted = try energies(modes, signal)
   heard = try energies(modes.map(mode => Mode.new(mode.pole, from_hit.size)), from_hit)
@@ -124,19 +129,36 @@ fn energies(modes: [Mode], signal: [F64]) -> List<F64>? {
   List.filled_by(modes.size, i => modes[i].energy(amplitudes[2 * i..2 * i + 2]))
 }
 
-fn unexplained(modes: [Mode], signal: [F64]) -> List<F64>? {
-  waves = waves_of(modes, signal.size)
+fn unexplained(modes: [Mode], drifts: [List<F64>], signal: [F64]) -> List<F64>? {
+  waves = waves_of(modes, signal.size) + drifts
   least_squares.residual(waves, try least_squares.solve(waves, signal), signal)
+}
+
+fn min_energy_over(noise: [F64]) -> F64 {
+  min_energy_in_noise_samples * math.dot(noise, noise) / F64(noise.size)
 }
 
 // Picks modes one at a time, for as long as the next explains more than noise would. If all were
 // fitted together, spare ones could get large amplitudes that cancel, and pass for loud tones.
-fn significant(take candidates: List<Mode>, signal: [F64]) -> List<Mode>? {
-  noise = try unexplained(candidates, signal)
-  min_energy = min_energy_in_noise_samples * math.dot(noise, noise) / F64(noise.size)
+fn significant(
+  take candidates: List<Mode>,
+  take drifts: List<List<F64>>,
+  signal: [F64],
+) -> List<Mode>? {
+  // A low-cut filter of one pole leaves a loud drift, which would hide faint tones if it counted as
+  // noise. Drifts that were only fitted to noise are dropped, since they can soak up a thud.
+  var noise = try unexplained(candidates, drifts, signal)
+  if not drifts.is_empty() {
+    drifting = try unexplained(candidates, [], signal)
+    if math.dot(drifting, drifting) - math.dot(noise, noise) <= min_energy_over(noise) {
+      (noise, drifts) = (drifting, [])
+    }
+  }
+
+  min_energy = min_energy_over(noise)
   var chosen = List<Mode>()
   loop {
-    left = try unexplained(chosen, signal)
+    left = try unexplained(chosen, drifts, signal)
     best = candidates.find_max_by(mode => mode.energy_in(left)) else return chosen
     if candidates[best].energy_in(left) <= min_energy { return chosen }
     chosen.push(candidates.swap_remove(best))
