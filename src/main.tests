@@ -878,3 +878,14 @@ test "sharp taps sort a board behind a gentle low-cut filter" with scenarios {
     expect report_lines()[2] == "A utility 7.38 7.16-7.61 0.0% 450 500 3/3 0 0 0"
   })
 }
+
+test "clipped taps sort no board behind a low-cut filter of 150 Hz" with scenarios {
+  (length, frequency) = each((2.44, 1_025.0), (4.88, 500.0))
+  blows = even_taps.map(((time, _)) => Blow { time, push: 0.0004, peak: 0.8 })
+  sound = hammered(harmonics(frequency, [1.0, 0.5, 0.2], 0.01), blows)
+  with_tool(() => {
+    write_file("yard/boards.csv", "{header}A,{length} m,89 mm,38 mm,6 kg,a.wav\n")
+    write_file("yard/a.wav", wav_of(through_recorder(sound, 0.4, cutoff: 150.0, poles: 2)))
+    expect report_lines()[2] == "A 3 3 0 0 fewer than three clean taps"
+  })
+}
