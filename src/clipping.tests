@@ -1,5 +1,6 @@
 import random
-import ./synthetic { recording, through_recorder, wav_of }
+import ./synthetic { Blow, hammered, harmonics, recording, through_recorder, wav_of }
+import ./taps
 import ./wav { Sound }
 
 fn is_clipped(samples: [F64]) -> Bool {
@@ -47,6 +48,18 @@ test "clipping shows after a high-pass filter" (seed: u32) {
 // A few such taps are missed, which is a known limit, so these are the same in every run.
 test "so does clipping that's lighter, or far heavier" {
   expect is_clipped(filtered_tap(u32(each(0..50)), each(1.5, 20.0)))
+}
+
+// These are the same in every run for that reason too.
+test "at any rate, clipping shows behind a filter of up to 150 Hz, and a clean tap has none" {
+  rate = each(11_025, 22_050, 44_100, 48_000, 96_000)
+  waves = harmonics(each(410.0, 640.0, 1_025.0), [1.0, 0.5, 0.2], 0.01)
+  (cutoff, poles) = (each(30.0, 80.0, 120.0, 150.0), each(1, 2))
+  for peak in [0.35, 0.8, 1.6] {
+    sound = hammered(waves, [Blow { time: 0.02, push: 0.0004, peak }], rate)
+    [tap] = taps.isolate(through_recorder(sound, 0.4, cutoff, poles)) else panic("there's one tap")
+    expect (tap is :clipped) == (peak > 0.4)
+  }
 }
 
 fn has_flat_top(samples: [F64]) -> Bool {
