@@ -26,7 +26,7 @@ None.
 - Hits within 150 ms of one another are one double hit, unless the weaker is under about a fifth of the stronger. From 6 ms on, a bounce that peaks at 30% of its hit counts even if it pushes twice as long. A faint echo isn't one, at any delay.
 - A sound that starts 150 to 500 ms after a tap of any kind, and peaks under a fifth as loud, is its echo and isn't counted. Each hit of a double hit can have one. An echo has no echo of its own, and doesn't make a double hit of a tap that follows it. The fifth is of the tap as it was recorded, even if it was clipped.
 - A faint hit within 150 ms after a soft tap makes a double hit, even if it could be the echo of an earlier, louder tap. One just before the soft tap is taken for that echo.
-- A tap is clipped if it reaches 99% of full scale, with or without its offset, or has a flat top of three samples, so normalizing a recording costs its loudest tap, and floats above full scale count as clipped. A top also counts if it was flat before a high-pass filter. One that's also a double hit is counted as clipped.
+- A tap is clipped if it reaches 99% of full scale, with or without its offset, or has a flat top of three samples, so normalizing a recording costs its loudest tap, and floats above full scale count as clipped. A top also counts if it was flat before a high-pass filter of up to 150 Hz. One that's also a double hit is counted as clipped.
 - A sound under -60 dB of full scale, or under four times the background, isn't a tap. Nor is one that's under both twice the spikes of a steady buzz and a fifth of the recording's loudest sound.
 - The lengthwise vibration needs two of its first three harmonics, in tune within 3%, with at least half the energy of the tones in its range, and a speed of sound from 2,000 to 7,000 m/s. Steady tones are ignored. If two readings of the tones compete, the tap is unclear.
 - A bright ring is excused from the rules on half the energy and on competing readings. It has four or more harmonics, with no gap after the third, and each within 3% of where the one before points. Together they have ten times the energy of the other tones in range, and no overtone with its own multiples has over four fifths of theirs. One with no trace of a lower vibration is trusted, since the sound can't say more. A ring doesn't count as bright if it has even one trace of a lower vibration, or two other tones in range between its third harmonic and its last. That leaves out any that's like an echo's, as below.

@@ -4,14 +4,14 @@ import ./offset { offset_of }
 const full_scale = 0.99
 
 // The samples run from the hit to the end of its ring, and lie between `bottom` and `top`.
-pub fn is_in(samples: [F64], bottom: F64, top: F64) -> Bool {
+pub fn is_in(samples: [F64], rate: Int, bottom: F64, top: F64) -> Bool {
   offset = offset_of(samples)
   centered = samples.map(sample => sample - offset)
   [bottom, top].any(extreme => {
     // The offset may have been added before the sound met full scale, or after.
     max(extreme.abs(), (extreme - offset).abs()) >= full_scale
       or is_flat_at(samples, extreme)
-      or droops_from(centered, extreme - offset)
+      or droops_from(centered, rate, extreme - offset)
   })
 }
 
@@ -30,19 +30,22 @@ fn is_flat_at(samples: [F64], level: F64) -> Bool {
 }
 
 // A high-pass filter makes a flat top droop by a fraction of its height in each sample. These steps
-// reach 2%, which at 44.1 kHz is a cutoff of 100 Hz or more.
+// reach 3.2%, which at `droop_rate` is a cutoff of 150 Hz or more. At a lower rate, they're
+// stretched to reach the same cutoff.
 const droop_step = 0.0004
-const droop_steps = 50
+const droop_steps = 80
+const droop_rate = 44_100.0
 
 // Undoing the wrong filter can bend the crests into any shape, but moves them further than this.
 const max_shift = 0.6
 
 // Whether the crests were flat before a recorder's high-pass filter tilted them. The filter isn't
 // known, so this tries undoing each one that it could be.
-fn droops_from(samples: [F64], extreme: F64) -> Bool {
+fn droops_from(samples: [F64], rate: Int, extreme: F64) -> Bool {
   crests = first_crests(samples, extreme)
+  stretch = max(droop_rate / F64(rate), 1.0)
   for step in 0..=droop_steps {
-    droop = F64(step) * droop_step
+    droop = F64(step) * droop_step * stretch
     for slope in Slope.all {
       if crests.any(sample => sample.loss(droop, slope).abs() > max_shift) { continue }
       if piles_up(crests.map(sample => sample.level + sample.loss(droop, slope))) { return true }

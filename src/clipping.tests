@@ -3,9 +3,10 @@ import ./synthetic { Blow, hammered, harmonics, recording, through_recorder, wav
 import ./taps
 import ./wav { Sound }
 
+// Every rate from 44.1 kHz up is searched in the same way.
 fn is_clipped(samples: [F64]) -> Bool {
   (some(bottom), some(top)) = (samples.min(), samples.max()) else panic("there are samples")
-  is_in(samples, bottom, top)
+  is_in(samples, 44_100, bottom, top)
 }
 
 test "one sample at full scale is clipping, on either side" {

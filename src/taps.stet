@@ -52,16 +52,16 @@ pub fn isolate(sound: Sound) -> List<Tap> {
       end: min(end_block * block_size, sound.samples.size),
     }
 
-    taps.push(classify(sound.samples, span, hits.size))
+    taps.push(classify(sound, span, hits.size))
   }
 
   taps
 }
 
-fn classify(samples: [F64], span: Span, hits: Int) -> Tap {
-  ring = samples[span.start..span.end]
+fn classify(sound: Sound, span: Span, hits: Int) -> Tap {
+  ring = sound.samples[span.start..span.end]
   (bottom, top) = extremes(ring)
-  if clipping.is_in(ring, bottom, top) { return :clipped }
+  if clipping.is_in(ring, sound.rate, bottom, top) { return :clipped }
   if hits > 1 { :double_hit } else { :ring(span) }
 }
 
