@@ -832,11 +832,15 @@ test "a density that's absurd isn't printed" with scenarios {
   })
 }
 
-// Writes three taps, each of which is made of these blows.
-fn write_blows(name: Str, waves: [Wave], tap: [Blow]) {
+// Returns three taps, each of which is made of these blows.
+fn tapped_thrice(waves: [Wave], tap: [Blow], rate: Int) -> wav.Sound {
   blows =
     even_taps.flat_map(((start, _)) => tap.map(blow => Blow { ..blow, time: start + blow.time }))
-  write_file("yard/{name}", wav_of(coarsely_recorded(hammered(waves, blows, 11_025))))
+  hammered(waves, blows, rate)
+}
+
+fn write_blows(name: Str, waves: [Wave], tap: [Blow]) {
+  write_file("yard/{name}", wav_of(coarsely_recorded(tapped_thrice(waves, tap, 11_025))))
 }
 
 test "sharp taps sort a long board" with scenarios {
@@ -887,5 +891,47 @@ test "clipped taps sort no board behind a low-cut filter of 150 Hz" with scenari
     write_file("yard/boards.csv", "{header}A,{length} m,89 mm,38 mm,6 kg,a.wav\n")
     write_file("yard/a.wav", wav_of(through_recorder(sound, 0.4, cutoff: 150.0, poles: 2)))
     expect report_lines()[2] == "A 3 3 0 0 fewer than three clean taps"
+  })
+}
+
+test "a low-cut filter doesn't make double hits of five clean taps" with scenarios {
+  blows = List.filled_by(5, i => Blow { time: 0.1 + 0.5 * F64(i), push: 0.0004, peak: 0.4 })
+  sound = hammered(harmonics(500.0, [1.0, 0.5, 0.2], 0.01), blows)
+  with_tool(() => {
+    write_file("yard/boards.csv", "{header}A,4.88 m,89 mm,38 mm,8.252 kg,a.wav\n")
+    write_file("yard/a.wav", wav_of(through_recorder(sound, 1.0, cutoff: 150.0, poles: 2)))
+    expect report_lines()[2] == "A stiff 11.91 11.54-12.27 0.0% 500 500 5/5 0 0 0"
+  })
+}
+
+test "behind a low-cut filter, clean taps sort a board and bounced ones don't" with scenarios {
+  (length, weight, frequency, figures) = each(
+    (4.88, 8.42, 500.0, "stiff 12.15 11.78-12.52 0.0% 500 510"),
+    (4.27, 7.54, 610.0, "stiff 14.17 13.74-14.60 0.0% 610 522"),
+    (4.88, 7.91, 440.0, "standard 8.84 8.57-9.11 0.0% 440 479"),
+    (4.88, 8.43, 558.0, "select 15.15 14.69-15.61 0.0% 558 511"),
+    (2.44, 4.16, 1_025.0, "stiff 12.61 12.23-13.00 0.0% 1025 504"),
+  )
+  (cutoff, poles) = each((150.0, 2), (120.0, 2), (80.0, 1))
+  rate = each(11_025, 48_000)
+  hit = Blow { time: 0.0, push: 0.0004, peak: 0.4 }
+  boards: List<(Text, List<Blow>)> = [
+    ("clean", [hit]),
+    ("dull", [hit, Blow { time: 0.015, push: 0.0008, peak: 0.12 }]),
+    ("sharp", [hit, Blow { ..hit, time: 0.008, peak: 0.2 }]),
+  ]
+  with_tool(() => {
+    var sheet: Text = header
+    for (label, tap) in boards {
+      sheet.add("{label},{length} m,89 mm,38 mm,{weight} kg,{label}.wav\n")
+      sound = tapped_thrice(harmonics(frequency, [1.0, 0.5, 0.2], 0.01), tap, rate)
+      write_file("yard/{label}.wav", wav_of(through_recorder(sound, 1.0, cutoff, poles)))
+    }
+
+    write_file("yard/boards.csv", sheet)
+    lines = report_lines()
+    expect lines[2] == "clean {figures} 3/3 0 0 0"
+    expect lines.has("dull 3 0 3 0 fewer than three clean taps")
+    expect lines.has("sharp 3 0 3 0 fewer than three clean taps")
   })
 }
