@@ -3,6 +3,7 @@
 // It lands while the board is still loud, so the sound needn't get any louder. But a ring is
 // predictable and a hit isn't, so each hit shows as a burst of errors in Prony's predictor.
 import math
+import ./least_squares
 import ./prony { Predictor, order }
 import ./taps { hit_rise, peak }
 
@@ -16,11 +17,13 @@ table Bounce | faintest: F64 | over_median: F64 | attack: Int | memory: Int {
 
 // Places in a signal that starts `order` samples before the first hit.
 pub data Marks {
+  released_at: Int,   // The hammer has left, though thinning smears its hit further.
   free_from: Int,     // The board rings freely from here on.
   rebound_from: Int,  // Anything sooner may be part of one soft hit.
   fitted_to: Int,     // The predictor was fitted to the free ring up to here.
   blur_reach: Size,   // A dull bounce's burst is gathered from this many samples to each side.
-} where order <= free_from <= rebound_from and free_from + order < fitted_to
+  sample_rate: F64,
+} where order <= released_at <= free_from <= rebound_from and free_from + order < fitted_to
 
 pub fn is_in(signal: [F64], marks: Marks, predictor: Predictor) -> Bool {
   require marks.fitted_to <= signal.size
@@ -87,10 +90,38 @@ fn starts_cleanly(signal: [F64], marks: Marks) -> Bool {
 fn shows_backward(signal: [F64], marks: Marks) -> Bool {
   plain_errors = backward_errors(signal, marks) else return false
   hit = plain_errors.size - marks.free_from
-  Bounce.all.any(bounce => {
+  jumps = Bounce.all.any(bounce => {
     errors = bounce.bring_out(plain_errors, marks)
-    threshold = bounce.threshold(errors[hit..], errors[order..hit - order])
+    threshold = bounce.backward_threshold(errors, marks)
     bounce.jumps(errors, hit - order, errors.size - marks.rebound_from, threshold)
+  })
+
+  jumps and not is_filter_tail(plain_errors, marks)
+}
+
+// A recorder's low-cut filter answers a hit with one slow swing, its tail. For cutoffs up to 150
+// Hz, that's close to a parabola times e^(-tail_decay t), after t seconds. A curve with any more
+// terms would fit a quick bounce too.
+const tail_decay = 600.0
+const tail_terms = 3
+
+// A faint echo leaves under this fraction of a bounce's threshold beside the tail.
+const max_beside_tail = 0.6
+
+// Played backward, a tail swells as a bounce's burst does. But it's smooth all the way to the hit,
+// so taking it away leaves next to nothing.
+fn is_filter_tail(backward: [F64], marks: Marks) -> Bool {
+  errors = backward.reversed()[marks.released_at..marks.free_from + order]
+  terms = List.filled_by(tail_terms, power => List.filled_by(errors.size, at => {
+    age = tail_decay * F64(at + 1) / marks.sample_rate
+    age.powi(power) * (-age).exp()
+  }))
+
+  weights = least_squares.solve(terms, errors) else return false
+  rest = least_squares.residual(terms, weights, errors)
+  Bounce.all.all(bounce => {
+    threshold = bounce.backward_threshold(bounce.bring_out(backward, marks), marks)
+    peak(bounce.bring_out(rest, marks), 0, rest.size) <= max_beside_tail * threshold
   })
 }
 
@@ -109,6 +140,11 @@ fn Bounce.bring_out(self, errors: [F64], marks: Marks) -> List<F64> {
 fn Bounce.threshold(self, first_burst: [F64], fitted: [F64]) -> F64 {
   median = fitted.map(error => error.abs()).sorted()[fitted.size / 2]
   max(@faintest * peak(first_burst, 0, first_burst.size), @over_median * median)
+}
+
+fn Bounce.backward_threshold(self, errors: [F64], marks: Marks) -> F64 {
+  hit = errors.size - marks.free_from
+  @threshold(errors[hit..], errors[order..hit - order])
 }
 
 // Whether an error from `from` up to `to` is over the threshold, and well above those before it.

@@ -52,17 +52,20 @@ fn measure(sound: Sound, span: Span, length: F64) -> Reading {
   double_hit_samples = sound.rate * taps.double_hit_millis / (1_000 * step)
   searched = thinned.first_items(lead_in + max(signal.size, double_hit_samples))
   rebound_from = span.start + sound.rate * rebound_micros / 1_000_000
+  sample_rate = F64(sound.rate) / F64(step)
   marks = bounce.Marks {
+    released_at: lead_in - filter_reach,
     free_from: lead_in,
     rebound_from: lead_in + max(rebound_from - free_from, 0) / step,
     fitted_to: lead_in + signal.size,
     blur_reach: max(sound.rate * blur_micros / (1_000_000 * step), min_blur_reach),
+    sample_rate,
   }
 
   if bounce.is_in(searched, marks, predictor) { return :double_hit }
 
   attack = from_hit(thinned[before_span..lead_in])
-  tones = predictor.tones(attack, signal, F64(sound.rate) / F64(step)) else return :unclear
+  tones = predictor.tones(attack, signal, sample_rate) else return :unclear
   :hertz(lengthwise.fundamental(tones, length) else return :unclear)
 }
 
