@@ -360,6 +360,15 @@ test "a bounce that lands in the filter's tail isn't taken for part of it" {
     == [:double_hit]
 }
 
+test "no delay hides a dull bounce on a long board, behind any filter" {
+  frequency = each(440.0, 500.0, 558.0)
+  (cutoff, poles) = each((150.0, 2), (120.0, 2), (80.0, 1))
+  hit = Blow { time: 0.02, push: 0.0004, peak: 0.4 }
+  second = Blow { time: hit.time + F64(each(6..30)) / 1_000.0, push: 0.0008, peak: 0.12 }
+  sound = hammered(harmonics(frequency, [1.0, 0.5, 0.2], 0.01), [hit, second])
+  expect readings(through_recorder(sound, 1.0, cutoff, poles), 4.88) == [:double_hit]
+}
+
 test "a light hit just before a firm one is a double hit" {
   (frequency, light) =
     each((667.0, (0.0416, 0.39)), (578.0, (0.0398, 0.37)), (687.0, (0.0238, 0.3)))
