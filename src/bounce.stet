@@ -63,7 +63,12 @@ fn shows_forward(signal: [F64], marks: Marks, predictor: Predictor) -> Bool {
         (jumps_early and not starts_cleanly(signal, marks))
           or errors[settled_from..].any(error => error.abs() > threshold)
       }
-      :dull => bounce.jumps(errors, marks.rebound_from, errors.size, threshold)
+      :dull => {
+        // A bounce that comes just after the first hit's burst needn't stand out from that burst.
+        settled = bounce.bring_out(plain_errors[settled_from..], marks)
+        bounce.jumps(errors, marks.rebound_from, errors.size, threshold)
+          or bounce.jumps(settled, 0, settled.size, threshold)
+      }
     }
   })
 }
@@ -99,8 +104,8 @@ fn shows_backward(signal: [F64], marks: Marks) -> Bool {
   jumps and not is_filter_tail(plain_errors, marks)
 }
 
-// A recorder's low-cut filter answers a hit with one slow swing, its tail. For cutoffs up to 150
-// Hz, that's close to a parabola times e^(-tail_decay t), after t seconds. A curve with any more
+// A recorder's low-cut filter answers a hit with one slow swing, its tail. For cutoffs of up to
+// 150 Hz, that's close to a parabola times e^(-tail_decay t), after t seconds. A curve with more
 // terms would fit a quick bounce too.
 const tail_decay = 600.0
 const tail_terms = 3
