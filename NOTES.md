@@ -1,7 +1,7 @@
 # Notes
 
 ## Open questions for the owner
-None.
+- **Is it enough that bad taps behind a low-cut filter are measured less often overall, though two kinds are measured more?** Both can sound like clean taps, and used to be discarded along with them. Of bounces within 4 ms of the hit, 32% are measured, up from 30%. So are 37% of taps that are clipped at under 1.5 times the ceiling, on boards over 3.66 m behind two poles at over 100 Hz, up from 29%. Later bounces, and clipped taps as a whole, are measured about 30% less often.
 
 ## Rules that must always hold
 1. Every board appears once, in a bin or on the retest list, and every order is picked or unfilled. Otherwise the run stops.
@@ -24,7 +24,7 @@ None.
 - If two sets of three taps agree on different answers, the lower one picks the bin. If the agreeing taps span more than 10%, the board is retested.
 - A board is retested if a tap that agrees is within 6% of four or nine times as stiff as any other of its taps.
 - Hits within 150 ms of one another are one double hit, unless the weaker is under about a fifth of the stronger. From 6 ms on, a bounce that peaks at 30% of its hit counts even if it pushes twice as long. A faint echo isn't one, at any delay.
-- The slow swing that a low-cut filter adds to a hit isn't a bounce, for one or two poles at up to 150 Hz. If it's as large as a bounce, and has anything beside it that's over about half the faintest bounce, the tap is discarded as a double hit.
+- The slow swing that a low-cut filter adds to a hit isn't a bounce, for one or two poles at up to 150 Hz. If the swing is as large as a bounce and isn't smooth, the tap is discarded as a double hit.
 - A sound that starts 150 to 500 ms after a tap of any kind, and peaks under a fifth as loud, is its echo and isn't counted. Each hit of a double hit can have one. An echo has no echo of its own, and doesn't make a double hit of a tap that follows it. The fifth is of the tap as it was recorded, even if it was clipped.
 - A faint hit within 150 ms after a soft tap makes a double hit, even if it could be the echo of an earlier, louder tap. One just before the soft tap is taken for that echo.
 - A tap is clipped if it reaches 99% of full scale, with or without its offset, or has a flat top of three samples, so normalizing a recording costs its loudest tap, and floats above full scale count as clipped. A top also counts if it was flat before a high-pass filter of up to 150 Hz. One that's also a double hit is counted as clipped.

@@ -34,7 +34,11 @@ The bins are `select` from 14 GPa, `stiff` from 11, `standard` from 8, and `util
 
 Pull rotten boards before tapping, since one can pass for a stiff board.
 
-Rest each board on two soft supports, put a microphone near one end, and tap the other end five or six times, about a second apart. Record WAV at 44.1 kHz or more, as 16, 24 or 32-bit PCM or 32-bit floats. Don't edit the recordings: trimming or resampling can hide a clipped tap, a double hit or a copy. Put them in a folder with a `boards.csv`:
+Rest each board on two soft supports, put a microphone near one end, and tap the other end five or six times, about a second apart. Record WAV at 44.1 kHz or more, as 16, 24 or 32-bit PCM or 32-bit floats. Don't edit the recordings: trimming or resampling can hide a clipped tap, a double hit or a copy.
+
+**Switch the recorder's low-cut filter off.** It may be called a high-pass, wind or rumble filter. If it has to be on, choose its lowest cutoff, at most 150 Hz, and its gentlest slope, at most 12 dB an octave. If single taps keep being counted as double hits, check that switch, and try a harder hammer.
+
+Put the recordings in a folder with a `boards.csv`:
 
     board,length,width,thickness,weight,recordings
     A1,8 ft,3.5 in,1.5 in,9.4 lb,a1.wav
@@ -132,7 +136,7 @@ A tone that's damped less is taken for a hum, and ignored. Finding the tones, me
 
 **Only tested**
 - Finding the taps, marking the bad ones, Prony's fit, and the rest of telling the vibration from its overtones.
-- That a recorder's steady offset changes no reading, that a faint echo isn't a double hit, and that a late one isn't a tap.
+- That a recorder's steady offset changes no reading, that a low-cut filter or a faint echo doesn't make a double hit, and that a late echo isn't a tap.
 - Reading the command line and the CSV and WAV files, checking a row's cells, and working out the density.
 - That a run with a readable sheet goes on to print a report, and the floors of the usual bins.
 - Recognizing a copy of a recording. Its samples have to be the same, so a 16-bit copy of a 24-bit recording passes for a new one.
@@ -151,8 +155,14 @@ The tests use made-up sound, including boards simulated as masses and springs, w
 
 **Known limits**
 - A bounce within about 4 ms of the first hit can merge with it, and the two are then measured as one tap. On a board of over 4.5 m and under 2,800 m/s, that can happen until about 7 ms.
-- From 6 ms on, a bounce that peaks at 30% of its hit and pushes twice as long is missed about 4 times in 1,000, and about once in 100 for the worst kind of made-up ring. A few of those are discarded as unclear, and the rest are measured. Louder or sharper ones were missed about once in 1,000.
+- From 6 ms on, a bounce that peaks at 30% of its hit and pushes twice as long is missed about 4 times in 1,000 with no low-cut filter, and up to once in 100 for the worst kind of made-up ring. Some of those are discarded as unclear, and the rest are measured. Louder or sharper ones were missed about once in 1,000.
 - Of clean taps that push for 0.2 to 0.6 ms, on boards of 1.2 to 6.1 m, about 2 in 1,000 weren't measured. On wood of under 3,000 m/s, about 7 in 1,000 were lost or read over 1% off.
+- A low-cut filter adds a slow swing to each hit. Where that can't be told from a bounce, the tap is discarded. These figures are for made-up sound behind one or two poles at 20 to 150 Hz:
+  - Of clean taps that push for 0.2 to 0.6 ms, on boards of 1.2 to 6.1 m that ring at 400 Hz or more, about 1 in 1,000 was counted as a double hit and 7 as unclear. Under 400 Hz, it was 1% and 3%.
+  - Softer hammers fare worse. Double hits were 1% of the taps that push for 0.6 to 1 ms, 7% at 1 to 1.5 ms, and about a quarter at 1.5 to 2.6 ms. They were also 1% of taps with an early echo of 2 to 8%, and 3% of those with a thud.
+  - Of the dull bounces of 30% above, 1.2% were measured, and 2% behind two poles at over 100 Hz. Louder or sharper ones were measured about 3 times in 1,000.
+  - The filter weakens the faint, low tones that give away a limp or rotten board, as below.
+  - Higher cutoffs aren't allowed for. Two poles at 200 Hz made double hits of 14% of clean taps. Steeper filters haven't been tried.
 - A hammer that pushes for most of a cycle, or longer, can leave too few harmonics to identify the vibration. So on boards of 0.5 to 1.2 m, up to a sixth of such taps were unclear. Use a harder hammer on those.
 - A first hit of up to about a third of the second is occasionally missed, about once in 1,000 at 0.3 of it.
 - A recording that starts partway through a ring gives a measured tap, even if the part that's missing was clipped or a double hit. Hiss that begins after digital silence counts as an unclear tap.
@@ -164,4 +174,4 @@ The tests use made-up sound, including boards simulated as masses and springs, w
 - Bending makes a good tap unclear if it puts one tone with 1% of the ring's energy, or two fainter ones, on the halves or thirds of the pitch. Made-up boards were given all of a beam's bending tones. With each up to 0.3% of the fundamental's amplitude, about 1.5% of taps were unclear. With each up to 3%, it was 5%, and another 4% were counted as double hits. With each up to a sixth, it was 16% and 9%. A board bends at the same pitches each time, so a retest may not help.
 - An early echo can pass for such tones too. One at 12% of the tap and within 10 ms made about 5% of taps unclear, and 3% double hits. One at 3% and within 15 ms cost about one tap in 400. Sharp taps, with their many harmonics, fare worse: within 15 ms, an echo of 3% made up to a tenth of them unclear, and one of 12% up to a quarter.
 - A sound that starts 150 to 500 ms after a tap of any kind, and peaks under a fifth as loud, is taken for its echo and isn't counted, even if it was a soft tap. An echo that's later or louder can be counted as another tap, and so help to sort the board. A later one takes a wall over 85 m away. A clipped tap is only as loud as it was recorded, so its echo reaches a fifth more easily.
-- Clipping that's followed by a high-pass filter shows only if enough samples were cut. Over varied made-up rings with faint noise, it was caught in 97% of taps that peaked at twice the ceiling or more, 88% at 1.5 times, 65% at 1.25 times and 25% at 1.1 times. Loud hiss that's added after the clipping hides more, and nothing looks for clipping that was then resampled or compressed. After resampling, about a third of taps at two to four times the ceiling were measured, though none with a pitch over 1.5% too high. So leave the recorder some headroom. About one clean tap in 5,000 was wrongly counted as clipped.
+- Clipping that's followed by a high-pass filter shows only if enough samples were cut. Over varied made-up rings with faint noise and cutoffs up to 100 Hz, it was caught in 97% of taps that peaked at twice the ceiling or more, 88% at 1.5 times, 65% at 1.25 times and 25% at 1.1 times. With cutoffs up to 150 Hz, it was 97% from twice the ceiling, 95% from 1.5 to 2 times and 74% from 1.1 to 1.5 times. Loud hiss that's added after the clipping hides more, and nothing looks for clipping that was then resampled or compressed. After resampling, about a third of taps at two to four times the ceiling were measured, though none with a pitch over 1.5% too high. So leave the recorder some headroom. About one clean tap in 5,000 was wrongly counted as clipped.
