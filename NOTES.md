@@ -1,31 +1,21 @@
 # Notes
 
-## Open questions for the owner
-- **Is it enough that bad taps behind a low-cut filter are measured less often overall, though two kinds are measured more?** Both can sound like clean taps, and used to be discarded along with them. Of bounces within 4 ms of the hit, 32% are measured, up from 30%. So are 37% of taps that are clipped at under 1.5 times the ceiling, on boards over 3.66 m behind two poles at over 100 Hz, up from 29%. Later bounces, and clipped taps as a whole, are measured about 30% less often.
-
 ## Rules that must always hold
 1. Every board appears once, in a bin or on the retest list, and every order is picked or unfilled. Otherwise the run stops.
 2. A board is sorted only when at least three of its taps agree.
-3. A board whose uncertainty straddles two bins goes in the lower.
-4. Double hits and clipped taps are counted, and never help to sort a board.
-5. No board is sold as stiffer than any three agreeing taps say it is.
-6. An overtone isn't taken for the lengthwise vibration, which would make a board look four times as stiff. The one exception is a vibration that leaves only a trace of under 1% of the ring's energy, as below.
-7. A ring isn't measured if a tone of wood at half or a third of its pitch has 1% of its energy.
-8. A steady offset that doesn't make a recording clip changes no board's bin.
-9. A picked board is a sorted one, suits its order, and is picked only once.
-10. An order gets exactly its count or nothing.
-11. An order is unfilled only if no sharing of the boards fills it along with the earlier filled ones.
-12. A board that's reserved for one order never goes to another. It suits no other, even if its own is unfilled.
-13. Orders that reserve nothing at all get the same answer as they did before boards could be reserved.
-14. An order's stiffness, span, load or reservation is never dropped silently because its heading has spaces around it, or only contains `stif`, `span`, `load` or `reserv`.
+3. No board is sold as stiffer than any three agreeing taps say it is, and one whose uncertainty straddles two bins goes in the lower.
+4. Double hits and clipped taps are counted, and never help to sort a board. [README.md's limits](README.md#known-limits) say which of them go unnoticed.
+5. An overtone isn't taken for the lengthwise vibration, which would make a board look four or nine times as stiff. So a ring isn't measured if a tone of wood at half or a third of its pitch has 1% of its energy. The exceptions are among [README.md's limits](README.md#known-limits): a vibration that leaves only a trace of under 1%, and a fundamental that dies before the fit can find it.
+6. A steady offset that doesn't make a recording clip changes no board's bin.
+7. A picked board is a sorted one, suits its order, and is picked only once. One that's reserved for an order suits no other, even if its own is unfilled.
+8. An order gets exactly its count or nothing. It gets nothing only if no sharing of the boards fills it along with the earlier filled ones.
+9. An order's stiffness, span, load or reservation is never dropped silently because its heading has spaces around it, or only contains `stif`, `span`, `load` or `reserv`.
 
 ## Other rules
 - A tap agrees if it's one of any three that are all within 2% of their lowest, in stiffness. The median of an even number is the lower middle one.
-- If two sets of three taps agree on different answers, the lower one picks the bin. If the agreeing taps span more than 10%, the board is retested.
-- A board is retested if a tap that agrees is within 6% of four or nine times as stiff as any other of its taps.
-- Hits within 150 ms of one another are one double hit, unless the weaker is under about a fifth of the stronger. From 6 ms on, a bounce that peaks at 30% of its hit counts even if it pushes twice as long. A faint echo isn't one, at any delay.
+- Hits within 150 ms of one another are one double hit, unless the weaker is under about a fifth of the stronger. From 6 ms on, a bounce that peaks at 30% of its hit counts even if it pushes twice as long. An echo of under about 12% isn't one, at any delay.
 - The slow swing that a low-cut filter adds to a hit isn't a bounce, for one or two poles at up to 150 Hz. If the swing is as large as a bounce and isn't smooth, the tap is discarded as a double hit.
-- A sound that starts 150 to 500 ms after a tap of any kind, and peaks under a fifth as loud, is its echo and isn't counted. Each hit of a double hit can have one. An echo has no echo of its own, and doesn't make a double hit of a tap that follows it. The fifth is of the tap as it was recorded, even if it was clipped.
+- A sound that starts 150 to 500 ms after a tap of any kind, and peaks under about a fifth as loud, is its echo and isn't counted. Each hit of a double hit can have one. An echo has no echo of its own, and doesn't make a double hit of a tap that follows it. The fifth is of the tap as it was recorded, even if it was clipped.
 - A faint hit within 150 ms after a soft tap makes a double hit, even if it could be the echo of an earlier, louder tap. One just before the soft tap is taken for that echo.
 - A tap is clipped if it reaches 99% of full scale, with or without its offset, or has a flat top of three samples, so normalizing a recording costs its loudest tap, and floats above full scale count as clipped. A top also counts if it was flat before a high-pass filter of up to 150 Hz. One that's also a double hit is counted as clipped.
 - A sound under -60 dB of full scale, or under four times the background, isn't a tap. Nor is one that's under both twice the spikes of a steady buzz and a fifth of the recording's loudest sound.
@@ -39,7 +29,7 @@
 - Only one channel of a recording is used, the one with the loudest 20 ms, not counting its offset.
 - A board is retested if its row has a bad cell, its length isn't its longest side, its density is outside 80 to 1,400 kg/m³, or any of its recordings can't be read or is outside the folder. A density that's above 1,000,000 kg/m³, or can't be worked out, is reported as `no wood is that dense`, with no figure.
 - A label on several rows appears once, on the retest list. Labels that differ in case are different boards.
-- A recording that's listed twice, even as a copy with another name, tags or encoding, sends each board that lists it to be retested. A copy whose samples differ, because it was trimmed or turned down, passes for a new recording.
+- A recording that's listed twice sends each board that lists it to be retested. That includes a copy with another name, tags or encoding, so long as its samples are the same. One that was trimmed, turned down or cut from 24 bits to 16 passes for a new recording.
 - Malformed CSV, a missing column or a row with no label stops the run, since a board could otherwise go missing. So does a quoted cell with a line break and a whole row's commas, even in the header, which is what two ditto marks make. So does a header with no rows below it, if it runs on to a line with as many commas as its first. Empty rows and extra columns are ignored, except that a heading of the orders that's nearly right stops the run, even beside the right one.
 - On both sheets, any Unicode space is ignored around a cell, a heading or an item between semicolons. That includes a no-break space, but not a zero-width one.
 - Sizes, spans and sag are worked out exactly from the figures as they're written, so a span of 96 in fits a length of 8 ft, and a sag of just span/600 passes.

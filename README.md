@@ -143,7 +143,6 @@ A tone that's damped less is taken for a hum, and ignored. Finding the tones, me
 - Noticing that a recording is listed again, where the other row has a repeated label or also names a file that can't be read.
 - Which suitable boards an order chooses after its reserved ones, and the `Available` figure. Both are compared with a model that tries every sharing.
 - The boards named under `Retest`.
-- That orders which reserve nothing choose the same boards as before there were reservations.
 - Turning a bin's name into an order's stiffness, refusing a reserved label that isn't on the sheet, and the warnings.
 - Putting the numbers in the report's cells and totals, and ordering and laying out its rows.
 
@@ -161,6 +160,7 @@ The tests use made-up sound, including boards simulated as masses and springs, w
   - Of clean taps that push for 0.2 to 0.6 ms, on boards of 1.2 to 6.1 m that ring at 400 Hz or more, about 1 in 1,000 was counted as a double hit and 7 as unclear. Under 400 Hz, it was 1% and 3%.
   - Softer hammers fare worse. Double hits were 1% of the taps that push for 0.6 to 1 ms, 7% at 1 to 1.5 ms, and about a quarter at 1.5 to 2.6 ms. They were also 1% of taps with an early echo of 2 to 8%, and 3% of those with a thud.
   - Of the dull bounces of 30% above, 1.2% were measured, and 2% behind two poles at over 100 Hz. Louder or sharper ones were measured about 3 times in 1,000.
+  - Of bounces within 4 ms of the hit, 32% were measured. So were 37% of taps that were clipped at under 1.5 times the ceiling, on boards over 3.66 m behind two poles at over 100 Hz.
   - The filter weakens the faint, low tones that give away a limp or rotten board, as below.
   - Higher cutoffs aren't allowed for. Two poles at 200 Hz made double hits of 14% of clean taps. Steeper filters haven't been tried.
 - A hammer that pushes for most of a cycle, or longer, can leave too few harmonics to identify the vibration. So on boards of 0.5 to 1.2 m, up to a sixth of such taps were unclear. Use a harder hammer on those.
@@ -169,6 +169,7 @@ The tests use made-up sound, including boards simulated as masses and springs, w
 - A clean tap with many loud tones can be counted as a double hit. In made-up sound that was up to 0.5% of them, and about a tenth for wood under 2,000 m/s.
 - A tap that mostly bends the board is usually unclear, but is sometimes misread, mostly too low. So strike the end squarely.
 - **A limp board that leaves only one faint trace can pass.** If the supports muffle a board's first, third and fifth harmonics until at most one is left, with under 1% of the ring's energy, it sounds like a board four times as stiff, and can be sorted as one. That takes a board of under 3,500 m/s, which is about 6 GPa at 480 kg/m³. Likewise, one with only every third harmonic and one such trace can pass for nine times as stiff. A sharp tap makes that likelier, since it leaves the lowest harmonics faint to begin with. So keep the supports soft, and away from the points a quarter of the way along, where they'd spare the second harmonic and damp the first.
+- A fundamental that dies before the fit can find it is missed, even with over 1% of the energy. Of 200 made-up limp or rotten boards with all but every second or third harmonic damped, none was sorted at an overtone at damping ratios of 0.02 to 0.16. At 0.16 to 0.3, one was, and at 0.3 to 0.6, 51 were.
 - A rotten board, of under 1,940 m/s, can pass for nine times as stiff if its first harmonic has under 1% of the ring's energy and its second is lost.
 - A bright ring with no trace of a lower vibration is trusted, so that sharp taps can sort a board. But a limp board whose other harmonics are all muffled, or lost in hiss, sounds just the same. On made-up boards with bad supports and sharp taps, that trust takes the overtone readings from 8.5% to 8.8%, and on rotten ones from 22% to 24%.
 - Bending makes a good tap unclear if it puts one tone with 1% of the ring's energy, or two fainter ones, on the halves or thirds of the pitch. Made-up boards were given all of a beam's bending tones. With each up to 0.3% of the fundamental's amplitude, about 1.5% of taps were unclear. With each up to 3%, it was 5%, and another 4% were counted as double hits. With each up to a sixth, it was 16% and 9%. A board bends at the same pitches each time, so a retest may not help.
