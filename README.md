@@ -174,5 +174,10 @@ The tests use made-up sound, including boards simulated as masses and springs, w
 - A bright ring with no trace of a lower vibration is trusted, so that sharp taps can sort a board. But a limp board whose other harmonics are all muffled, or lost in hiss, sounds just the same. On made-up boards with bad supports and sharp taps, that trust takes the overtone readings from 8.5% to 8.8%, and on rotten ones from 22% to 24%.
 - Bending makes a good tap unclear if it puts one tone with 1% of the ring's energy, or two fainter ones, on the halves or thirds of the pitch. Made-up boards were given all of a beam's bending tones. With each up to 0.3% of the fundamental's amplitude, about 1.5% of taps were unclear. With each up to 3%, it was 5%, and another 4% were counted as double hits. With each up to a sixth, it was 16% and 9%. A board bends at the same pitches each time, so a retest may not help.
 - An early echo can pass for such tones too. One at 12% of the tap and within 10 ms made about 5% of taps unclear, and 3% double hits. One at 3% and within 15 ms cost about one tap in 400. Sharp taps, with their many harmonics, fare worse: within 15 ms, an echo of 3% made up to a tenth of them unclear, and one of 12% up to a quarter.
-- A sound that starts 150 to 500 ms after a tap of any kind, and peaks under a fifth as loud, is taken for its echo and isn't counted, even if it was a soft tap. An echo that's later or louder can be counted as another tap, and so help to sort the board. A later one takes a wall over 85 m away. A clipped tap is only as loud as it was recorded, so its echo reaches a fifth more easily.
-- Clipping that's followed by a high-pass filter shows only if enough samples were cut. Over varied made-up rings with faint noise and cutoffs up to 100 Hz, it was caught in 97% of taps that peaked at twice the ceiling or more, 88% at 1.5 times, 65% at 1.25 times and 25% at 1.1 times. With cutoffs up to 150 Hz, it was 97% from twice the ceiling, 95% from 1.5 to 2 times and 74% from 1.1 to 1.5 times. Loud hiss that's added after the clipping hides more, and nothing looks for clipping that was then resampled or compressed. After resampling, about a third of taps at two to four times the ceiling were measured, though none with a pitch over 1.5% too high. So leave the recorder some headroom. About one clean tap in 5,000 was wrongly counted as clipped.
+- A sound that starts 150 to 500 ms after a tap of any kind, and peaks under about a fifth as loud, is taken for its echo and isn't counted, even if it was a soft tap. An echo that's later or louder can be counted as another tap, and so help to sort the board. The fifth is rough: from about 16% a late echo can count as a tap, and from about 12% an early one as a double hit. A clipped tap is only as loud as it was recorded, so its echo reaches a fifth more easily.
+- Reverberation, repeated echoes, pasted taps and faint taps from the next bench can sort a board.
+- A whine near the pitch may give double hits.
+- Clipping that's followed by a high-pass filter shows only if enough samples were cut. Over varied made-up rings with faint noise and cutoffs up to 100 Hz, it was caught in 97% of taps that peaked at twice the ceiling or more, 88% at 1.5 times, 65% at 1.25 times and 25% at 1.1 times. With cutoffs up to 150 Hz, it was 97% from twice the ceiling, 95% from 1.5 to 2 times and 74% from 1.1 to 1.5 times. Loud hiss that's added after the clipping hides more, and nothing looks for clipping that was then resampled or compressed. After resampling, about a third of taps at two to four times the ceiling were measured, though none with a pitch over 1.5% too high. So leave the recorder some headroom. About one clean tap in 5,000 was wrongly counted as clipped, and at 192 kHz about 4 in 1,000.
+- A limiter hides clipping.
+- Sound past a WAV's stated length is dropped.
+- Labels that only look alike are different boards.
