@@ -4,8 +4,9 @@
 // predictable and a hit isn't, so each hit shows as a burst of errors in Prony's predictor.
 import math
 import ./least_squares
+import ./magnitudes { peak }
 import ./prony { Predictor, order }
-import ./taps { hit_rise, peak }
+import ./taps { hit_rise }
 
 // A burst has to reach the `faintest` fraction of the first hit's, which an echo doesn't, and
 // `over_median` times the median error, which noise doesn't. It builds up within `attack` samples,

@@ -2,6 +2,7 @@
 import math { pi }
 import ./bounce
 import ./lengthwise
+import ./magnitudes { peak }
 import ./offset { offset_of }
 import ./prony { Predictor }
 import ./taps { Span }
@@ -71,7 +72,7 @@ fn measure(sound: Sound, span: Span, length: F64) -> Reading {
 
 // Leaves out the quiet that a span may begin with, up to where the sound reaches half its peak.
 fn from_hit(samples: [F64]) -> [F64] {
-  loud = taps.peak(samples, 0, samples.size) / 2.0
+  loud = peak(samples, 0, samples.size) / 2.0
   hit = samples.find_where(sample => sample.abs() >= loud) else panic("the peak itself is loud")
   samples[hit..]
 }

@@ -153,7 +153,7 @@ fn Strike.sound(self, frequency: F64, seed: u32) -> Sound {
       sound
     }
     :too_loud => {
-      gain = 0.995 / taps.peak(clean.samples, 0, clean.samples.size)
+      gain = 0.995 / peak(clean.samples, 0, clean.samples.size)
       Sound { rate: clean.rate, samples: clean.samples.map(sample => gain * sample) }
     }
     :clipped_and_filtered => through_recorder(clean, ceiling: 0.15, cutoff: 60.0, poles: 1)

@@ -1,5 +1,6 @@
 // Finds the hammer taps in a recording, and marks those that are clipped or hit twice.
 import ./clipping
+import ./magnitudes { peak }
 import ./wav { Sound }
 
 // The samples from a hit to the end of its ring. The hit is in the first millisecond.
@@ -78,14 +79,6 @@ fn extremes(samples: [F64]) -> (F64, F64) {
   var bottom = samples[0], top = samples[0]
   for sample in samples { (bottom, top) = (min(bottom, sample), max(top, sample)) }
   (bottom, top)
-}
-
-// Returns the largest magnitude among the values from `from` up to `to`. The range may run past
-// either end, where there's silence.
-pub fn peak(values: [F64], from: Int, to: Int) -> F64 {
-  var highest = 0.0
-  for at in max(from, 0)..min(to, values.size) { highest = max(highest, values[at].abs()) }
-  highest
 }
 
 // Returns the level that a hit has to reach, or none if the recording is empty.
