@@ -7,6 +7,7 @@ import ./least_squares
 import ./magnitudes { peak }
 import ./prony { Predictor, order }
 import ./taps { hit_rise }
+import ./thinning { ThinnedTap }
 
 // A burst has to reach the `faintest` fraction of the first hit's, which an echo doesn't, and
 // `over_median` times the median error, which noise doesn't. It builds up within `attack` samples,
@@ -17,7 +18,7 @@ table Bounce | faintest: F64 | over_median: F64 | attack: Int | memory: Int {
 }
 
 // Places in a signal that starts `order` samples before the first hit.
-pub data Marks {
+data Marks {
   released_at: Int,   // The hammer has left, though thinning smears its hit further.
   free_from: Int,     // The board rings freely from here on.
   rebound_from: Int,  // Anything sooner may be part of one soft hit.
@@ -26,9 +27,31 @@ pub data Marks {
   sample_rate: F64,
 } where order <= released_at <= free_from <= rebound_from and free_from + order < fitted_to
 
-pub fn is_in(signal: [F64], marks: Marks, predictor: Predictor) -> Bool {
-  require marks.fitted_to <= signal.size
+// A soft mallet can go on pushing for about this long.
+const rebound_micros = 4_000
 
+// Most of a dull bounce's push is within this long of its middle. On a long board, the blur needs
+// this many thinned samples to leave out the overtones.
+const blur_micros = 350
+const min_blur_reach = 7
+
+fn Marks.of(tap: ThinnedTap) -> Marks {
+  Marks {
+    released_at: tap.released_at(),
+    free_from: tap.free_from,
+    rebound_from: tap.free_after(rebound_micros),
+    fitted_to: tap.free_from + tap.fitted().size,
+    blur_reach: max(tap.samples_in(blur_micros), min_blur_reach),
+    sample_rate: tap.sample_rate(),
+  }
+}
+
+pub fn is_in(tap: ThinnedTap, predictor: Predictor) -> Bool {
+  marks = Marks.of(tap)
+
+  // A short board's fit covers only some 17 ms, and its ring can hide a second hit for far longer.
+  double_hit_to = marks.free_from + tap.samples_in(taps.double_hit_millis * 1_000)
+  signal = tap.samples.first_items(max(marks.fitted_to, double_hit_to))
   (shows_forward(signal, marks, predictor) and not is_misled_by_echo(signal, marks))
     or shows_backward(signal, marks)
 }

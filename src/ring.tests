@@ -1,4 +1,5 @@
 import random
+import ./magnitudes { peak }
 import ./synthetic {
   Blow, Wave, add_ring, hammered, harmonics, noise, recording, recording_of, rising_harmonics,
   through_recorder, with_offset,
