@@ -10,17 +10,24 @@ fn with_tool(scene: fn()) { scenarios.run(main, autostart: false, scene) }
 
 const header = "board,length,width,thickness,weight,recordings\n"
 
-// Each board is a label and its recordings. If it rings at 1,000 Hz, its stiffness is 12 GPa.
-fn write_sheet(boards: [(Str, Str)]) {
-  rows = boards.map(((label, recordings)) => "{label},2.5 m,100 mm,40 mm,4.8 kg,{recordings}\n")
-  write_file("yard/boards.csv", header + rows.join(""))
+// A board's size and weight. At 1,000 Hz, a stud is 12.15 GPa, and a light one is 12.
+const stud = "2.5 m,100 mm,40 mm,4.86 kg"
+const light_stud = "2.5 m,100 mm,40 mm,4.8 kg"
+
+fn write_sheet(rows: [Text]) {
+  write_file("yard/boards.csv", header + rows.map(row => "{row}\n").join(""))
 }
 
-fn write_taps(name: Str, frequency: F64, hits: [(F64, F64)]) {
-  write_file("yard/{name}", wav_of(recording(frequency, hits)))
+fn write_sound(name: Str, sound: wav.Sound) { write_file("yard/{name}", wav_of(sound)) }
+
+// Writes a board's one recording, and returns its row for the sheet.
+fn record_board(label: Str, sound: wav.Sound, board: Str = stud) -> Text {
+  write_sound("{label}.wav", sound)
+  "{label},{board},{label}.wav"
 }
 
-const three_taps = [(0.1, 1.0), (0.3, 0.7), (0.5, 1.2)]
+// Each is a time in seconds, and a strength.
+const three_taps = [(0.1, 1.0), (0.5, 0.7), (0.9, 1.2)]
 
 // Returns the report's lines, with one space between columns.
 fn report_lines(arguments: Str = "yard") -> List<Text> {
@@ -30,12 +37,15 @@ fn report_lines(arguments: Str = "yard") -> List<Text> {
 }
 
 test "sorts boards from their recordings" with scenarios {
+  poor_taps = [(0.1, 1.0), (0.3, 3.0), (0.5, 1.0), (0.52, 0.5), (0.8, 1.0)]
   with_tool(() => {
-    write_sheet([("edge", "edge.wav"), ("poor", "poor.wav"), ("best", "one.wav; ./more/two.wav")])
-    write_taps("edge.wav", 1_090.0, three_taps)
-    write_taps("poor.wav", 1_000.0, [(0.1, 1.0), (0.3, 3.0), (0.5, 1.0), (0.52, 0.5), (0.8, 1.0)])
-    write_taps("one.wav", 1_200.0, [(0.1, 1.0), (0.3, 3.0)])
-    write_taps("more/two.wav", 1_200.0, [(0.1, 1.0), (0.3, 0.5)])
+    write_sheet([
+      record_board("edge", recording(1_090.0, three_taps), light_stud),
+      record_board("poor", recording(1_000.0, poor_taps), light_stud),
+      "best,{light_stud},one.wav; ./more/two.wav",
+    ])
+    write_sound("one.wav", recording(1_200.0, [(0.1, 1.0), (0.3, 3.0)]))
+    write_sound("more/two.wav", recording(1_200.0, [(0.1, 1.0), (0.3, 0.5)]))
     expect report_lines().join("\n") == """
       SORTED, stiffest first
       Board Bin GPa Uncertainty Spread Hz kg/m3 Agree Clipped Double Unclear
@@ -60,33 +70,28 @@ fn wood(tones: [(F64, F64)]) -> List<Wave> {
 const plain_ring = wood([(1_000.0, 0.3), (2_000.0, 0.15), (3_000.0, 0.07)])
 const plain_row = "A stiff 12.15 11.78-12.52 0.0% 1000 486 3/3 0 0 0"
 
-const unclear_row = "A 3 0 0 3 no clear lengthwise ring; check the length and supports, "
+const unclear_advice = "no clear lengthwise ring; check the length and supports, "
   + "and tap the end squarely with a hard hammer"
 
-const even_taps = [(0.1, 1.0), (0.5, 1.0), (0.9, 1.0)]
+const unclear_row = "A 3 0 0 3 {unclear_advice}"
 
-// Checks the report's row for a board of 4.86 kg with this recording.
-fn expect_row(sound: wav.Sound, row: Str) {
+// Checks the report's row for a board with this recording.
+fn expect_row(sound: wav.Sound, row: Str, board: Str = stud) {
   with_tool(() => {
-    write_file("yard/boards.csv", "{header}A,2.5 m,100 mm,40 mm,4.86 kg,a.wav\n")
-    write_file("yard/a.wav", wav_of(sound))
+    write_sheet([record_board("A", sound, board)])
     expect report_lines()[2] == row
   })
 }
 
 test "a soft mallet's ring has no overtones, and the advice gives the cure" with scenarios {
-  expect_row(recording_of(plain_ring, even_taps), plain_row)
-  expect_row(recording_of(plain_ring[..1], even_taps), unclear_row)
+  expect_row(recording_of(plain_ring, three_taps), plain_row)
+  expect_row(recording_of(plain_ring[..1], three_taps), unclear_row)
 }
 
 test "a limp board whose odd harmonics are faint isn't sold as select" with scenarios {
   amplitudes = each([0.025, 0.3, 0.0, 0.15], [0.0, 0.3, 0.04, 0.15])
-  sound = recording_of(harmonics(650.0, amplitudes, 0.008), three_taps + [(0.7, 1.0)])
-  with_tool(() => {
-    write_sheet([("A", "a.wav")])
-    write_file("yard/a.wav", wav_of(sound))
-    expect report_lines()[2].starts_with("A 4 0 0 4 no clear lengthwise ring")
-  })
+  sound = recording_of(harmonics(650.0, amplitudes, 0.008), three_taps + [(1.1, 1.0)])
+  expect_row(sound, "A 4 0 0 4 {unclear_advice}")
 }
 
 test "nor is one whose odd harmonics are loud, but die like a thud" with scenarios {
@@ -95,61 +100,53 @@ test "nor is one whose odd harmonics are loud, but die like a thud" with scenari
     Wave { frequency: 1_950.0, amplitude: 0.1, damping_ratio: 0.09 },
   ]
   sound = recording_of(thuds + harmonics(1_300.0, [0.2, 0.1], 0.008), three_taps)
-  with_tool(() => {
-    write_sheet([("A", "a.wav")])
-    write_file("yard/a.wav", wav_of(sound))
-    expect report_lines()[2].starts_with("A 3 0 0 3 no clear lengthwise ring")
-  })
+  expect_row(sound, unclear_row)
 }
 
 test "nor one that rang at its true pitch before the supports shifted" with scenarios {
   free = recording_of(harmonics(650.0, [0.3, 0.3, 0.1, 0.05], 0.01), three_taps[..2])
   muffled = recording_of(harmonics(650.0, [0.0, 0.3, 0.0, 0.15], 0.01), three_taps)
   with_tool(() => {
-    write_sheet([("A", "free.wav;muffled.wav")])
-    write_file("yard/free.wav", wav_of(free))
-    write_file("yard/muffled.wav", wav_of(muffled))
+    write_sheet(["A,{stud},free.wav;muffled.wav"])
+    write_sound("free.wav", free)
+    write_sound("muffled.wav", muffled)
     expect report_lines()[2].starts_with("A 5 0 0 0 a tap rang at half or a third of the pitch")
   })
 }
 
 test "a rotten board isn't sold as stiff" with scenarios {
   rotten = wood([(360.0, 0.022), (1_080.0, 0.3), (2_160.0, 0.15)])
-  expect_row(recording_of(rotten, even_taps), unclear_row)
+  expect_row(recording_of(rotten, three_taps), unclear_row)
 }
 
 test "one faint bending tone doesn't keep a good board unsorted" with scenarios {
   bending = each((505.0, 0.009), (1_500.0, 0.015), (2_530.0, 0.02))
-  expect_row(recording_of(plain_ring + wood([bending]), even_taps), plain_row)
+  expect_row(recording_of(plain_ring + wood([bending]), three_taps), plain_row)
 }
 
 test "but a louder one does, and so does a faint pair" with scenarios {
   bending = each(wood([(505.0, 0.03)]), wood([(505.0, 0.009), (1_500.0, 0.015)]))
-  expect_row(recording_of(plain_ring + bending, even_taps), unclear_row)
+  expect_row(recording_of(plain_ring + bending, three_taps), unclear_row)
 }
 
 test "bending just above the pitch doesn't lift a board into a better bin" with scenarios {
   bending: List<Wave> = [Wave { frequency: 1_100.0, amplitude: 0.25, damping_ratio: 0.008 }]
   sound = recording_of(bending + harmonics(1_070.0, [0.2, 0.15, 0.08], 0.008), three_taps)
-  with_tool(() => {
-    write_sheet([("A", "a.wav")])
-    write_file("yard/a.wav", wav_of(sound))
-    expect report_lines()[2].starts_with("A stiff 13.74")
-  })
+  expect_row(sound, "A stiff 13.74 13.32-14.16 0.0% 1070 480 3/3 0 0 0", light_stud)
 }
 
 test "an offset doesn't get a limp board sold as select" with scenarios {
   limp = wood([(640.0, 0.004), (1_280.0, 0.03), (2_560.0, 0.025)])
-  expect_row(with_offset(recording_of(limp, even_taps), each(0.0, 0.005)), unclear_row)
+  expect_row(with_offset(recording_of(limp, three_taps), each(0.0, 0.005)), unclear_row)
 }
 
 test "an offset doesn't make a quiet ring unclear" with scenarios {
-  quiet = recording_of(plain_ring, even_taps.map(((time, _)) => (time, 0.1)))
+  quiet = recording_of(plain_ring, three_taps.map(((time, _)) => (time, 0.1)))
   expect_row(with_offset(quiet, each(0.0, 0.01)), plain_row)
 }
 
 fn with_repeats(delay: F64, strength: F64) -> wav.Sound {
-  recording_of(plain_ring, even_taps + even_taps.map(((time, _)) => (time + delay, strength)))
+  recording_of(plain_ring, three_taps + three_taps.map(((time, _)) => (time + delay, strength)))
 }
 
 test "a faint echo isn't counted as a double hit, but a bounce is" with scenarios {
@@ -165,17 +162,17 @@ test "late echoes don't sort a board that was tapped only twice" with scenarios 
 }
 
 test "a coarse recorder with an offset of half its scale gives the same rows" with scenarios {
-  bounced = even_taps + even_taps.map(((time, _)) => (time + 0.05, 0.3))
+  bounced = three_taps + three_taps.map(((time, _)) => (time + 0.05, 0.3))
   (waves, hits, row): (List<Wave>, [(F64, F64)], Str) = each(
-    (plain_ring, even_taps, plain_row),
-    (plain_ring + wood([(505.0, 0.009)]), even_taps, plain_row),
-    (plain_ring + wood([(1_500.0, 0.015)]), even_taps, plain_row),
-    (plain_ring + wood([(2_530.0, 0.02)]), even_taps, plain_row),
-    (plain_ring + wood([(505.0, 0.03)]), even_taps, unclear_row),
-    (plain_ring + wood([(505.0, 0.009), (1_500.0, 0.015)]), even_taps, unclear_row),
-    (wood([(360.0, 0.022), (1_080.0, 0.3), (2_160.0, 0.15)]), even_taps, unclear_row),
-    (wood([(640.0, 0.032), (1_280.0, 0.24), (2_560.0, 0.2)]), even_taps, unclear_row),
-    (wood([(1_000.0, 0.3)]), even_taps, unclear_row),
+    (plain_ring, three_taps, plain_row),
+    (plain_ring + wood([(505.0, 0.009)]), three_taps, plain_row),
+    (plain_ring + wood([(1_500.0, 0.015)]), three_taps, plain_row),
+    (plain_ring + wood([(2_530.0, 0.02)]), three_taps, plain_row),
+    (plain_ring + wood([(505.0, 0.03)]), three_taps, unclear_row),
+    (plain_ring + wood([(505.0, 0.009), (1_500.0, 0.015)]), three_taps, unclear_row),
+    (wood([(360.0, 0.022), (1_080.0, 0.3), (2_160.0, 0.15)]), three_taps, unclear_row),
+    (wood([(640.0, 0.032), (1_280.0, 0.24), (2_560.0, 0.2)]), three_taps, unclear_row),
+    (wood([(1_000.0, 0.3)]), three_taps, unclear_row),
     (plain_ring, bounced, "A 3 0 3 0 fewer than three clean taps"),
   )
   expect_row(coarsely_recorded(recording_of(waves, hits, rate: 11_025)), row)
@@ -189,17 +186,19 @@ fn coarsely_recorded(sound: wav.Sound) -> wav.Sound {
 
 test "taps that were clipped and then filtered are counted, and sort no board" with scenarios {
   sound = recording(1_000.0, [(0.1, 2.0), (0.3, 0.8), (0.5, 2.5), (0.7, 0.9)], 44_100)
-  with_tool(() => {
-    write_sheet([("A", "a.wav")])
-    write_file("yard/a.wav", wav_of(through_recorder(sound, ceiling: 0.6, cutoff: 20.0, poles: 1)))
-    expect report_lines()[2] == "A 4 2 0 0 fewer than three clean taps"
-  })
+  filtered = through_recorder(sound, ceiling: 0.6, cutoff: 20.0, poles: 1)
+  expect_row(filtered, "A 4 2 0 0 fewer than three clean taps")
 }
 
 test "a bad recording sends just its own board to be retested" with scenarios {
   with_tool(() => {
-    write_sheet([("A", "gone.wav"), ("B", "boards.csv"), ("C", "../c.wav"), ("D", "d.wav")])
-    write_taps("d.wav", 1_000.0, three_taps)
+    write_sheet([
+      "A,{stud},gone.wav",
+      "B,{stud},boards.csv",
+      "C,{stud},../c.wav",
+      "D,{light_stud},d.wav",
+    ])
+    write_sound("d.wav", recording(1_000.0, three_taps))
     lines = report_lines()
     expect lines[2].starts_with("D stiff 12.00")
     expect lines[6] == "A 0 0 0 0 yard/gone.wav: no such file or folder"
@@ -211,17 +210,17 @@ test "a bad recording sends just its own board to be retested" with scenarios {
 test "three good taps don't sort a board whose other recording is missing" with scenarios {
   names = each("a.wav;gone.wav", "gone.wav;a.wav")
   with_tool(() => {
-    write_sheet([("A", names)])
-    write_taps("a.wav", 1_000.0, three_taps)
+    write_sheet(["A,{stud},{names}"])
+    write_sound("a.wav", recording(1_000.0, three_taps))
     expect report_lines()[2] == "A 3 0 0 0 yard/gone.wav: no such file or folder"
   })
 }
 
 test "a recording that's listed twice sorts no board" with scenarios {
   with_tool(() => {
-    write_sheet([("A", "a.wav;a.wav;a.wav"), ("B", "b.wav"), ("C", "copy.wav")])
-    write_taps("a.wav", 1_000.0, [(0.1, 1.0)])
-    for name in ["b.wav", "copy.wav"] { write_taps(name, 1_000.0, three_taps) }
+    write_sheet(["A,{stud},a.wav;a.wav;a.wav", "B,{stud},b.wav", "C,{stud},copy.wav"])
+    write_sound("a.wav", recording(1_000.0, [(0.1, 1.0)]))
+    for name in ["b.wav", "copy.wav"] { write_sound(name, recording(1_000.0, three_taps)) }
     expect report_lines()[..5].join("\n") == """
       RETEST
       Board Taps Clipped Double Unclear Why
@@ -233,13 +232,10 @@ test "a recording that's listed twice sorts no board" with scenarios {
 }
 
 test "nor does one that's also listed on a row that can't be used" with scenarios {
-  others = each(
-    "B,2.5 m,100 mm,40 mm,4.8,a.wav",
-    "B,2.5 m,100 mm,40 mm,4.8 kg,b.wav\nB,2.5 m,100 mm,40 mm,4.8 kg,a.wav",
-  )
+  others = each("B,{stud},b.wav\nB,{stud},a.wav", "B,2.5 m,100 mm,40 mm,4.8,a.wav")
   with_tool(() => {
-    write_file("yard/boards.csv", "{header}A,2.5 m,100 mm,40 mm,4.8 kg,a.wav\n{others}")
-    write_taps("a.wav", 1_000.0, three_taps)
+    write_sheet(["A,{stud},a.wav", others])
+    write_sound("a.wav", recording(1_000.0, three_taps))
     lines = report_lines()
     expect lines[2] == "A 3 0 0 0 a.wav: the same recording is listed more than once"
     expect lines[3].starts_with("B 0 0 0 0 ") and not lines[3].contains(".wav")
@@ -248,8 +244,8 @@ test "nor does one that's also listed on a row that can't be used" with scenario
 
 test "nor one that another board lists beside a missing file" with scenarios {
   with_tool(() => {
-    write_sheet([("A", "a.wav"), ("B", "gone.wav;a.wav")])
-    write_taps("a.wav", 1_000.0, three_taps)
+    write_sheet(["A,{stud},a.wav", "B,{stud},gone.wav;a.wav"])
+    write_sound("a.wav", recording(1_000.0, three_taps))
     expect report_lines()[2] == "A 3 0 0 0 a.wav: the same recording is listed more than once"
   })
 }
@@ -257,7 +253,7 @@ test "nor one that another board lists beside a missing file" with scenarios {
 test "one tap doesn't agree with copies of itself that are tagged differently" with scenarios {
   file = wav_of(recording(1_000.0, [(0.1, 1.0)]))
   with_tool(() => {
-    write_sheet([("A", "a.wav;b.wav;c.wav")])
+    write_sheet(["A,{stud},a.wav;b.wav;c.wav"])
     for name in ["a.wav", "b.wav", "c.wav"] {
       write_file("yard/{name}", chunk("RIFF", concat([file[8..], chunk("id3 ", name)])))
     }
@@ -279,7 +275,7 @@ test "the same samples are the same recording, however they're stored" with scen
 
   format = format_fields(u16(tag), u16(bits), channels: u16(gains.size))
   with_tool(() => {
-    write_sheet([("A", "a.wav"), ("B", "b.wav")])
+    write_sheet(["A,{stud},a.wav", "B,{stud},b.wav"])
     write_file("yard/a.wav", original)
     write_file("yard/b.wav", wav_file(format, frames))
     expect report_lines().count(line => line.ends_with("is listed more than once")) == 2
@@ -306,7 +302,7 @@ const few_file = wav_of(recording(1_000.0, [(0.1, 1.0)], rate: 8_000))
 test "every board is printed once" (rows: List<(Label, Source)>) with scenarios {
   boards = rows.first_items(6)
   with_tool(() => {
-    write_sheet(boards.map(((label, source)) => (label.text, source.text)))
+    write_sheet(boards.map(((label, source)) => "{label.text},{stud},{source.text}"))
     write_file("yard/good.wav", good_file)
     write_file("yard/few.wav", few_file)
     lines = report_lines()
@@ -332,8 +328,7 @@ test "a sheet that can't be read stops the run" with scenarios {
 
 test "the shop can name its own bins" with scenarios {
   with_tool(() => {
-    write_sheet([("A", "a.wav")])
-    write_taps("a.wav", 1_000.0, three_taps)
+    write_sheet([record_board("A", recording(1_000.0, three_taps), light_stud)])
     expect report_lines("yard --bin shelf=9 --bin boat=11.5")[2].starts_with("A boat 12.00")
     expect report_lines("yard --bin boat=11.9 --bin shelf=9")[2].starts_with("A shelf 12.00")
     expect report_lines("yard --bin boat=13")[2].starts_with("A utility 12.00")
@@ -368,20 +363,22 @@ fn picks(wanted: Str, options: Str = "", warnings: [Text] = []) -> Text {
   run.stdout[plain.size + 1..run.stdout.size - 1]
 }
 
-// Writes 1.wav, 2.wav and so on, with three taps at each of these pitches.
-fn write_rings(frequencies: [F64]) {
-  for i, frequency in frequencies {
-    waves = harmonics(frequency, [0.3, 0.15, 0.07], 0.008)
-    write_file("yard/{i + 1}.wav", wav_of(recording_of(waves, three_taps, rate: 11_025)))
-  }
+// Returns three clean taps at this pitch.
+fn ringing_at(frequency: F64) -> wav.Sound {
+  recording_of(harmonics(frequency, [0.3, 0.15, 0.07], 0.008), three_taps, rate: 11_025)
 }
 
+// A1 is standard, A2 and A3 are stiff, and A4 is select. The rest are to be retested.
 fn write_studs() {
-  rows = List.filled_by(5, i => "A{i + 1},2.5 m,100 mm,40 mm,4.86 kg,{i + 1}.wav\n")
-  untapped = "A6,2.5 m,100 mm,40 mm,4.86 kg,\nA7,3 m,100 mm,40 mm,4.86 kg,\n"
-  write_file("yard/boards.csv", header + rows.join("") + untapped)
-  write_rings([891.8, 999.9, 1_000.1, 1_117.0])
-  write_taps("5.wav", 1_000.0, three_taps[..2])
+  write_sheet([
+    record_board("A1", ringing_at(891.8)),
+    record_board("A2", ringing_at(999.9)),
+    record_board("A3", ringing_at(1_000.1)),
+    record_board("A4", ringing_at(1_117.0)),
+    record_board("A5", recording(1_000.0, three_taps[..2])),
+    "A6,{stud},",
+    "A7,3 m,100 mm,40 mm,4.86 kg,",
+  ])
 }
 
 test "a bench leaves the stiffest board for a mast" with scenarios {
@@ -459,18 +456,13 @@ test "an order can ask for a figure, or for one of the shop's own bins" with sce
 }
 
 fn write_planks() {
-  write_rings([1_033.0, 954.0, 1_020.0, 1_004.0, 1_082.0])
-  write_file(
-    "yard/boards.csv",
-    """
-        board,length,width,thickness,weight,recordings
-        S1,8 ft,9.25 in,0.75 in,11.5 lb,1.wav
-        S2,2438 mm,21 mm,237 mm,5.5 kg,2.wav
-        S3,2738 mm,233 mm,17 mm,5.6 kg,3.wav
-        S4,2739 mm,235 mm,19 mm,6.4 kg,4.wav
-        S5,96 in,237.5 mm,19 mm,5.6 kg,5.wav
-        """,
-  )
+  write_sheet([
+    record_board("S1", ringing_at(1_033.0), "8 ft,9.25 in,0.75 in,11.5 lb"),
+    record_board("S2", ringing_at(954.0), "2438 mm,21 mm,237 mm,5.5 kg"),
+    record_board("S3", ringing_at(1_020.0), "2738 mm,233 mm,17 mm,5.6 kg"),
+    record_board("S4", ringing_at(1_004.0), "2739 mm,235 mm,19 mm,6.4 kg"),
+    record_board("S5", ringing_at(1_082.0), "96 in,237.5 mm,19 mm,5.6 kg"),
+  ])
 }
 
 test "shelves get boards of the right size that won't sag" with scenarios {
@@ -503,8 +495,7 @@ test "shelves get boards of the right size that won't sag" with scenarios {
 test "a board with two taps and their echoes is only offered for a retest" with scenarios {
   hits = [(0.03, 1.0), (0.25, 0.1), (0.47, 1.0), (0.69, 0.1)]
   with_tool(() => {
-    write_sheet([("E1", "e1.wav")])
-    write_file("yard/e1.wav", wav_of(recording_of(plain_ring, hits, rate: 11_025)))
+    write_sheet([record_board("E1", recording_of(plain_ring, hits, rate: 11_025))])
     expect report_lines()[2] == "E1 2 0 0 0 fewer than three clean taps"
     expect picks("order,count,length,width,thickness\nbench,1,2.4 m,100 mm,40 mm\n") == """
       UNFILLED
@@ -531,7 +522,7 @@ fn refusal(arguments: Str) -> Text {
 
 test "orders that can't be read stop the run" with scenarios {
   with_tool(() => {
-    write_sheet([("A", "")])
+    write_sheet(["A,{stud},"])
     expect refusal("yard --orders bad.csv") == "taptest: \"bad.csv\": no such file or folder\n"
 
     rows = "bench,2,2.4 m,100 mm,40 mm,standard,,\npantry,1,2.4 m,100 mm,40 mm,,800 mm,\n"
@@ -747,10 +738,12 @@ test "an order that reserves too many gets its count, and the rest are kept" wit
 
 // Writes a select board, a stiff one and a utility one, all of 8 ft.
 fn write_one_of_each() {
-  labels = ["A1", "B2", "C3"]
-  rows = List.filled_by(3, i => "{labels[i]},2.44 m,89 mm,38 mm,4.11 kg,{i + 1}.wav\n")
-  write_file("yard/boards.csv", header + rows.join(""))
-  write_rings([1_156.0, 1_015.0, 759.0])
+  board = "2.44 m,89 mm,38 mm,4.11 kg"
+  write_sheet([
+    record_board("A1", ringing_at(1_156.0), board),
+    record_board("B2", ringing_at(1_015.0), board),
+    record_board("C3", ringing_at(759.0), board),
+  ])
 }
 
 test "a no-break space after its heading doesn't drop an order's stiffness" with scenarios {
@@ -794,7 +787,7 @@ test "a heading that's nearly right stops the run" with scenarios {
   (heading, cell, column) =
     each(("stiffness (GPa)", "14", "stiffness"), ("Reserve", "A1", "reserved"))
   with_tool(() => {
-    write_sheet([("A1", "")])
+    write_sheet(["A1,{stud},"])
     wanted = "order,count,length,width,thickness,{heading}\nmast,2,8 ft,3.5 in,1.5 in,{cell}\n"
     write_file("slip.csv", wanted)
     expect refusal("yard --orders slip.csv")
@@ -825,31 +818,26 @@ test "a density that's absurd isn't printed" with scenarios {
     ("0.1 mm,0.04 mm,4 kg", "that dense"),
     ("100 mm,40 mm,40 kg", "5000 kg/m3"),
   )
-  with_tool(() => {
-    write_file("yard/boards.csv", "{header}A,2 m,{cells},a.wav\n")
-    write_file("yard/a.wav", good_file)
-    expect report_lines()[2] == "A 3 0 0 0 no wood is {density}; check the size and weight"
-  })
+  sound = recording(1_000.0, three_taps, rate: 8_000)
+  expect_row(sound, "A 3 0 0 0 no wood is {density}; check the size and weight", "2 m,{cells}")
 }
 
 // Returns three taps, each of which is made of these blows.
 fn tapped_thrice(waves: [Wave], tap: [Blow], rate: Int) -> wav.Sound {
   blows =
-    even_taps.flat_map(((start, _)) => tap.map(blow => Blow { ..blow, time: start + blow.time }))
+    three_taps.flat_map(((start, _)) => tap.map(blow => Blow { ..blow, time: start + blow.time }))
   hammered(waves, blows, rate)
 }
 
-fn write_blows(name: Str, waves: [Wave], tap: [Blow]) {
-  write_file("yard/{name}", wav_of(coarsely_recorded(tapped_thrice(waves, tap, 11_025))))
-}
-
 test "sharp taps sort a long board" with scenarios {
-  rows = "long,4.88 m,89 mm,38 mm,8.22 kg,long.wav\nhard,3.05 m,89 mm,38 mm,5.12 kg,hard.wav\n"
   hit = Blow { time: 0.0, push: 0.0004, peak: 0.4 }
+  long = tapped_thrice(rising_harmonics(463.0, 6), [hit], 11_025)
+  hard = tapped_thrice(rising_harmonics(693.0, 6), [Blow { ..hit, push: 0.0002 }], 11_025)
   with_tool(() => {
-    write_file("yard/boards.csv", header + rows)
-    write_blows("long.wav", rising_harmonics(463.0, 6), [hit])
-    write_blows("hard.wav", rising_harmonics(693.0, 6), [Blow { ..hit, push: 0.0002 }])
+    write_sheet([
+      record_board("long", coarsely_recorded(long), "4.88 m,89 mm,38 mm,8.22 kg"),
+      record_board("hard", coarsely_recorded(hard), "3.05 m,89 mm,38 mm,5.12 kg"),
+    ])
     expect report_lines()[2..4].join("\n") == """
       long standard 10.17 9.86-10.48 0.0% 463 498 3/3 0 0 0
       hard standard 8.87 8.60-9.14 0.0% 693 496 3/3 0 0 0
@@ -862,11 +850,13 @@ test "three hits with dull bounces don't sort a board" with scenarios {
     each((1_025.0, "stiff 12.61 12.23-13.00"), (1_184.0, "select 16.83 16.32-17.34"))
   waves = harmonics(frequency, [1.0, 0.5, 0.2], 0.01)
   hit = Blow { time: 0.0, push: 0.0005, peak: 0.4 }
-  rows = ["clean", "dull"].map(label => "{label},2.44 m,89 mm,38 mm,4.16 kg,{label}.wav\n")
+  bounce = Blow { time: 0.015, push: 0.001, peak: 0.12 }
+  board = "2.44 m,89 mm,38 mm,4.16 kg"
   with_tool(() => {
-    write_file("yard/boards.csv", header + rows.join(""))
-    write_blows("clean.wav", waves, [hit])
-    write_blows("dull.wav", waves, [hit, Blow { time: 0.015, push: 0.001, peak: 0.12 }])
+    write_sheet([
+      record_board("clean", coarsely_recorded(tapped_thrice(waves, [hit], 11_025)), board),
+      record_board("dull", coarsely_recorded(tapped_thrice(waves, [hit, bounce], 11_025)), board),
+    ])
     lines = report_lines()
     expect lines.has("clean {figures} 0.0% {frequency} 504 3/3 0 0 0")
     expect lines.has("dull 3 0 3 0 fewer than three clean taps")
@@ -874,34 +864,34 @@ test "three hits with dull bounces don't sort a board" with scenarios {
 }
 
 test "sharp taps sort a board behind a gentle low-cut filter" with scenarios {
-  blows = even_taps.map(((time, _)) => Blow { time, push: 0.0004, peak: 0.4 })
-  sound = hammered(rising_harmonics(450.0, 8), blows)
-  with_tool(() => {
-    write_file("yard/boards.csv", "{header}A,4.27 m,89 mm,38 mm,7.22 kg,a.wav\n")
-    write_file("yard/a.wav", wav_of(through_recorder(sound, 1.0, cutoff: 40.0, poles: 1)))
-    expect report_lines()[2] == "A utility 7.38 7.16-7.61 0.0% 450 500 3/3 0 0 0"
-  })
+  hit = Blow { time: 0.0, push: 0.0004, peak: 0.4 }
+  sound = tapped_thrice(rising_harmonics(450.0, 8), [hit], 48_000)
+  expect_row(
+    through_recorder(sound, 1.0, cutoff: 40.0, poles: 1),
+    "A utility 7.38 7.16-7.61 0.0% 450 500 3/3 0 0 0",
+    "4.27 m,89 mm,38 mm,7.22 kg",
+  )
 }
 
 test "clipped taps sort no board behind a low-cut filter of 150 Hz" with scenarios {
   (length, frequency) = each((2.44, 1_025.0), (4.88, 500.0))
-  blows = even_taps.map(((time, _)) => Blow { time, push: 0.0004, peak: 0.8 })
-  sound = hammered(harmonics(frequency, [1.0, 0.5, 0.2], 0.01), blows)
-  with_tool(() => {
-    write_file("yard/boards.csv", "{header}A,{length} m,89 mm,38 mm,6 kg,a.wav\n")
-    write_file("yard/a.wav", wav_of(through_recorder(sound, 0.4, cutoff: 150.0, poles: 2)))
-    expect report_lines()[2] == "A 3 3 0 0 fewer than three clean taps"
-  })
+  hit = Blow { time: 0.0, push: 0.0004, peak: 0.8 }
+  sound = tapped_thrice(harmonics(frequency, [1.0, 0.5, 0.2], 0.01), [hit], 48_000)
+  expect_row(
+    through_recorder(sound, 0.4, cutoff: 150.0, poles: 2),
+    "A 3 3 0 0 fewer than three clean taps",
+    "{length} m,89 mm,38 mm,6 kg",
+  )
 }
 
 test "a low-cut filter doesn't make double hits of five clean taps" with scenarios {
   blows = List.filled_by(5, i => Blow { time: 0.1 + 0.5 * F64(i), push: 0.0004, peak: 0.4 })
   sound = hammered(harmonics(500.0, [1.0, 0.5, 0.2], 0.01), blows)
-  with_tool(() => {
-    write_file("yard/boards.csv", "{header}A,4.88 m,89 mm,38 mm,8.252 kg,a.wav\n")
-    write_file("yard/a.wav", wav_of(through_recorder(sound, 1.0, cutoff: 150.0, poles: 2)))
-    expect report_lines()[2] == "A stiff 11.91 11.54-12.27 0.0% 500 500 5/5 0 0 0"
-  })
+  expect_row(
+    through_recorder(sound, 1.0, cutoff: 150.0, poles: 2),
+    "A stiff 11.91 11.54-12.27 0.0% 500 500 5/5 0 0 0",
+    "4.88 m,89 mm,38 mm,8.252 kg",
+  )
 }
 
 test "behind a low-cut filter, clean taps sort a board and bounced ones don't" with scenarios {
@@ -921,14 +911,12 @@ test "behind a low-cut filter, clean taps sort a board and bounced ones don't" w
     ("sharp", [hit, Blow { ..hit, time: 0.008, peak: 0.2 }]),
   ]
   with_tool(() => {
-    var sheet: Text = header
-    for (label, tap) in boards {
-      sheet.add("{label},{length} m,89 mm,38 mm,{weight} kg,{label}.wav\n")
+    write_sheet(boards.map(((label, tap)) => {
       sound = tapped_thrice(harmonics(frequency, [1.0, 0.5, 0.2], 0.01), tap, rate)
-      write_file("yard/{label}.wav", wav_of(through_recorder(sound, 1.0, cutoff, poles)))
-    }
+      board = "{length} m,89 mm,38 mm,{weight} kg"
+      record_board(label, through_recorder(sound, 1.0, cutoff, poles), board)
+    }))
 
-    write_file("yard/boards.csv", sheet)
     lines = report_lines()
     expect lines[2] == "clean {figures} 3/3 0 0 0"
     expect lines.has("dull 3 0 3 0 fewer than three clean taps")
