@@ -13,7 +13,7 @@ test "stray taps are left out" {
     == :agreed(Estimate { taps: 3, lowest: 10_000, median: 10_010, highest: 10_020 })
 }
 
-test "but not one that's a quarter or a ninth as stiff, within 6%" {
+test "a stray tap isn't left out if it's a quarter or a ninth as stiff, within 6%" {
   expect consensus([10_000, 10_000, 10_000, each(2_359, 2_500, 2_659, 1_049, 1_182)]) == :overtones
   expect consensus([10_000, 10_000, 10_000, each(2_358, 2_660, 1_048, 1_183)]) is :agreed(_)
 }

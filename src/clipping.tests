@@ -15,7 +15,7 @@ test "one sample at full scale is clipping, on either side" {
   expect not is_clipped([0.0, 0.98 * side, 0.0])
 }
 
-test "so are three equal samples after a corner" {
+test "three equal samples after a corner are clipping" {
   top = each(0.5, -0.5)
   expect is_clipped([0.0, top, top, top])
   expect not is_clipped([0.0, top, top, 0.0])
@@ -25,7 +25,7 @@ test "a quiet, rounded peak isn't clipping" {
   expect not is_clipped([96.0, 99.0, 100.0, 100.0, 100.0, 99.0].map(step => step / 32_768.0))
 }
 
-test "nor is a faint ring on a large offset" {
+test "a faint ring on a large offset isn't clipping" {
   expect not is_clipped(recording(1_000.0, [(0.0, 0.01)]).samples.map(sample => sample + 0.5))
 }
 
@@ -47,7 +47,7 @@ test "clipping shows after a high-pass filter" (seed: u32) {
 }
 
 // A few such taps are missed, which is a known limit, so these are the same in every run.
-test "so does clipping that's lighter, or far heavier" {
+test "light and very heavy clipping both show after a high-pass filter" {
   expect is_clipped(filtered_tap(u32(each(0..50)), each(1.5, 20.0)))
 }
 
@@ -73,7 +73,7 @@ fn has_flat_top(samples: [F64]) -> Bool {
   false
 }
 
-test "the filter alone doesn't look like clipping" (seed: u32) {
+test "a high-pass filter alone doesn't look like clipping" (seed: u32) {
   for drive in [0.02, 0.3, 0.99] {
     samples = filtered_tap(seed, drive)
     expect not is_clipped(samples) or has_flat_top(samples)

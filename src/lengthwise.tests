@@ -41,7 +41,7 @@ test "a lone trace leaves a doubt from 1% of the ring's energy up, whatever its 
   expect pitch(high_ring + [tone(frequency, each(1e-6, 0.0099), damping_ratio)]) == 1_200.0
 }
 
-test "so does a thud under the pitch, though little of it is left to fit" {
+test "a thud with 1% under the pitch leaves a doubt, though little of it is left to fit" {
   thud = tone(each(400.0, 600.0, 800.0), 1e-4, 0.15)
   expect pitch(high_ring + [Tone { ..thud, whole_energy: 0.01 }]) is none
   expect pitch(high_ring + [Tone { ..thud, whole_energy: 0.0099 }]) == 1_200.0
@@ -86,7 +86,7 @@ test "a tone with 1% at a third of the pitch leaves a doubt, however slow the wo
   }
 }
 
-test "the other thirds leave no doubt if sound wood couldn't ring that low" {
+test "thirds above 1/3 of the pitch leave no doubt if sound wood couldn't ring that low" {
   other = tone(380.0 * each(2.0, 4.0, 5.0, 7.0, 8.0), 0.02)
   expect pitch([other, tone(1_140.0, 1.0), tone(2_280.0, 0.2)]) == 1_140.0
 }
@@ -126,7 +126,7 @@ test "no mix of the first six harmonics gives an overtone" (levels: [u8; 6], ste
   expect found is none or found == frequency
 }
 
-test "nor does a mix in which any of them are faint or missing" {
+test "faint or missing harmonics give an overtone only if a stiffer board would sound the same" {
   frequency = each(400.0, 460.0, 650.0)
   energies = [0.0, 1e-4, 0.1, 1.0]
   for mix in 0..4.pow(6) {
@@ -168,7 +168,7 @@ fn rising(frequency: F64, heard: [F64]) -> List<Tone> {
 
 const first_six: List<F64> = [1.0, 2.0, 3.0, 4.0, 5.0, 6.0]
 
-test "nor do they if they're the loudest, even without the fundamental" {
+test "a bright ring has a pitch though its overtones are loudest, even without the fundamental" {
   expect pitch(rising(600.0, first_six[each(0, 1)..each(5, 6)])) == 600.0
 }
 
@@ -176,7 +176,7 @@ test "a bright ring's harmonics may drift flat" {
   expect pitch(rising(500.0, [1.0, 2.0, 2.98, 3.94, 4.87, 5.76, 6.6, 7.4])) == 500.0
 }
 
-test "they need ten times the energy of the other tones in range" {
+test "a bright ring's harmonics need ten times the energy of the other tones in range" {
   ring = rising(600.0, first_six)
   expect pitch(ring + [tone(700.0, 9.0)]) == 600.0
   expect pitch(ring + [tone(700.0, 9.2)]) is none
@@ -187,7 +187,7 @@ test "even one faint trace leaves a doubt about a bright ring" {
   expect pitch(rising(600.0, first_six) + [faint]) is none
 }
 
-test "so do two between its high harmonics" {
+test "two tones between a bright ring's high harmonics leave a doubt" {
   ring = rising(600.0, first_six) + [tone(each(2_000.0, 2_100.0), 0.01)]
   expect pitch(ring) == 600.0
   expect pitch(ring + [tone(each(2_700.0, 3_300.0), 0.01)]) is none

@@ -94,7 +94,7 @@ test "a limp board whose odd harmonics are faint isn't sold as select" with scen
   expect_row(sound, "A 4 0 0 4 {unclear_advice}")
 }
 
-test "nor is one whose odd harmonics are loud, but die like a thud" with scenarios {
+test "a limp board whose odd harmonics die like a thud isn't sold as select" with scenarios {
   thuds: List<Wave> = [
     Wave { frequency: 650.0, amplitude: 0.4, damping_ratio: 0.09 },
     Wave { frequency: 1_950.0, amplitude: 0.1, damping_ratio: 0.09 },
@@ -103,7 +103,7 @@ test "nor is one whose odd harmonics are loud, but die like a thud" with scenari
   expect_row(sound, unclear_row)
 }
 
-test "nor one that rang at its true pitch before the supports shifted" with scenarios {
+test "a limp board that rang true before the supports shifted isn't sold as select" with scenarios {
   free = recording_of(harmonics(650.0, [0.3, 0.3, 0.1, 0.05], 0.01), three_taps[..2])
   muffled = recording_of(harmonics(650.0, [0.0, 0.3, 0.0, 0.15], 0.01), three_taps)
   with_tool(() => {
@@ -124,7 +124,7 @@ test "one faint bending tone doesn't keep a good board unsorted" with scenarios 
   expect_row(recording_of(plain_ring + wood([bending]), three_taps), plain_row)
 }
 
-test "but a louder one does, and so does a faint pair" with scenarios {
+test "a loud bending tone, or a faint pair, keeps a good board unsorted" with scenarios {
   bending = each(wood([(505.0, 0.03)]), wood([(505.0, 0.009), (1_500.0, 0.015)]))
   expect_row(recording_of(plain_ring + bending, three_taps), unclear_row)
 }
@@ -161,7 +161,7 @@ test "late echoes don't sort a board that was tapped only twice" with scenarios 
   expect_row(recording_of(plain_ring, hits), "A 2 0 0 0 fewer than three clean taps")
 }
 
-test "a coarse recorder with an offset of half its scale gives the same rows" with scenarios {
+test "a coarse recorder with an offset of half its scale changes no board's row" with scenarios {
   bounced = three_taps + three_taps.map(((time, _)) => (time + 0.05, 0.3))
   (waves, hits, row): (List<Wave>, [(F64, F64)], Str) = each(
     (plain_ring, three_taps, plain_row),
@@ -231,7 +231,7 @@ test "a recording that's listed twice sorts no board" with scenarios {
   })
 }
 
-test "nor does one that's also listed on a row that can't be used" with scenarios {
+test "a recording sorts no board if a row that can't be used lists it too" with scenarios {
   others = each("B,{stud},b.wav\nB,{stud},a.wav", "B,2.5 m,100 mm,40 mm,4.8,a.wav")
   with_tool(() => {
     write_sheet(["A,{stud},a.wav", others])
@@ -242,7 +242,7 @@ test "nor does one that's also listed on a row that can't be used" with scenario
   })
 }
 
-test "nor one that another board lists beside a missing file" with scenarios {
+test "a recording sorts no board if another board lists it beside a missing file" with scenarios {
   with_tool(() => {
     write_sheet(["A,{stud},a.wav", "B,{stud},gone.wav;a.wav"])
     write_sound("a.wav", recording(1_000.0, three_taps))
@@ -536,7 +536,7 @@ test "orders that can't be read stop the run" with scenarios {
 
 const reserving_header = "order,count,length,width,thickness,stiffness,reserved\n"
 
-test "so does a reserved board that isn't on the sheet" with scenarios {
+test "a reserved board that isn't on the sheet stops the run" with scenarios {
   label = each("A9", "a4")
   with_tool(() => {
     write_studs()
@@ -763,7 +763,7 @@ test "a no-break space after its heading doesn't drop an order's stiffness" with
   })
 }
 
-test "nor do such spaces drop the boards that it reserves" with scenarios {
+test "no-break spaces don't drop the boards that an order reserves" with scenarios {
   with_tool(() => {
     write_one_of_each()
     wanted = """

@@ -69,7 +69,7 @@ test "a bad cell is refused with its line and column" {
   expect mistake_in("{header}a,1,2m,9cm,4cm,,,\n\n{row}").starts_with("line 4: the {column} ")
 }
 
-test "so is a file with a column missing or repeated, or a row that's malformed" {
+test "a file is refused if a column is missing or repeated, or a row is malformed" {
   expect mistake_in("") == "there's no order column"
   expect mistake_in("order,count,length,width\n") == "there's no thickness column"
   expect mistake_in("Span,{header}") == "there's more than one span column"

@@ -55,7 +55,7 @@ test "what's left of an offset doesn't hide a faint tone" {
     and faint.frequency.is_near(640.0, 3.0)
 }
 
-test "nor does a loud drift, such as a low-cut filter leaves" (seed: u32) {
+test "a loud drift, such as a low-cut filter leaves, doesn't hide a faint tone" (seed: u32) {
   var rng = random.new(seed)
   (level, decay) = (rng.float() - 0.5, tau * (5.0 + 145.0 * rng.float()))
   var signal = noise(600, 0.0005, seed +% 1)

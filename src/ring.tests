@@ -83,7 +83,7 @@ test "no overtone is read as the pitch, however the supports damp the rest" (see
   if reading is :hertz(found) { expect (found / frequency - 1.0).abs() < 0.005 }
 }
 
-test "nor under a sharp tap, however far the supports turn the rest down" (seed: u32) {
+test "no overtone of a sharp tap is read as the pitch, however faint the rest are" (seed: u32) {
   var rng = random.new(seed)
   spared = 2 + rng.below(2)
   length = 2.4 + 3.7 * rng.float()
@@ -316,7 +316,7 @@ test "a clean tap is measured behind any low-cut filter of up to 150 Hz" {
   Bench.drawn(u32(each(0..200))).expect_measured()
 }
 
-test "so is a sharp tap, whose high harmonics are loudest" {
+test "a sharp tap, whose high harmonics are loudest, is measured behind a low-cut filter" {
   var bench = Bench.drawn(u32(each(0..100)))
   bench.waves = rising_harmonics(bench.frequency, 6)
 
@@ -324,7 +324,7 @@ test "so is a sharp tap, whose high harmonics are loudest" {
   if bench.seed == 71 { expect bench.readings([]) == [:unclear] } else { bench.expect_measured() }
 }
 
-test "behind such a filter, no overtone is read as the pitch" {
+test "behind a low-cut filter, no overtone is read as the pitch" {
   var bench = Bench.drawn(u32(each(0..50)))
   (spared, speed) = each((2, 3_200.0), (3, 2_200.0))
   (gain, damping_ratio) = each((0.1, 0.01), (1.0, 0.05), (1.0, 0.12))
@@ -340,7 +340,7 @@ test "behind such a filter, no overtone is read as the pitch" {
   if reading is :hertz(found) { expect (found / frequency).is_near(1.0, 0.005) }
 }
 
-test "behind such a filter, a bounce is a double hit and a faint echo isn't" {
+test "behind a low-cut filter, a bounce is a double hit and a faint echo isn't" {
   bench = Bench.drawn(u32(each(0..100)))
   hit = bench.hit
   var rng = random.new(bench.seed +% 1_000)
@@ -353,7 +353,7 @@ test "behind such a filter, a bounce is a double hit and a faint echo isn't" {
   expect bench.readings([Blow { ..hit, time, peak: 0.05 * hit.peak }]) is [:hertz(_) | :unclear]
 }
 
-test "a bounce that lands in the filter's tail isn't taken for part of it" {
+test "a bounce that lands in a low-cut filter's tail isn't taken for part of it" {
   bench = Bench.drawn(u32(each(0..50)))
   hit = bench.hit
   time = hit.time + each(0.0045, 0.0055, 0.007)
@@ -379,7 +379,7 @@ test "a light hit just before a firm one is a double hit" {
 
 // About one in 1,000 of the lightest is missed, which is a known limit, so these are the same in
 // every run.
-test "so is a light hit from 6 to 145 ms before, on any board" {
+test "on any board, a light hit from 6 to 145 ms before a firm one is a double hit" {
   seed = u32(each(0..60))
   var rng = random.new(seed)
   length = 0.6 * 10.0.pow(rng.float())
@@ -405,7 +405,7 @@ test "two loud hits aren't clipped, though undoing a filter would open a gap bet
   expect readings(sound, 2.2327) == [:double_hit]
 }
 
-test "nor is a slowly dying ring whose cycle is nearly a whole number of samples" {
+test "a slowly dying ring isn't clipped, though its cycle is nearly a whole number of samples" {
   waves = harmonics(1_921.891, [0.3, 0.15, 0.07], 0.0021053)
   expect rings_at(recording_of(waves, [(0.01, 1.0)], 48_000, 270322428), 0.69, 1_921.891)
 }

@@ -90,7 +90,7 @@ test "wherever two quote marks stray, the sheet is refused or has every board" {
   }
 }
 
-test "a note may still run over several lines" {
+test "a quoted note may run over several lines" {
   expect parse("{header.trim()},note\nA,2m,9cm,4cm,4kg,a,\"knotty, bowed,\nand wet\"").size == 1
 }
 

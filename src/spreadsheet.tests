@@ -39,7 +39,7 @@ test "wherever two quote marks stray, even in the header, a file is refused or h
   }
 }
 
-test "a heading may still run over two lines" {
+test "a quoted heading may run over two lines" {
   expect rows_of("name,tags,\"phone,\nif any\",a,b,c\noak,,,,,").size == 1
   expect rows_of(each("name,tags,\"home\nphone\"", "\"home\nphone\",name,tags")).is_empty()
 }

@@ -64,7 +64,7 @@ test "an echo is under a fifth as loud as its tap, and starts within 500 ms of i
   expect kinds(clicks(0.0, [(100, 0.5), (601, 0.099)])) == "ring ring"
 }
 
-test "those are true milliseconds at any sample rate" {
+test "an echo's 150 to 500 ms are true milliseconds at any sample rate" {
   (rate, start) = (each(8_000, 11_025, 22_050, 44_100, 48_000), each(0.1, 0.1004, 0.1008))
   for delay in [0.15, 0.153, 0.16, 0.17, 0.5] {
     expect kinds(recording(1_000.0, [(start, 1.0), (start + delay, 0.1)], rate)) == "ring"
@@ -73,7 +73,7 @@ test "those are true milliseconds at any sample rate" {
   expect kinds(recording(1_000.0, [(start, 1.0), (start + 0.503, 0.1)], rate)) == "ring ring"
 }
 
-test "clipped taps and double hits have echoes too" {
+test "the echo of a clipped tap or a double hit isn't counted" {
   delay = each(0.16, 0.3, 0.49)
   expect kinds(recording(1_000.0, [(0.1, 3.0), (0.1 + delay, 0.3)])) == "clipped"
 
