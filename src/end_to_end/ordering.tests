@@ -135,6 +135,39 @@ test "a board with two taps and their echoes is only offered for a retest" with 
   })
 }
 
+test "a row that can't be used is offered for a retest if its size is known" with scenarios {
+  with_tool(() => {
+    write_sheet([
+      record_board("A", ringing_at(1_000.0)),
+      record_board("B", ringing_at(1_000.0)),
+      "C,{stud},",
+      "C,{stud},",
+      "D,2.5 m,40 mm,100 mm,4.86,",
+      "E,100 mm,2.5 m,40 mm,4.86 kg,",
+      "F,{stud},boards.csv",
+      "G,{stud},../g.wav",
+      "H,2.5 m,100,40 mm,4.86,",
+    ])
+    expect report_lines()[2..10].join("\n") == """
+      A 3 0 0 0 A.wav: the same recording is listed more than once
+      B 3 0 0 0 B.wav: the same recording is listed more than once
+      C 0 0 0 0 lines 4 and 5 both have this label
+      D 0 0 0 0 the weight "4.86" needs a number above 0 and a unit (g, kg, lb)
+      E 0 0 0 0 the length isn't the longest side
+      F 0 0 0 0 boards.csv: not a WAV file
+      G 0 0 0 0 ../g.wav: not a path inside the folder
+      H 0 0 0 0 the width "100" needs a number above 0 and a unit (mm, cm, m, in, ft)
+      """
+    expect picks("order,count,length,width,thickness\nbench,1,2.4 m,100 mm,40 mm\n") == """
+      UNFILLED
+      Order  Wanted  Available  Retest
+      bench       1          0  A, B, D, F, G
+
+      1 order: 0 filled, 1 unfilled
+      """
+  })
+}
+
 test "a file with no orders gives just the totals" with scenarios {
   with_tool(() => {
     write_sheet([])

@@ -1,7 +1,7 @@
 // Which taps count, and whether they agree.
 import server/scenarios
 import /src/main { with_tool }
-import /src/synthetic { Blow, harmonics, recording_of }
+import /src/synthetic { Blow, harmonics, recording, recording_of }
 import /src/wav
 import ./helpers {
   coarsely_recorded, expect_row, plain_ring, plain_row, record_board, report_lines, tapped_thrice,
@@ -10,6 +10,39 @@ import ./helpers {
 
 fn with_repeats(delay: F64, strength: F64) -> wav.Sound {
   recording_of(plain_ring, three_taps + three_taps.map(((time, _)) => (time + delay, strength)))
+}
+
+// Returns one tap after another, each with its own pitch and strength.
+fn tapped_at(taps: [(F64, F64)]) -> wav.Sound {
+  sounds = taps.map(((frequency, strength)) => recording(frequency, [(0.1, strength)]))
+  wav.Sound { rate: sounds[0].rate, samples: sounds.flat_map(sound => sound.samples) }
+}
+
+test "a clipped or stray tap is left out, and three others have to agree" with scenarios {
+  good = (1_000.0, 1.0)
+  loud = (1_000.0, 3.0)
+  high = (1_117.0, 1.0)
+  expect_row(
+    tapped_at([good, loud, good, good]),
+    "A stiff 12.15 11.78-12.52 0.0% 1000 486 3/4 1 0 0",
+  )
+  expect_row(
+    tapped_at([high, good, high, high]),
+    "A select 15.16 14.70-15.62 0.0% 1117 486 3/4 0 0 0",
+  )
+  expect_row(tapped_at([good, loud, good]), "A 3 1 0 0 fewer than three clean taps")
+}
+
+test "the retest list says how a board's taps disagree" with scenarios {
+  (pitches, reason): (List<F64>, Str) = each(
+    ([900.0, 1_000.0, 1_100.0], "no three taps agree"),
+    ([900.0, 900.0, 900.0, 1_000.0, 1_000.0, 1_000.0], "sets of taps give different answers"),
+    (
+      [1_000.0, 500.0, 1_000.0, 1_000.0],
+      "a tap rang at half or a third of the pitch; check the supports",
+    ),
+  )
+  expect_row(tapped_at(pitches.map(pitch => (pitch, 1.0))), "A {pitches.size} 0 0 0 {reason}")
 }
 
 test "a faint echo isn't counted as a double hit, but a bounce is" with scenarios {
