@@ -2,9 +2,9 @@
 // Those in end_to_end/ run it in the same way, with a file for each subject.
 import server/scenarios { CommandResult, run_command, write_file }
 import ./end_to_end/helpers {
-  expect_row, header, light_stud, record_board, refusal, report_lines, stud, three_taps,
-  write_sheet, write_sound,
+  expect_row, header, record_board, refusal, report_lines, three_taps, write_sheet, write_sound,
 }
+import ./studs { light_stud, stud }
 import ./synthetic { recording, wav_of }
 
 pub fn with_tool(scene: fn()) { scenarios.run(main, autostart: false, scene) }

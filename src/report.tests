@@ -1,26 +1,14 @@
-import ./bins
-import ./board { Board }
-import ./ring { Reading }
-
-fn outcome(label: Str, frequencies: [F64], discarded: [Reading] = []) -> Outcome {
-  board = Board { length: 2.5, width: 0.1, thickness: 0.04, weight: 4.8 }
-  readings = frequencies.map(frequency => Reading.hertz(frequency)) + discarded
-  Outcome {
-    label,
-    verdict: verdict.judge(board, readings, bins.shop_bins),
-    tally: Tally.of(readings),
-  }
-}
+import ./studs { judged, light_stud, taps_at, three_taps_at }
 
 expect render([])
   == "0 boards: 0 sorted, 0 to retest\n0 taps: 0 measured, 0 clipped, 0 double hits, 0 unclear\n"
 
 test "lists the stiffest first, and then the retests in order" {
   text = render([
-    outcome("D", [1_000.0], [:clipped, :clipped]),
-    outcome("A", [999.0, 1_000.0, 1_001.0], [:double_hit]),
-    outcome("B", [1_100.0, 1_100.0, 1_100.0, 700.0]),
-    outcome("C", [900.0, 1_000.0, 1_100.0], [:unclear]),
+    judged("D", light_stud, taps_at([1_000.0]) + [:clipped, :clipped]),
+    judged("A", light_stud, taps_at([999.0, 1_000.0, 1_001.0]) + [:double_hit]),
+    judged("B", light_stud, taps_at([1_100.0, 1_100.0, 1_100.0, 700.0])),
+    judged("C", light_stud, taps_at([900.0, 1_000.0, 1_100.0]) + [:unclear]),
   ])
   expect text == """
     SORTED, stiffest first
@@ -41,15 +29,17 @@ test "lists the stiffest first, and then the retests in order" {
 
 test "a long report prints each board once, and each bin's stiffest first" {
   count = 120
-  outcomes = List.filled_by(count, i => outcome("#s{i}", List.filled(3, 700.0 + 4.0 * F64(i))))
-    + List.filled_by(count, i => outcome("#r{i}", []))
-  rows = render(outcomes).lines().filter(line => line.starts_with("#"))
+  sorted =
+    List.filled_by(count, i => judged("#s{i}", light_stud, three_taps_at(700.0 + 4.0 * F64(i))))
+  untapped = List.filled_by(count, i => judged("#r{i}", light_stud, []))
+  rows = render(sorted + untapped).lines().filter(line => line.starts_with("#"))
   expect rows.map(row => "{row.cut(' ').0}")
     == List.filled_by(count, i => "#s{count - 1 - i}") + List.filled_by(count, i => "#r{i}")
 }
 
 test "a label can't add a line of its own" {
-  expect render([outcome("A\nB", [])]).lines().size == render([outcome("A", [])]).lines().size
+  expect render([judged("A\nB", light_stud, [])]).lines().size
+    == render([judged("A", light_stud, [])]).lines().size
 }
 
 fn blames_density(density: F64, figure: Str) -> Bool {

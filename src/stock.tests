@@ -1,7 +1,5 @@
 import random
-import ./board { Board }
-import ./ring { Reading }
-import ./verdict
+import ./studs { judged, stud, taps_at, three_taps_at }
 
 // The cells are the length, width, thickness, stiffness, span and load.
 fn order_of(cells: Str) -> Order {
@@ -12,17 +10,12 @@ fn board_of(sure: Gigapascals, size: Str) -> SortedBoard {
   SortedBoard { label: "A", bin: "utility", sure, size: order_of("{size},,,").size }
 }
 
-fn tapped(label: Str, frequencies: [F64], size: Str = "2.5m,100mm,40mm") -> Outcome {
-  measured = Board { length: 2.5, width: 0.1, thickness: 0.04, weight: 4.86 }
-  readings = frequencies.map(frequency => Reading.hertz(frequency))
-  Outcome { label, verdict: verdict.judge(measured, readings, []), size: board_of(1, size).size }
-}
-
 test "boards are ranked by the printed figure, and those that tie stay in order" {
   outcomes = [("A", 892.0), ("B", 1_000.0), ("C", 1_000.1), ("D", 1_117.0)].map(
-    ((label, frequency)) => tapped(label, List.filled(3, frequency))
+    ((label, frequency)) => judged(label, stud, three_taps_at(frequency))
   )
-  expect for_sale(outcomes + [tapped("E", [1_200.0])]).map(each => "{each.label} {each.sure}")
+  unsorted = judged("E", stud, taps_at([1_200.0]))
+  expect for_sale(outcomes + [unsorted]).map(each => "{each.label} {each.sure}")
     == ["D 14.70", "B 11.78", "C 11.78", "A 9.37"]
 }
 
@@ -61,11 +54,11 @@ test "sag agrees with the formula in floats" (seed: u32) {
 
 test "only right-sized boards on the retest list are worth retesting" {
   outcomes = [
-    tapped("untapped", []),
-    tapped("sorted", List.filled(3, 1_000.0)),
-    tapped("long", [], "3m,100mm,40mm"),
-    Outcome { ..tapped("unknown", []), size: none },
-    tapped("few", [1_000.0]),
+    judged("untapped", stud, []),
+    judged("sorted", stud, three_taps_at(1_000.0)),
+    judged("long", "3m,100mm,40mm,4.86kg", []),
+    Outcome { ..judged("unknown", stud, []), size: none },
+    judged("few", stud, taps_at([1_000.0])),
   ]
   expect worth_retesting(outcomes, order_of("2.4m,100mm,40mm,99 GPa,,")) == ["untapped", "few"]
 }

@@ -1,7 +1,6 @@
-const stud = Board { length: 2.5, width: 0.1, thickness: 0.04, weight: 4.8 }
+import ./studs { judged, light_stud, measured, taps_at }
 
-fn verdict_for(readings: [Reading]) -> Verdict { judge(stud, readings, bins.shop_bins) }
-fn taps_at(frequencies: [F64]) -> List<Reading> { frequencies.map(frequency => :hertz(frequency)) }
+fn verdict_for(readings: [Reading]) -> Verdict { judged("A", light_stud, readings).verdict }
 
 test "three good taps sort a board" {
   :sorted(placement) = verdict_for(taps_at([1_000.0, 999.0, 1_001.0])) else panic("it's sorted")
@@ -19,7 +18,7 @@ test "each reason for a retest" {
 }
 
 test "a slipped decimal point doesn't make a board stiff" {
-  board = Board { ..stud, weight: each(48.0, 0.48, F64.infinity(), F64.nan()) }
+  board = Board { ..measured(light_stud), weight: each(48.0, 0.48, F64.infinity(), F64.nan()) }
   expect judge(board, taps_at([1e3, 1e3, 1e3]), bins.shop_bins) is :retest(:odd_density(_))
 }
 

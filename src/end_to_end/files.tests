@@ -1,9 +1,10 @@
 // Recordings that can't be read, or are listed more than once.
 import server/scenarios { write_file }
 import /src/main { with_tool }
+import /src/studs { light_stud, stud }
 import /src/synthetic { chunk, format_fields, recording, wav_file, wav_of }
 import /src/wav
-import ./helpers { light_stud, report_lines, stud, three_taps, write_sheet, write_sound }
+import ./helpers { report_lines, three_taps, write_sheet, write_sound }
 
 test "a bad recording sends just its own board to be retested" with scenarios {
   with_tool(() => {

@@ -1,6 +1,7 @@
 // What the end-to-end tests share: first the sounds, then writing a yard, then running the tool.
 import server/scenarios { run_command, write_file }
 import /src/main { with_tool }
+import /src/studs { stud }
 import /src/synthetic {
   Blow, Wave, hammered, harmonics, recording, recording_of, wav_of, with_offset,
 }
@@ -41,10 +42,6 @@ pub fn coarsely_recorded(sound: wav.Sound) -> wav.Sound {
 }
 
 pub const header = "board,length,width,thickness,weight,recordings\n"
-
-// A board's size and weight. At 1,000 Hz, a stud is 12.15 GPa, and a light one is 12.
-pub const stud = "2.5 m,100 mm,40 mm,4.86 kg"
-pub const light_stud = "2.5 m,100 mm,40 mm,4.8 kg"
 
 pub fn write_sheet(rows: [Text]) {
   write_file("yard/boards.csv", header + rows.map(row => "{row}\n").join(""))

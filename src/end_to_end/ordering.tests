@@ -1,9 +1,10 @@
 // Picking boards for orders, and refusing orders that can't be read.
 import server/scenarios { write_file }
 import /src/main { with_tool }
+import /src/studs { stud }
 import /src/synthetic { recording_of }
 import ./helpers {
-  picks, plain_ring, record_board, refusal, report_lines, ringing_at, stud, write_one_of_each,
+  picks, plain_ring, record_board, refusal, report_lines, ringing_at, write_one_of_each,
   write_sheet, write_studs,
 }
 

@@ -1,10 +1,11 @@
 // Telling a board's pitch from its overtones and its bending.
 import server/scenarios
 import /src/main { with_tool }
+import /src/studs { light_stud, stud }
 import /src/synthetic { Blow, Wave, harmonics, recording_of, rising_harmonics }
 import ./helpers {
-  coarsely_recorded, expect_row, light_stud, plain_ring, plain_row, record_board, report_lines,
-  stud, tapped_thrice, three_taps, unclear_advice, unclear_row, wood, write_sheet, write_sound,
+  coarsely_recorded, expect_row, plain_ring, plain_row, record_board, report_lines, tapped_thrice,
+  three_taps, unclear_advice, unclear_row, wood, write_sheet, write_sound,
 }
 
 test "a soft mallet's ring has no overtones, and the advice gives the cure" with scenarios {
