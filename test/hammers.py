@@ -1,11 +1,10 @@
 #!/usr/bin/env python3
 """Checks that hard and soft hammers sort simulated boards, within 1% of their stiffness."""
 import itertools
-import os
 import pathlib
-import subprocess
 
 from demo_yard import FIRM, HEADER, SOFT, record, ring, row, write_wav
+from taptest import SORTED, run
 
 LENGTHS = [2.44, 3.66, 4.88, 6.1]
 WOODS = [(500, 6), (500, 10), (500, 16), (1100, 6)]  # In kg/m3 and GPa.
@@ -22,12 +21,12 @@ for length, (density, gigapascals), push in itertools.product(LENGTHS, WOODS, PU
     true_stiffness[label] = gigapascals
 (folder / "boards.csv").write_text(sheet)
 
-report = subprocess.check_output([os.environ["PROGRAM"], "yard"], text=True)
-print(report)
-assert report.splitlines()[-2:] == [
+report = run(folder)
+print(report.text)
+assert report.ends_with(
     "48 boards: 48 sorted, 0 to retest",
     "240 taps: 240 measured, 0 clipped, 0 double hits, 0 unclear",
-]
-rows = {line.split()[0]: line.split() for line in report.splitlines() if line}
+)
+boards = report.boards(SORTED)
 for label, gigapascals in true_stiffness.items():
-    assert abs(float(rows[label][2]) / gigapascals - 1) < 0.01, label
+    assert abs(float(boards[label]["GPa"]) / gigapascals - 1) < 0.01, label

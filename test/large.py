@@ -1,10 +1,9 @@
 #!/usr/bin/env python3
 """Runs a day's 500 boards through the built program, and one board that's tapped for ten minutes."""
-import os
 import pathlib
-import subprocess
 
 from demo_yard import CLIPPED, FIRM, HEADER, SOFT, record, ring, row, write_wav
+from taptest import SORTED, run
 
 folder = pathlib.Path("yard")
 folder.mkdir()
@@ -17,9 +16,9 @@ for number in range(500):
     sheet += row(f"b{number}", 2.44, 500)
 (folder / "boards.csv").write_text(sheet)
 
-report = subprocess.check_output([os.environ["PROGRAM"], "yard"], text=True)
-assert report.count(" stiff ") == 501, report
-assert report.splitlines()[-2:] == [
+report = run(folder)
+assert [cells["Bin"] for cells in report.table(SORTED)] == ["stiff"] * 501, report.text
+assert report.ends_with(
     "501 boards: 501 sorted, 0 to retest",
     "3,200 taps: 2,400 measured, 800 clipped, 0 double hits, 0 unclear",
-], report
+), report.text
