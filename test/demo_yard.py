@@ -79,7 +79,7 @@ def row(label, length, density):
 
 
 def write_yard(folder):
-    folder.mkdir()
+    folder.mkdir(parents=True, exist_ok=True)
     sheet = HEADER
     for label, length, density, gigapascals, taps in BOARDS:
         write_wav(folder / f"{label}.wav", record(ring(length, density, gigapascals), taps, label))

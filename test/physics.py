@@ -5,7 +5,10 @@ import pathlib
 import demo_yard
 from taptest import SORTED, run
 
-demo_yard.write_yard(pathlib.Path("yard"))
+# A user may run README.md's example again, when its folder is already there.
+for _ in range(2):
+    demo_yard.write_yard(pathlib.Path("yard"))
+
 report = run("yard")
 print(report.text)
 boards = report.boards(SORTED)
