@@ -46,7 +46,7 @@ const echo_damping_ratio = 0.025
 // The highest frequency that matters for a board of this length, in meters.
 pub fn highest_overtone(length: F64) -> F64 { F64(harmonics) * fastest_sound / (2.0 * length) }
 
-fn rings(tone: Tone) -> Bool {
+fn is_damped_like_wood(tone: Tone) -> Bool {
   min_damping_ratio <= tone.damping_ratio() <= max_damping_ratio
 }
 
@@ -123,12 +123,12 @@ fn Series.casts_doubt_on(self, best: Series) -> Bool {
   @lies_beneath(best) or @support() * winning_margin > best.support()
 }
 
-fn counts_alone(tone: Tone, ring: Series) -> Bool {
-  tone.whole_energy >= lone_trace_share * ring.whole_energy()
+fn counts_alone(tone: Tone, series: Series) -> Bool {
+  tone.whole_energy >= lone_trace_share * series.whole_energy()
 }
 
-fn is_more_than_echo(tone: Tone, ring: Series) -> Bool {
-  tone.energy >= echo_share * ring.energy() or tone.damping_ratio() <= echo_damping_ratio
+fn is_more_than_echo(tone: Tone, series: Series) -> Bool {
+  tone.energy >= echo_share * series.energy() or tone.damping_ratio() <= echo_damping_ratio
 }
 
 // The supports can muffle a lower vibration's own harmonics, so this many faint traces of them are
@@ -272,10 +272,12 @@ fn Series.is_bright(self, ringing: [Tone], in_band: [Tone]) -> Bool {
 // A sharp tap leaves a lower vibration's first harmonics faint even before the supports muffle
 // them. So the lone trace that's excused in any other ring rules out a bright one.
 fn bright_series(candidates: [Series], tones: [Tone], in_band: [Tone]) -> Series? {
-  ringing = tones.filter(rings)
-  suspects = tones.filter(tone => min_damping_ratio <= tone.damping_ratio())
+  ringing = tones.filter(is_damped_like_wood)
   bright = try candidates.first_where(series => series.is_bright(ringing, in_band))
-  traces = [2, 3].sum(multiple => bright.traces_under(bright.fundamental(), multiple, suspects))
+
+  // Here a thud counts as a trace at any pitch, so only hums are left out.
+  dying = tones.filter(tone => min_damping_ratio <= tone.damping_ratio())
+  traces = [2, 3].sum(multiple => bright.traces_under(bright.fundamental(), multiple, dying))
   if traces == 0 { bright } else { none }
 }
 
@@ -283,34 +285,38 @@ fn bright_series(candidates: [Series], tones: [Tone], in_band: [Tone]) -> Series
 pub fn fundamental(tones: [Tone], length: F64) -> F64? {
   // The answer is never the pitch of a ring that has the traces of a lower vibration.
   claim if result is some(found) {
-    identify(tones, length) is some(ring) and ring.series.is_lowest(found, tones)
+    identify(tones, length) is some(vibration) and vibration.series.is_lowest(found, tones)
   }
 
   identify(tones, length)?.frequency
 }
 
-data Ring { frequency: F64, series: Series }
+// A series that is accepted as the lengthwise vibration, and the pitch that it gives.
+data Vibration { frequency: F64, series: Series }
 
-fn identify(tones: [Tone], length: F64) -> Ring? {
+fn identify(tones: [Tone], length: F64) -> Vibration? {
   (lowest, highest) = (slowest_sound / (2.0 * length), fastest_sound / (2.0 * length))
-  ringing = tones.filter(rings)
+  ringing = tones.filter(is_damped_like_wood)
   in_band = ringing.filter(tone => lowest <= tone.frequency <= highest_overtone(length))
 
   // A series that's too slow for sound wood still competes. Otherwise a rotten board's overtones
   // would win, and pass for a stiff board's ring.
   candidates = every_series(ringing, anchors: in_band)
   if clear_winner(candidates, in_band) is some(best)
-      and best.ring(tones, lowest, highest) is some(ring) {
-    return ring
+      and best.as_vibration(tones, lowest, highest) is some(vibration) {
+    return vibration
   }
 
-  (try bright_series(candidates, tones, in_band)).ring(tones, lowest, highest)
+  (try bright_series(candidates, tones, in_band)).as_vibration(tones, lowest, highest)
 }
 
 // Returns none if the series may be a lower vibration's overtones, or is out of sound wood's range.
-fn Series.ring(self, tones: [Tone], lowest: F64, highest: F64) -> Ring? {
-  frequency = @pitch(tones.filter(rings))
+fn Series.as_vibration(self, tones: [Tone], lowest: F64, highest: F64) -> Vibration? {
+  frequency = @pitch(tones.filter(is_damped_like_wood))
+
+  // If the lowest partial was outvoted, there are two pitches. Either may be the true one, and a
+  // trace can be in tune with just one of them.
   if @may_hide_lower(frequency, tones, lowest) { return none }
   if @may_hide_lower(@fundamental(), tones, lowest) { return none }
-  if lowest <= frequency <= highest { Ring { frequency, series: self } } else { none }
+  if lowest <= frequency <= highest { Vibration { frequency, series: self } } else { none }
 }
