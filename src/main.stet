@@ -4,8 +4,9 @@ import io
 import system
 import ./bins
 import ./orders { Order }
+import ./outcome { Outcome }
 import ./pick_list
-import ./report { Outcome }
+import ./report
 import ./reservations
 import ./sheet
 import ./spreadsheet { Unreadable }

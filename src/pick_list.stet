@@ -1,7 +1,8 @@
 // Picks the boards for the orders, and lays out what was picked and what's unfilled.
 import ./fraction { Fraction }
 import ./orders { Order }
-import ./report { Column, Outcome, Row, section }
+import ./outcome { Outcome }
+import ./report { Column, Row, section }
 import ./reservations { Reservations }
 import ./sharing { Holder, Request, Sharing, held }
 import ./stock { SortedBoard }

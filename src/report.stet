@@ -1,15 +1,8 @@
 // Lays out the sorted boards and the retest list.
 import unicode { Align }
 import ./bins { gigapascals }
-import ./dimensions { Dimensions }
+import ./outcome { Outcome }
 import ./verdict { Placement, Reason, Tally, Verdict }
-
-pub data Outcome {
-  label: Text,
-  verdict: Verdict,
-  tally: Tally = Tally {},
-  size: Dimensions? = none,
-}
 
 pub data Row { label: Text, cells: List<Text> }
 data Tables { sorted: List<Row> = [], retest: List<Row> = [] }

@@ -1,6 +1,6 @@
 // Which orders have reserved each board. An order is known here by its position in the file.
 import ./orders { Order }
-import ./report { Outcome }
+import ./outcome { Outcome }
 import ./stock
 
 pub type Reservations { by_label: Map<Text, List<Int>> }

@@ -4,7 +4,7 @@ import ./bins { Gigapascals }
 import ./dimensions { Dimensions }
 import ./fraction { Fraction }
 import ./orders { Order, Shelf }
-import ./report { Outcome }
+import ./outcome { Outcome }
 
 pub data SortedBoard { label: Text, bin: Text, sure: Gigapascals, size: Dimensions }
 

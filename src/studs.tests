@@ -1,7 +1,7 @@
 // Makes up boards that have been tapped and judged, for the other tests.
 import ./bins
 import ./board { Board }
-import ./report { Outcome }
+import ./outcome { Outcome }
 import ./ring { Reading }
 import ./sheet
 import ./verdict { Tally }

@@ -3,7 +3,7 @@ import cores
 import io
 import sha256
 import ./bins { Bin }
-import ./report { Outcome }
+import ./outcome { Outcome }
 import ./ring { Reading }
 import ./sheet { Entry }
 import ./verdict { Tally, Verdict }
