@@ -148,7 +148,7 @@ A tone that's damped less is taken for a hum, and ignored. Finding the tones, me
 
 **Checked at run time**
 - A tap's stiffness is from 1 MPa to 1,000 GPa. The limits on density and speed should keep it there, and the run stops if they don't.
-- A sorted board has three sizes, and its sag isn't divided by 0. The checks on its row and those same limits should ensure that.
+- A sorted board's sag isn't divided by 0. The checks on its row and those same limits should ensure that.
 
 The tests use made-up sound, including boards simulated as masses and springs, whose stiffness is recovered within 0.5% for the demo, and within 1% for lengths up to 6.1 m under hammers that push for 0.2 to 0.6 ms. **No recording of a real board has been tried.**
 

@@ -1,21 +1,30 @@
 // The exact size of a board, or the size that an order asks for.
 import big { Integer }
 import ./fraction { Fraction }
-import ./quantity { lengths, read_quantity }
+import ./quantity { Quantity, lengths, read_quantity }
 import ./spreadsheet { Cells }
 
 // In meters.
 pub data Dimensions { length: Fraction, width: Fraction, thickness: Fraction }
 
-// The thickness is the smaller of the two that are given, whichever column it's in.
-pub fn Dimensions.read(cells: Cells) -> Dimensions {
-  claim if succeeds { result.thickness.is_at_most(result.width) }
+// The three sizes on a row, in the columns where they were written.
+pub data Sides { length: Quantity, width: Quantity, thickness: Quantity }
 
-  length = read_quantity(cells, "length", lengths).exact
-  var width = read_quantity(cells, "width", lengths).exact
-  var thickness = read_quantity(cells, "thickness", lengths).exact
+pub fn Sides.read(cells: Cells) -> Sides {
+  Sides {
+    length: read_quantity(cells, "length", lengths),
+    width: read_quantity(cells, "width", lengths),
+    thickness: read_quantity(cells, "thickness", lengths),
+  }
+}
+
+// The thickness is the smaller of the two that are given, whichever column it's in.
+pub fn Dimensions.of(sides: Sides) -> Dimensions {
+  claim result.thickness.is_at_most(result.width)
+
+  var width = sides.width.exact, thickness = sides.thickness.exact
   if not thickness.is_at_most(width) { swap(edit width, edit thickness) }
-  Dimensions { length, width, thickness }
+  Dimensions { length: sides.length.exact, width, thickness }
 }
 
 spec fn nearest_millimeter(meters: Fraction) -> Int {

@@ -1,11 +1,11 @@
 // The text is a length, a width and a thickness, with commas between them.
 fn size_of(text: Str) -> Dimensions {
   cells = text.split(',').map(cell => "{cell}")
-  Dimensions.read(Map.of_pairs([
+  Dimensions.of(Sides.read(Map.of_pairs([
     ("length", cells[0]),
     ("width", cells[1]),
     ("thickness", cells[2]),
-  ]))
+  ])))
 }
 
 fn fits_shelf(board: Str) -> Bool { size_of(board).fits(size_of("8 ft,9.25 in,0.75 in")) }

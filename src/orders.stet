@@ -1,6 +1,6 @@
 // Reads the customers' orders, which are a CSV file with a row for each.
 import ./bins { Bin, Gigapascals }
-import ./dimensions { Dimensions }
+import ./dimensions { Dimensions, Sides }
 import ./fraction { Fraction }
 import ./quantity { lengths, read_quantity, weights }
 import ./spreadsheet { BadCell, Cells, OptionalColumn, Unreadable }
@@ -52,7 +52,7 @@ fn read_order(cells: Cells, shop: [Bin], labels: Set<Text>) -> Order {
   if name.is_empty() { fail BadCell { message: "the order has no name" } }
 
   count = read_count(cells["count"])
-  size = Dimensions.read(cells)
+  size = Dimensions.of(Sides.read(cells))
   stiffness = read_stiffness(cells["stiffness"], shop)
   shelf = read_shelf(cells, size.length)
   reserved = read_reserved(cells["reserved"], labels)

@@ -2,4 +2,9 @@
 import ./dimensions { Dimensions }
 import ./verdict { Tally, Verdict }
 
-pub data Outcome { label: Text, verdict: Verdict, tally: Tally, size: Dimensions? }
+pub data Outcome {
+  label: Text,
+  verdict: Verdict,
+  tally: Tally,
+  size: Dimensions?,  // For suggesting a retest. A sorted board is sold by its placement's size.
+}

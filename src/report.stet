@@ -97,7 +97,7 @@ fn sorted_cells(placement: Placement, tally: Tally) -> List<Text> {
     "{bins.sure_stiffness(estimate)}-{gigapascals(estimate.at_most(), :up)}",
     "{estimate.spread_percent().to_fixed(1)}%",
     board.frequency_at(estimate.median).to_fixed(0),
-    board.density().to_fixed(0),
+    board.density.to_fixed(0),
     "{estimate.taps}/{tally.total()}",
   ]
   cells + discard_cells(tally)

@@ -1,18 +1,20 @@
 // Reads the clerk's sheet, which is a CSV file with a row for each board.
 import ./board { Board }
-import ./dimensions { Dimensions }
-import ./quantity { lengths, read_quantity, weights }
-import ./spreadsheet { BadCell, Cells, Unreadable }
+import ./dimensions { Dimensions, Sides }
+import ./quantity { read_quantity, weights }
+import ./spreadsheet { Cells, Unreadable }
 
-// A row that's wrong doesn't stop the others, so it carries what's wrong with it.
-pub type Details = measured(Board) | invalid(Text)
+// A row that's wrong doesn't stop the others. It carries what's wrong with it, and its size if that
+// is still known.
+pub type Details = measured(Board) | invalid(Text, Dimensions?)
 
-pub data Entry {
-  label: Text,
-  line: Int,
-  details: Details,
-  recordings: List<Text>,
-  size: Dimensions?,  // A row that's wrong in some other way can still have one.
+pub data Entry { label: Text, line: Int, details: Details, recordings: List<Text> }
+
+pub fn Entry.size(self) -> Dimensions? {
+  match @details {
+    :measured(board) => board.size
+    :invalid(_, size) => size
+  }
 }
 
 pub fn Entry.length(self) -> F64? {
@@ -32,7 +34,7 @@ spec fn accounts_for(entries: [Entry], rows: [Entry]) -> Bool {
 spec fn stands_for(entry: Entry, rows: [Entry]) -> Bool {
   repeats = rows.count(row => row.label == entry.label)
   if repeats > 1 {
-    entry.details is :invalid(_) and entry.size is none
+    entry.details is :invalid(_, none)
   } else {
     rows.any(row => identical(row, entry))
   }
@@ -60,9 +62,7 @@ fn read_rows(text: Str) -> List<Entry> {
     }
 
     recordings = spreadsheet.names_in(cells["recordings"])
-    details = read_details(cells, recordings) catch e { Details.invalid(e.message) }
-    size: Dimensions? = Dimensions.read(cells) catch BadCell(_) { none }
-    rows.push(Entry { label, line, details, recordings, size })
+    rows.push(Entry { label, line, details: read_details(cells, recordings), recordings })
   })
 
   rows
@@ -82,8 +82,7 @@ fn merge_repeats(rows: [Entry]) -> List<Entry> {
     invariant every _, entry in by_label { stands_for(entry, rows[..at]) }
 
     if edit by_label.get(row.label) is some(first) {
-      first.details = :invalid("lines {first.line} and {row.line} both have this label")
-      first.size = none
+      first.details = :invalid("lines {first.line} and {row.line} both have this label", none)
       first.recordings.extend(row.recordings)
     } else {
       by_label[row.label] = row
@@ -94,17 +93,16 @@ fn merge_repeats(rows: [Entry]) -> List<Entry> {
 }
 
 fn read_details(cells: Cells, recordings: [Text]) -> Details {
-  board = Board {
-    length: read_quantity(cells, "length", lengths).float,
-    width: read_quantity(cells, "width", lengths).float,
-    thickness: read_quantity(cells, "thickness", lengths).float,
-    weight: read_quantity(cells, "weight", weights).float,
+  sides = Sides.read(cells) catch e { return :invalid(e.message, none) }
+  weight = read_quantity(cells, "weight", weights) catch e {
+    return :invalid(e.message, Dimensions.of(sides))
   }
 
-  if board.length <= max(board.width, board.thickness) {
-    fail BadCell { message: "the length isn't the longest side" }
+  board = Board(sides, weight.float)
+  if board.length <= max(sides.width.float, sides.thickness.float) {
+    return :invalid("the length isn't the longest side", board.size)
   }
 
-  if recordings.is_empty() { fail BadCell { message: "no recording is named" } }
+  if recordings.is_empty() { return :invalid("no recording is named", board.size) }
   :measured(board)
 }

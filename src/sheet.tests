@@ -7,38 +7,32 @@ fn details_of(row: Str) -> Details { parse("{header}{row}")[0].details }
 test "reads a sheet as a spreadsheet or a person writes it" {
   text = "Weight, Board,note,length,width,thickness,recordings\r\n"
     + "4.5 kg, A1 ,knotty,2.5m,10 CM,40 mm,a.wav; b c.wav\r\n,,,,,,\r\n"
-  board = Board { length: 2.5, width: 0.1, thickness: 0.04, weight: 4.5 }
   size = Dimensions {
     length: Fraction(25, 10),
     width: Fraction(10, 100),
     thickness: Fraction(40, 1_000),
   }
 
-  expect parse(text) == [
-    Entry {
-      label: "A1",
-      line: 2,
-      details: :measured(board),
-      recordings: ["a.wav", "b c.wav"],
-      size,
-    },
-  ]
+  board = Board { size, length: 2.5, density: 4.5 / (2.5 * 0.1 * 0.04) }
+  expect parse(text)
+    == [Entry { label: "A1", line: 2, details: :measured(board), recordings: ["a.wav", "b c.wav"] }]
 }
 
 test "a bad row says what's wrong with it" {
   expect details_of("A,2m,9cm,4cm,4,a.wav")
-    == :invalid(`the weight "4" needs a number above 0 and a unit (g, kg, lb)`)
-  expect details_of("A,9cm,2m,4cm,4kg,a.wav") == :invalid("the length isn't the longest side")
-  expect details_of("A,2m,9cm,4cm,4kg, ; ") == :invalid("no recording is named")
+    is :invalid(`the weight "4" needs a number above 0 and a unit (g, kg, lb)`, some(_))
+  expect details_of("A,9cm,2m,4cm,4kg,a.wav")
+    is :invalid("the length isn't the longest side", some(_))
+  expect details_of("A,2m,9cm,4cm,4kg, ; ") is :invalid("no recording is named", some(_))
 }
 
 test "a repeated label gives one entry" {
   entries = parse(header + ["A", "B", "A "].map(label => "{label},2m,9cm,4cm,4kg,a.wav\n").join(""))
   expect entries.map(entry => entry.label) == ["A", "B"]
-  expect entries[0].details == :invalid("lines 2 and 4 both have this label")
+  expect entries[0].details == :invalid("lines 2 and 4 both have this label", none)
 }
 
-fn has_size(rows: Str) -> Bool { parse("{header}{rows}")[0].size is not none }
+fn has_size(rows: Str) -> Bool { parse("{header}{rows}")[0].size() is not none }
 
 test "a board has a size if its three sizes can be read, and its label is its own" {
   expect has_size(each("A,2m,9cm,4cm,4kg,", "A,2m,9cm,4cm,,a.wav", "A,9cm,2m,4cm,4kg,a.wav"))

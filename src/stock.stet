@@ -12,7 +12,7 @@ pub spec fn SortedBoard.stands_for(self, outcome: Outcome) -> Bool {
   outcome.verdict is :sorted(placement)
     and @label == outcome.label
     and @bin == placement.bin.name
-    and outcome.size == some(@size)
+    and @size == placement.board.size
     and @sure.units == placement.estimate.lowest * 97 / 1_000
 }
 
@@ -37,7 +37,7 @@ fn sorted_board(outcome: Outcome) -> SortedBoard? {
     label: outcome.label,
     bin: placement.bin.name,
     sure: bins.sure_stiffness(placement.estimate),
-    size: outcome.size else panic("a sorted board has three sizes and a label of its own"),
+    size: placement.board.size,
   }
 }
 

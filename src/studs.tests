@@ -10,12 +10,9 @@ import ./verdict { Tally }
 pub const stud = "2.5 m,100 mm,40 mm,4.86 kg"
 pub const light_stud = "2.5 m,100 mm,40 mm,4.8 kg"
 
-fn entry_of(cells: Str) -> sheet.Entry {
-  sheet.parse("board,length,width,thickness,weight,recordings\nA,{cells},a.wav")[0]
-}
-
 pub fn measured(cells: Str) -> Board {
-  :measured(board) = entry_of(cells).details else panic("the cells are valid")
+  entries = sheet.parse("board,length,width,thickness,weight,recordings\nA,{cells},a.wav")
+  :measured(board) = entries[0].details else panic("the cells are valid")
   board
 }
 
@@ -26,10 +23,11 @@ pub fn taps_at(frequencies: [F64]) -> List<Reading> {
 pub fn three_taps_at(frequency: F64) -> List<Reading> { taps_at([frequency; 3]) }
 
 pub fn judged(label: Str, cells: Str, readings: [Reading]) -> Outcome {
+  board = measured(cells)
   Outcome {
     label,
-    verdict: verdict.judge(measured(cells), readings, bins.shop_bins),
+    verdict: verdict.judge(board, readings, bins.shop_bins),
     tally: Tally.of(readings),
-    size: entry_of(cells).size,
+    size: board.size,
   }
 }

@@ -89,7 +89,7 @@ pub spec fn Verdict.is_right_for(self, board: Board, taps: [Megapascals], shop: 
 }
 
 pub fn judge(board: Board, readings: [Reading], shop: [Bin]) -> Verdict {
-  claim if 80.0 <= board.density() <= 1_400.0 {
+  claim if 80.0 <= board.density <= 1_400.0 {
     result.is_right_for(board, stiffnesses(board, readings), shop)
   } else {
     result is :retest(:odd_density(_))
@@ -106,7 +106,7 @@ pub fn judge(board: Board, readings: [Reading], shop: [Bin]) -> Verdict {
     }
   }
 
-  if not board.has_density_of_wood() { return :retest(:odd_density(board.density())) }
+  if not board.has_density_of_wood() { return :retest(:odd_density(board.density)) }
   match agreement.consensus(stiffnesses(board, readings)) {
     :agreed(estimate) => :sorted(Placement { bin: bin_for(shop, estimate), estimate, board })
     :conflicting => :retest(:taps_conflict)

@@ -18,7 +18,7 @@ test "each reason for a retest" {
 }
 
 test "a slipped decimal point doesn't make a board stiff" {
-  board = Board { ..measured(light_stud), weight: each(48.0, 0.48, F64.infinity(), F64.nan()) }
+  board = Board { ..measured(light_stud), density: each(4_800.0, 48.0, F64.infinity(), F64.nan()) }
   expect judge(board, taps_at([1e3, 1e3, 1e3]), bins.shop_bins) is :retest(:odd_density(_))
 }
 

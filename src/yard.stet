@@ -65,7 +65,7 @@ fn assess(entries: [Entry], evidence: [Evidence], shop: [Bin]) -> List<Outcome> 
     outcome.label == entries[i].label and outcome.tally == Tally.of(evidence[i].readings())
   }
 
-  claim every i, outcome in result { outcome.size == entries[i].size }
+  claim every i, outcome in result { outcome.size == entries[i].size() }
 
   // A board is judged on its own taps, unless its row or one of its recordings can't be used.
   claim every i, outcome in result {
@@ -81,7 +81,7 @@ fn assess(entries: [Entry], evidence: [Evidence], shop: [Bin]) -> List<Outcome> 
     label: entries[i].label,
     verdict: decide(entries[i], evidence[i], times_listed, shop),
     tally: Tally.of(evidence[i].readings()),
-    size: entries[i].size,
+    size: entries[i].size(),
   })
 }
 
@@ -116,7 +116,7 @@ fn decide(
 ) -> Verdict {
   board = match entry.details {
     :measured(measured) => measured
-    :invalid(message) => return :retest(:bad_input(message))
+    :invalid(message, _) => return :retest(:bad_input(message))
   }
 
   if not evidence.problems.is_empty() { return :retest(:bad_input(evidence.problems.join("; "))) }
