@@ -6,6 +6,7 @@ import ./bins
 import ./orders { Order }
 import ./outcome { Outcome }
 import ./pick_list
+import ./picking { Picks }
 import ./report
 import ./reservations
 import ./sheet
@@ -51,7 +52,7 @@ fn main() -> u8 {
   claim if result == 0 {
     any yard.assess_all(_, _, _) returned outcomes {
       any read_orders(_, _, _) returned wanted {
-        io.printed() == full_report(outcomes, wanted).bytes
+        io.printed() == full_report(outcomes, pick_for(wanted, outcomes)).bytes
       }
     }
   }
@@ -69,7 +70,8 @@ fn main() -> u8 {
   }
 
   assessed = yard.assess_all(folder, entries, shop)
-  output = full_report(assessed, ordered)
+  picks = pick_for(ordered, assessed)
+  output = full_report(assessed, picks)
   io.with_stdout(add => add(output)) catch e {
     return io.report(3, "taptest: the report is incomplete: {e}")
   }
@@ -92,11 +94,13 @@ fn read_orders(given: cli.File?, shop: [bins.Bin], entries: [sheet.Entry]) -> Li
   }
 }
 
-fn full_report(outcomes: [Outcome], ordered: List<Order>?) -> Text {
+fn pick_for(ordered: List<Order>?, outcomes: [Outcome]) -> Picks? { Picks(try ordered, outcomes) }
+
+fn full_report(outcomes: [Outcome], picks: Picks?) -> Text {
   // Orders only add to the report on the boards.
   claim result.starts_with(report.render(outcomes))
-  claim if ordered is none { result == report.render(outcomes) }
+  claim if picks is none { result == report.render(outcomes) }
 
   boards = report.render(outcomes)
-  if ordered is some(wanted) { "{boards}\n{pick_list.render(wanted, outcomes)}" } else { boards }
+  if picks is some(picked) { "{boards}\n{pick_list.render(picked, outcomes)}" } else { boards }
 }
