@@ -8,9 +8,9 @@ import ./outcome { Outcome }
 import ./pick_list
 import ./picking { Picks }
 import ./report
-import ./reservations
 import ./sheet
 import ./spreadsheet { Unreadable }
+import ./warnings
 import ./yard
 
 // Sorts boards by stiffness, from the sound of hammer taps on their ends.
@@ -76,8 +76,8 @@ fn main() -> u8 {
     return io.report(3, "taptest: the report is incomplete: {e}")
   }
 
-  if ordered is some(all_orders) {
-    for warning in reservations.warnings(all_orders, assessed) {
+  if picks is some(picked) {
+    for warning in warnings.about(picked, assessed) {
       Log.line("taptest: warning: {system.unquoted_line(warning)}")
     }
   }

@@ -91,6 +91,19 @@ fn pick(orders: [Order], boards: [SortedBoard]) -> Sharing {
   sharing.share(requests, boards.size)
 }
 
+pub type Obstacle = reserved_by_another | unsuitable
+
+// Returns what keeps this board from the order, however the others are shared.
+pub fn obstacle(
+  order: Order,
+  number: Int,
+  board: SortedBoard,
+  reserved: Reservations,
+) -> Obstacle? {
+  if reserved.keep_from(number, board.label) { return :reserved_by_another }
+  if board.suits(order) { none } else { :unsuitable }
+}
+
 // The order's own reserved boards come first. No other order asks for them, so it gets those first.
 fn request_for(
   orders: [Order],
@@ -121,7 +134,7 @@ fn request_for(
       (own.has(done) or free.has(done)) == may_have(orders, number, boards[done])
     }
 
-    if reserved.keep_from(number, board.label) or not board.suits(order) { continue }
+    if obstacle(order, number, board, reserved) is not none { continue }
     if order.reserved.has(board.label) { own.push(at) } else { free.push(at) }
   }
 

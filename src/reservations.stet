@@ -1,7 +1,5 @@
 // Which orders have reserved each board. An order is known here by its position in the file.
 import ./orders { Order }
-import ./outcome { Outcome }
-import ./stock
 
 pub type Reservations { by_label: Map<Text, List<Int>> }
 
@@ -57,41 +55,4 @@ pub fn Reservations.keep_from(self, number: Int, label: Text) -> Bool {
   }
 
   @by_label.get(label) is some(numbers) and numbers.any(other => other != number)
-}
-
-// Returns a line for each reserved board that its order can't have, even if the order is filled.
-// The clerk has promised that board, and the pick list doesn't show that it's missing.
-pub fn warnings(orders: [Order], outcomes: [Outcome]) -> List<Text> {
-  boards = stock.for_sale(outcomes)
-  reserved = Reservations(orders)
-  var lines = List<Text>()
-  for number, order in orders {
-    if order.reserved.is_empty() { continue }
-
-    var room: Int = order.count
-    for board in boards {
-      if not order.reserved.has(board.label) { continue }
-      if reserved.keep_from(number, board.label) {
-        lines.push(warning(order, board.label, "another order reserves it too"))
-      } else if not board.suits(order) {
-        lines.push(warning(order, board.label, "its size, stiffness or sag doesn't suit the order"))
-      } else if room == 0 {
-        lines.push(warning(order, board.label, "the order reserves more than its count"))
-      } else {
-        room -= 1
-      }
-    }
-
-    for outcome in outcomes {
-      if outcome.verdict is :retest(_) and order.reserved.has(outcome.label) {
-        lines.push(warning(order, outcome.label, "it's on the retest list"))
-      }
-    }
-  }
-
-  lines
-}
-
-fn warning(order: Order, label: Str, reason: Str) -> Text {
-  "{order.name} can't have its reserved board {label}: {reason}"
 }

@@ -1,7 +1,7 @@
 // Shares boards among orders. Both are known here only by their positions.
 part proofs/sharing
 
-// How many boards an order needs, and those that suit it, best first.
+// How many boards an order needs, and those that suit it, starting with the one that it wants most.
 pub data Request { count: Int, suitable: List<Int> } where count >= 1
 
 // The order that a board goes to, if any.
@@ -300,7 +300,7 @@ fn find_another(
 
   was_asked[order] = true
 
-  // The worst boards are tried first, since they're the least likely to be asked for again.
+  // The end of its list is tried first, since those are the least likely to be asked for again.
   suitable = requests[order].suitable
   if suitable.find_last_where(board => holders[board] is none) is some(at) {
     holders[suitable[at]] = order
