@@ -21,34 +21,14 @@ pub fn each_row(
   optional: [OptionalColumn],
   handle: fn(Int, Cells) fails Unreadable,
 ) {
-  {
-    var reader = csv.reader(text, ',')
-    headings: List<Text> = if next_filled_row(edit reader) { reader.row } else { [] }
-    header_line = reader.line
-    if may_hold_a_row(headings) { fail quote_runs_on(header_line) }
-
-    names = column_names(headings, required, optional)
-    var has_rows = false
-    while next_filled_row(edit reader) {
-      has_rows = true
-      line = reader.line
-      if reader.row.size != names.size {
-        fail Unreadable {
-          message: "line {line}: the row doesn't have the header's {names.size} cells",
-        }
-      }
-
-      if may_hold_a_row(reader.row) { fail quote_runs_on(line) }
-
-      var cells = Cells()
-      for column in optional { cells[column.name] = "" }
-      for i, name in names { cells[name] = unicode.trim(reader.row[i]) }
-      handle(line, cells)
-    }
-
-    if not has_rows and may_end_in_a_row(headings) { fail quote_runs_on(header_line) }
-  } catch csv.ParseError(e) {
-    fail Unreadable { message: "{e}" }
+  var rows = Rows { reader: csv.reader(text, ',') }
+  headings: List<Text> = if rows.next() { rows.reader.row } else { [] }
+  names = column_names(headings, required, optional)
+  while rows.next() {
+    var cells = Cells()
+    for column in optional { cells[column.name] = "" }
+    for i, name in names { cells[name] = unicode.trim(rows.reader.row[i]) }
+    handle(rows.reader.line, cells)
   }
 }
 
@@ -85,6 +65,30 @@ fn column_names(headings: [Text], required: [Text], optional: [OptionalColumn]) 
   }
 
   names
+}
+
+// Reads the header and then each row, and refuses a file in which a row may have been swallowed.
+data Rows { reader: csv.Reader, count: Int = 0, header: List<Text> = [], header_line: Int = 1 }
+
+// Moves the reader to the next row that isn't empty. Returns false at the end of the file.
+fn Rows.next(edit self) -> Bool {
+  has_row = next_filled_row(edit @reader) catch e { fail Unreadable { message: "{e}" } }
+  if not has_row {
+    if @count == 1 and may_end_in_a_row(@header) { fail quote_runs_on(@header_line) }
+    return false
+  }
+
+  @count += 1
+  line = @reader.line
+  if @count == 1 { (@header, @header_line) = (@reader.row, line) }
+  if @reader.row.size != @header.size {
+    fail Unreadable {
+      message: "line {line}: the row doesn't have the header's {@header.size} cells",
+    }
+  }
+
+  if may_hold_a_row(@reader.row) { fail quote_runs_on(line) }
+  true
 }
 
 fn next_filled_row(edit reader: csv.Reader) -> Bool {
