@@ -69,7 +69,9 @@ pub fn Predictor.tones(self, attack: [F64], signal: [F64], sample_rate: F64) -> 
 
   dying = roots.filter(root => root.imaginary.abs() <= real_tolerance and 0.0 < root.real < 1.0)
   drifts = dying.map(root => Mode.new(root, signal.size).waves[0])
-  modes = try significant(poles.map(pole => Mode.new(pole, signal.size)), drifts, signal)
+  candidates = poles.map(pole => Mode.new(pole, signal.size))
+  background = try Background.behind(candidates, drifts, signal)
+  modes = try significant(candidates, background, signal)
   from_hit = attack + signal
   fitted = try energies(modes, signal)
   heard = try energies(modes.map(mode => Mode.new(mode.pole, from_hit.size)), from_hit)
@@ -138,27 +140,30 @@ fn min_energy_over(noise: [F64]) -> F64 {
   min_energy_in_noise_samples * math.dot(noise, noise) / F64(noise.size)
 }
 
-// Picks modes one at a time, for as long as the next explains more than noise would. If all were
-// fitted together, spare ones could get large amplitudes that cancel, and pass for loud tones.
-fn significant(
-  take candidates: List<Mode>,
-  take drifts: List<List<F64>>,
-  signal: [F64],
-) -> List<Mode>? {
-  // A low-cut filter of one pole leaves a loud drift, which would hide faint tones if it counted as
-  // noise. Drifts that were only fitted to noise are dropped, since they can soak up a thud.
-  var noise = try unexplained(candidates, drifts, signal)
+// What a signal holds besides its tones.
+data Background { drifts: List<List<F64>>, noise: List<F64> }
+
+// A low-cut filter of one pole leaves a loud drift, which would hide faint tones if it counted as
+// noise. Drifts that were only fitted to noise are dropped, since they can soak up a thud.
+fn Background.behind(modes: [Mode], take drifts: List<List<F64>>, signal: [F64]) -> Background? {
+  noise = try unexplained(modes, drifts, signal)
   if not drifts.is_empty() {
-    drifting = try unexplained(candidates, [], signal)
+    drifting = try unexplained(modes, [], signal)
     if math.dot(drifting, drifting) - math.dot(noise, noise) <= min_energy_over(noise) {
-      (noise, drifts) = (drifting, [])
+      return Background { drifts: [], noise: drifting }
     }
   }
 
-  min_energy = min_energy_over(noise)
+  Background { drifts, noise }
+}
+
+// Picks modes one at a time, for as long as the next explains more than noise would. If all were
+// fitted together, spare ones could get large amplitudes that cancel, and pass for loud tones.
+fn significant(take candidates: List<Mode>, background: Background, signal: [F64]) -> List<Mode>? {
+  min_energy = min_energy_over(background.noise)
   var chosen = List<Mode>()
   loop {
-    left = try unexplained(chosen, drifts, signal)
+    left = try unexplained(chosen, background.drifts, signal)
     best = candidates.find_max_by(mode => mode.energy_in(left)) else return chosen
     if candidates[best].energy_in(left) <= min_energy { return chosen }
     chosen.push(candidates.swap_remove(best))
