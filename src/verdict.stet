@@ -95,23 +95,30 @@ pub fn judge(board: Board, readings: [Reading], shop: [Bin]) -> Verdict {
     result is :retest(:odd_density(_))
   }
 
-  // A sorted board had three taps that weren't clipped or double hits.
-  claim if result is :sorted(_) { readings.count(reading => reading is :hertz(_)) >= 3 }
-
-  // No board is sold at about four or nine times what one of its taps says, as an overtone gives.
-  claim if result is :sorted(placement) {
-    every tap in stiffnesses(board, readings) {
-      not (38 * tap <= 10 * placement.estimate.lowest <= 42 * tap)
-        and not (85 * tap <= 10 * placement.estimate.lowest <= 95 * tap)
-    }
-  }
-
   if not board.has_density_of_wood() { return :retest(:odd_density(board.density)) }
   match agreement.consensus(stiffnesses(board, readings)) {
     :agreed(estimate) => :sorted(Placement { bin: bin_for(shop, estimate), estimate, board })
     :conflicting => :retest(:taps_conflict)
     :overtones => :retest(:overtones)
     :too_few => :retest(why_too_few(Tally.of(readings)))
+  }
+}
+
+// `judge`'s claim rules out these harms. They're worded without the rules for agreeing taps, so
+// that a slip in those would show here.
+pub proof fn does_no_harm(placement: Placement, board: Board, readings: [Reading], shop: [Bin]) {
+  spec taps = stiffnesses(board, readings)
+  spec is_sorted = Verdict.sorted(placement).is_right_for(board, taps, shop)
+
+  // A sorted board had three taps that weren't clipped or double hits.
+  claim if is_sorted { readings.count(reading => reading is :hertz(_)) >= 3 }
+
+  // No board is sold at about four or nine times what one of its taps says, as an overtone gives.
+  claim if is_sorted {
+    every tap in taps {
+      not (38 * tap <= 10 * placement.estimate.lowest <= 42 * tap)
+        and not (85 * tap <= 10 * placement.estimate.lowest <= 95 * tap)
+    }
   }
 }
 
