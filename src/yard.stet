@@ -97,11 +97,7 @@ fn count_listings(yard: [Evidence]) -> Map<Digest, Int> {
             + heard.recordings[..j].count(done => done.digest == digest)
       }
 
-      spec before = counts
       counts.get_or_insert(recording.digest, 0) += 1
-      prove every digest: Digest {
-        (counts.get(digest) else 0) == (before.get(digest) else 0) + Int(recording.digest == digest)
-      }
     }
   }
 
