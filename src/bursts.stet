@@ -22,6 +22,8 @@ const long_push = Reach { micros: 350, min_samples: 7 }
 // Blurring leaves the low ones, where it's as strong as it sounds.
 pub fn Bounce.blur(self, tap: ThinnedTap, errors: [F64]) -> List<F64> {
   reach = max(tap.samples_in(@reach.micros), @reach.min_samples)
+  if reach == 0 { return copy errors }  // The sum below would give the same, more slowly.
+
   width = 2 * reach + 1
   weights = List.filled_by(width, at => F64((at + 1) * (width - at)))
   silence = List.filled(reach, 0.0)
