@@ -1,14 +1,20 @@
 # Lumber Tap Test
 
-Sorts boards by stiffness, from the sound of hammer taps on their ends. It isolates each ring, fits decaying sine waves to it by Prony's method, and identifies the lengthwise vibration by its overtones. The stiffness is then density × (2 × length × frequency)². That's for sorting in the shop: it isn't a structural grade, and isn't corrected for moisture.
+This command helps a lumberyard find its stiffest boards, for customers who build shelves and boats. The clerk measures and weighs each board, and records a few hammer taps on its end. The command then puts every board in a bin or on a list to retest, and can pick boards for customers' orders.
+
+A stiff board rings higher than a limp one of the same size and weight. The command fits decaying sine waves to each ring by Prony's method, and identifies the lengthwise vibration by its overtones. The stiffness is then density × (2 × length × frequency)², and is printed in gigapascals (GPa).
+
+That figure is for sorting in the shop. It isn't a structural grade, and isn't corrected for moisture. **No recording of a real board has been tried,** so read the [known limits](#known-limits) before you sell by it.
 
 ## Try it
 
-    stet build                           # writes the command to tmp/main
-    python3 test/demo_yard.py tmp/demo   # makes up five boards and their recordings
+You need Stet and Python 3. These commands build the program as tmp/main, make up five boards with their recordings, and sort them.
+
+    stet build
+    python3 test/demo_yard.py tmp/demo
     tmp/main tmp/demo
 
-prints
+The last one prints this report.
 
     SORTED, stiffest first
     Board    Bin         GPa  Uncertainty  Spread    Hz  kg/m3  Agree  Clipped  Double  Unclear
@@ -24,21 +30,26 @@ prints
     5 boards: 4 sorted, 1 to retest
     20 taps: 16 measured, 2 clipped, 2 double hits, 0 unclear
 
-`GPa` is the median of the taps that agree, and `Spread` is how far the highest of them is above the lowest. `Uncertainty` adds 3% at each end for the tape and the scale. That of fir-2 straddles 14 GPa, so it goes in the lower bin. An `Unclear` tap has no lengthwise vibration that could be identified.
+- `GPa` is the median of the taps that agree, and `Spread` is how far the highest of them is above the lowest.
+- `Uncertainty` adds 3% at each end of those taps, for the tape and the scale. That of fir-2 straddles 14 GPa, so it goes in the lower bin.
+- `Hz` is the board's pitch, and `kg/m3` is its density.
+- `Agree` says how many of the board's taps agree. It takes three to sort a board.
+- The last three columns count the taps that were discarded. A `Clipped` tap was too loud for the recorder, a `Double` one hit twice, and an `Unclear` one has no lengthwise vibration that could be identified.
 
-The bins are `select` from 14 GPa, `stiff` from 11, `standard` from 8, and `utility` for the rest. To replace the first three:
+The bins are `select` from 14 GPa, `stiff` from 11, `standard` from 8, and `utility` for the rest. You can replace the first three with your own.
 
     tmp/main tmp/demo --bin boat=13 --bin shelf=9
 
-## Your own boards
+## Sorting your own boards
 
-Pull rotten boards before tapping, since one can pass for a stiff board.
+1. Pull any rotten boards, since one can pass for a stiff board.
+2. Set the recorder to WAV at 44.1 kHz or more, as 16, 24 or 32-bit PCM or 32-bit floats. Set its level so that the loudest tap stays well under full scale.
+3. **Switch off its limiter and its low-cut filter.** The filter may be called a high-pass, wind or rumble filter. If it has to be on, choose its lowest cutoff, at most 150 Hz, and its gentlest slope, at most 12 dB an octave.
+4. Rest each board on two soft supports, and put the microphone near one end. Tap the other end squarely with a hard hammer, five or six times and about a second apart.
+5. Put the recordings in a folder, without editing them. Add a sheet named `boards.csv`, like the one below.
+6. Run `tmp/main` with the folder's name. The `Why` column says what's wrong with each board that has to be retested.
 
-Rest each board on two soft supports, put a microphone near one end, and tap the other end five or six times, about a second apart. Record WAV at 44.1 kHz or more, as 16, 24 or 32-bit PCM or 32-bit floats. Don't edit the recordings: trimming or resampling can hide a clipped tap, a double hit or a copy.
-
-**Switch the recorder's low-cut filter off.** It may be called a high-pass, wind or rumble filter. If it has to be on, choose its lowest cutoff, at most 150 Hz, and its gentlest slope, at most 12 dB an octave. If single taps keep being counted as double hits, check that switch, and try a harder hammer.
-
-Put the recordings in a folder with a `boards.csv`:
+The sheet has a row for each board, and semicolons separate a board's recordings.
 
     board,length,width,thickness,weight,recordings
     A1,8 ft,3.5 in,1.5 in,9.4 lb,a1.wav
@@ -48,9 +59,11 @@ Give measured sizes, not nominal ones, in mm, cm, m, in or ft, and weights in g,
 
 ## Picking for orders
 
+To pick boards as well as sort them, name a file of orders.
+
     tmp/main tmp/demo --orders tmp/demo/orders.csv
 
-The orders are read as the sheet is, with the same units:
+That file is read as the sheet is, with the same units. The demo has these three orders.
 
     order,count,length,width,thickness,stiffness,span,load
     bench,1,10 ft,3.5 in,1.5 in,,900 mm,50 kg
@@ -61,7 +74,7 @@ The last three columns may be blank or absent. `stiffness` is one of this run's 
 
 Extra columns, such as `phone`, are ignored. But one whose heading contains `stif`, `span`, `load` or `reserv`, in any case, stops the run, since it may be a slip for the real column.
 
-The usual report is followed by
+The usual report is followed by this pick list.
 
     PICKED
     Order  Board   Bin        Sure  Sag
@@ -74,7 +87,7 @@ The usual report is followed by
 
     3 orders: 2 filled, 1 unfilled
 
-`Sure` is the low end of the board's uncertainty. A sorted board suits an order if:
+`Sure` is the low end of the board's uncertainty. A sorted board suits an order if all of these hold:
 - It's 0 to 300 mm longer, and within 2 mm in width and in thickness, once each size is rounded to whole millimeters, halves up. On either sheet, the smaller of width and thickness is the thickness.
 - Its sure stiffness is at least the order's.
 - No other order has reserved it, as below.
@@ -101,13 +114,15 @@ An order can't have a reserved board that's on the retest list, doesn't suit it,
 
 ## Exit codes
 
-The exit code is 0 when the report is printed, even with boards to retest, orders unfilled or warnings, 2 if the command line, the sheet or the orders can't be read, and 3 if the report can't be written.
+The exit code is 0 when the report is printed, even if there are boards to retest, unfilled orders or warnings. It's 2 if the command line, the sheet or the orders can't be read, and 3 if the report can't be written.
 
-## What's checked
+## What's proved and what's only tested
+
+A proof covers every input, and a test covers only those that it tries. The main rules for sorting and picking boards are proved, as far as this section says. Nearly all of the work on the sound is only tested, and so are reading the files and printing the tables.
+
+### Proved about sorting
 
 The proofs start from the rows that were read from the sheet, and from what each tap was read as: a frequency, clipped, a double hit or unclear. They end at the rows of the report, before those are laid out as text, and cover the runs that finish.
-
-**Proved**
 - Each label on those rows gets exactly one row of the report, in the sorted table with its bin's name or on the retest list. A run that sorts a folder and exits with 0 has printed all the text that was laid out for the sheet's boards. That the text has every row is only tested.
 - A board is judged on the taps of the files that its own row names, with its own measurements, and by the bins of the command line or else the usual ones.
 - A board is sorted exactly when all of these hold:
@@ -120,7 +135,9 @@ The proofs start from the rows that were read from the sheet, and from what each
 - A board's bin never starts above what any three agreeing taps show, less 3%. It gets the best bin that meets that rule, so one that straddles two goes in the lower.
 - For boards of 0.1 to 30 m, a tap's stiffness follows the formula above to the nearest megapascal, given the density.
 
-For orders, the proofs cover the picking itself, and end at which order each board goes to. Reading the orders, handing them and the boards to the picking, and printing what it picked are only tested. So is refusing a heading that's nearly right. One that's further off, such as `GPa`, is ignored without a warning, and the rules below then don't protect those orders.
+### Proved about orders
+
+The proofs cover the picking itself, and end at which order each board goes to. Reading the orders, handing them and the boards to the picking, and printing what it picked are only tested. So is refusing a heading that's nearly right. One that's further off, such as `GPa`, is ignored without a warning, and the rules below then don't protect those orders.
 - The boards on offer are just the sorted ones, each once, with its own row's size and its sure stiffness.
 - A board goes to at most one order, and suits it in size, stiffness and sag, by the rules above. No order gets a board whose lowest agreeing tap, less 3%, is under the stiffness that it asked for.
 - A board that's reserved for one order never goes to another, even if its own is unfilled.
@@ -128,56 +145,98 @@ For orders, the proofs cover the picking itself, and end at which order each boa
 - An order gets exactly its count or nothing.
 - An order is unfilled only if no sharing of the boards fills it along with the earlier filled ones. No sharing may give an order a board that another reserves.
 
-Two things are also proved about the sound. A pitch is refused if the fit found either of these, to within 3%:
+### Proved about the sound
+
+A damping ratio says how quickly a tone dies, and is about 0.01 for wood. A pitch is refused if the fit found either of these, to within 3%:
 - Tones at both 1/2 and 3/2 of it, however faint, with damping ratios from 0.001 to 0.025.
 - One tone at 1/3, 1/2, 3/2 or 5/2 of it, with at least 1% of the ring's energy and a damping ratio from 0.001 to 0.08. At 1/3 and 1/2 that covers thuds too, with any ratio under 1.
 
 A tone that's damped less is taken for a hum, and ignored. Finding the tones, measuring their damping and energy, and counting a tap as unclear once its pitch is refused are only tested. So is letting a fainter lone tone pass.
 
-**Only tested**
+### Only tested
+
+Tests alone cover these jobs:
 - Finding the taps, marking the bad ones, Prony's fit, and the rest of telling the vibration from its overtones.
-- That a recorder's steady offset changes no reading, that a low-cut filter or a faint echo doesn't make a double hit, and that a late echo isn't a tap.
+- Ignoring a recorder's steady offset, and not taking a low-cut filter or a faint echo for a double hit, or a late echo for a tap.
 - Reading the command line and the CSV and WAV files, checking a row's cells, and working out the density.
-- That a run with a readable sheet goes on to print a report, and the floors of the usual bins.
+- Going on to print a report whenever the sheet can be read, and setting the floors of the usual bins.
 - Recognizing a copy of a recording. Its samples have to be the same, so a 16-bit copy of a 24-bit recording passes for a new one.
 - Noticing that a recording is listed again, where the other row has a repeated label or also names a file that can't be read.
-- Which suitable boards an order chooses after its reserved ones, and the `Available` figure. Both are compared with a model that tries every sharing.
-- The boards named under `Retest`.
+- Choosing among the suitable boards after an order's reserved ones, and working out `Available`. Both are compared with a model that tries every sharing.
+- Naming the boards under `Retest`.
 - Turning a bin's name into an order's stiffness, refusing a reserved label that isn't on the sheet, and the warnings.
 - Putting the numbers in the report's cells and totals, and ordering and laying out its rows.
 
-**Checked at run time**
+The tests use made-up sound, including boards simulated as masses and springs, whose stiffness is recovered within 0.5% for the demo, and within 1% for lengths up to 6.1 m under hammers that push for 0.2 to 0.6 ms.
+
+### Checked as the program runs
+
 - A tap's stiffness is from 1 MPa to 1,000 GPa. The limits on density and speed should keep it there, and the run stops if they don't.
 - A sorted board's sag isn't divided by 0. The checks on its row and those same limits should ensure that.
 
-The tests use made-up sound, including boards simulated as masses and springs, whose stiffness is recovered within 0.5% for the demo, and within 1% for lengths up to 6.1 m under hammers that push for 0.2 to 0.6 ms. **No recording of a real board has been tried.**
+## Known limits
 
-**Known limits**
-- A bounce within about 4 ms of the first hit can merge with it, and the two are then measured as one tap. On a board of over 4.5 m and under 2,800 m/s, that can happen until about 7 ms.
-- From 6 ms on, a bounce that peaks at 30% of its hit and pushes twice as long is missed about 4 times in 1,000 with no low-cut filter, and up to once in 100 for the worst kind of made-up ring. Some of those are discarded as unclear, and the rest are measured. Louder or sharper ones were missed about once in 1,000.
-- Of clean taps that push for 0.2 to 0.6 ms, on boards of 1.2 to 6.1 m, about 2 in 1,000 weren't measured. On wood of under 3,000 m/s, about 7 in 1,000 were lost or read over 1% off.
-- A low-cut filter adds a slow swing to each hit. Where that can't be told from a bounce, the tap is discarded. These figures are for made-up sound behind one or two poles at 20 to 150 Hz:
-  - Of clean taps that push for 0.2 to 0.6 ms, on boards of 1.2 to 6.1 m that ring at 400 Hz or more, about 1 in 1,000 was counted as a double hit and 7 as unclear. Under 400 Hz, it was 1% and 3%.
-  - Softer hammers fare worse. Double hits were 1% of the taps that push for 0.6 to 1 ms, 7% at 1 to 1.5 ms, and about a quarter at 1.5 to 2.6 ms. They were also 1% of taps with an early echo of 2 to 8%, and 3% of those with a thud.
-  - Of the dull bounces of 30% above, 1.2% were measured, and 2% behind two poles at over 100 Hz. Louder or sharper ones were measured about 3 times in 1,000.
-  - Of bounces within 4 ms of the hit, 32% were measured. So were 37% of taps that were clipped at under 1.5 times the ceiling, on boards over 3.66 m behind two poles at over 100 Hz.
-  - The filter weakens the faint, low tones that give away a limp or rotten board, as below.
-  - Higher cutoffs aren't allowed for. Two poles at 200 Hz made double hits of 14% of clean taps. Steeper filters haven't been tried.
-- A hammer that pushes for most of a cycle, or longer, can leave too few harmonics to identify the vibration. So on boards of 0.5 to 1.2 m, up to a sixth of such taps were unclear. Use a harder hammer on those.
-- A first hit of up to about a third of the second is occasionally missed, about once in 1,000 at 0.3 of it.
-- A recording that starts partway through a ring gives a measured tap, even if the part that's missing was clipped or a double hit. Hiss that begins after digital silence counts as an unclear tap.
-- A clean tap with many loud tones can be counted as a double hit. In made-up sound that was up to 0.5% of them, and about a tenth for wood under 2,000 m/s.
-- A tap that mostly bends the board is usually unclear, but is sometimes misread, mostly too low. So strike the end squarely.
-- **A limp board that leaves only one faint trace can pass.** If the supports muffle a board's first, third and fifth harmonics until at most one is left, with under 1% of the ring's energy, it sounds like a board four times as stiff, and can be sorted as one. That takes a board of under 3,500 m/s, which is about 6 GPa at 480 kg/m³. Likewise, one with only every third harmonic and one such trace can pass for nine times as stiff. A sharp tap makes that likelier, since it leaves the lowest harmonics faint to begin with. So keep the supports soft, and away from the points a quarter of the way along, where they'd spare the second harmonic and damp the first.
-- A fundamental that dies before the fit can find it is missed, even with over 1% of the energy. Of 200 made-up limp or rotten boards with all but every second or third harmonic damped, none was sorted at an overtone at damping ratios of 0.02 to 0.16. At 0.16 to 0.3, one was, and at 0.3 to 0.6, 51 were.
-- A rotten board, of under 1,940 m/s, can pass for nine times as stiff if its first harmonic has under 1% of the ring's energy and its second is lost.
-- A bright ring with no trace of a lower vibration is trusted, so that sharp taps can sort a board. But a limp board whose other harmonics are all muffled, or lost in hiss, sounds just the same. On made-up boards with bad supports and sharp taps, that trust takes the overtone readings from 8.5% to 8.8%, and on rotten ones from 22% to 24%.
-- Bending makes a good tap unclear if it puts one tone with 1% of the ring's energy, or two fainter ones, on the halves or thirds of the pitch. Made-up boards were given all of a beam's bending tones. With each up to 0.3% of the fundamental's amplitude, about 1.5% of taps were unclear. With each up to 3%, it was 5%, and another 4% were counted as double hits. With each up to a sixth, it was 16% and 9%. A board bends at the same pitches each time, so a retest may not help.
-- An early echo can pass for such tones too. One at 12% of the tap and within 10 ms made about 5% of taps unclear, and 3% double hits. One at 3% and within 15 ms cost about one tap in 400. Sharp taps, with their many harmonics, fare worse: within 15 ms, an echo of 3% made up to a tenth of them unclear, and one of 12% up to a quarter.
-- A sound that starts 150 to 500 ms after a tap of any kind, and peaks under about a fifth as loud, is taken for its echo and isn't counted, even if it was a soft tap. An echo that's later or louder can be counted as another tap, and so help to sort the board. The fifth is rough: from about 16% a late echo can count as a tap, and from about 12% an early one as a double hit. A clipped tap is only as loud as it was recorded, so its echo reaches a fifth more easily.
-- Reverberation, repeated echoes, pasted taps and faint taps from the next bench can sort a board.
-- A whine near the pitch may give double hits.
-- Clipping that's followed by a high-pass filter shows only if enough samples were cut. Over varied made-up rings with faint noise and cutoffs up to 100 Hz, it was caught in 97% of taps that peaked at twice the ceiling or more, 88% at 1.5 times, 65% at 1.25 times and 25% at 1.1 times. With cutoffs up to 150 Hz, it was 97% from twice the ceiling, 95% from 1.5 to 2 times and 74% from 1.1 to 1.5 times. Loud hiss that's added after the clipping hides more, and nothing looks for clipping that was then resampled or compressed. After resampling, about a third of taps at two to four times the ceiling were measured, though none with a pitch over 1.5% too high. So leave the recorder some headroom. About one clean tap in 5,000 was wrongly counted as clipped, and at 192 kHz about 4 in 1,000.
-- A limiter hides clipping.
-- Sound past a WAV's stated length is dropped.
-- Labels that only look alike are different boards.
+All of these figures come from made-up sound. The first three groups can get a board sold as stiffer than it is, or on too little evidence. The last mostly costs a retest.
+
+### A limp or rotten board can pass for a stiff one
+
+If the supports muffle all but every second or third harmonic, a board sounds four or nine times as stiff as it is. That takes wood in which sound runs at under 3,500 m/s, which is about 6 GPa at 480 kg/m³.
+
+**Pull rotten boards before tapping. Keep the supports soft, and away from the points a quarter of the way along,** where they'd spare the second harmonic and damp the first. If a board seems too good for its wood, move the supports and tap it again.
+
+- A limp board can pass if at most one of the muffled harmonics is left, with under 1% of the ring's energy. So can a rotten one, of under 1,940 m/s, if its first harmonic has under 1% and its second is lost.
+- A fundamental that dies before the fit can find it is missed, even with over 1% of the energy. Of 200 limp or rotten boards with all but every second or third harmonic damped, none was sorted at an overtone at damping ratios of 0.02 to 0.16. At 0.16 to 0.3, one was, and at 0.3 to 0.6, 51 were.
+- A sharp tap leaves the lowest harmonics faint to begin with, and its bright ring is trusted if it has no trace of a lower vibration. With bad supports and sharp taps, 8.8% of readings were overtones, and on rotten boards 24% were.
+- A low-cut filter weakens the faint, low tones that would give such a board away.
+
+### Other sounds can count as a board's taps
+
+**Tap one board at a time, in a quiet place that doesn't echo, and don't edit or join recordings. Check that the report counts as many taps as you made,** and that no label seems to appear twice.
+
+- A sound that starts 150 to 500 ms after a tap, and peaks under about a fifth as loud, is ignored as its echo, even if it was a soft tap. That fifth is rough: from about 16%, an echo can count as a tap and help to sort the board. So can a later one. A clipped tap is only as loud as it was recorded, so its echo gets there more easily.
+- Reverberation and repeated echoes can sort a board that was tapped only twice, even in a shed. Of 300 rooms that rang for 2 s, 55 gave extra taps and 4 sorted the board.
+- Faint taps from the next bench can sort a board by the other board's pitch, even at 2% as loud as its own.
+- One tap that's pasted three times into a recording can sort a board. A copy of a whole recording is caught only if its samples are the same.
+- Sound past the length that a WAV file states is dropped without a warning, so taps that would have disagreed can be lost.
+- Labels that only look alike are different boards, as when one has an invisible character. Their rows can be in different bins, and be mistaken for each other.
+
+### A clipped tap or a double hit can be measured
+
+Such a tap usually still gives about the right pitch, but it counts toward the three that have to agree.
+
+**Leave the recorder some headroom, with its limiter and low-cut filter off, and start it before the first tap. If you hear the hammer bounce, record the board again.**
+
+- A limiter hides clipping. So can resampling, compression, or loud hiss that's added afterward. After resampling, about a third of taps at two to four times the ceiling were measured, though none with a pitch over 1.5% too high.
+- A low-cut filter hides light clipping. With cutoffs up to 150 Hz, clipping was caught in 97% of taps from twice the ceiling, but in 74% at 1.1 to 1.5 times. On boards over 3.66 m behind two poles (12 dB an octave) at over 100 Hz, 37% of those lightly clipped taps were measured.
+- A bounce within about 4 ms can merge with the first hit, or within 7 ms on a board of over 4.5 m and under 2,800 m/s. About half of the bounces within 4 ms were measured, and 32% behind a low-cut filter.
+- From 6 ms on, a dull bounce that peaks at 30% of its hit and pushes twice as long is missed about 4 times in 1,000. Behind a low-cut filter, 1.2% were measured.
+- A light hit just before a firm one is missed about once in 1,000, if it's 30% as loud.
+- A recording that starts partway through a ring gives a measured tap, even if the part that's missing was clipped or a double hit.
+
+### Good taps can be discarded
+
+With a hard hammer, which pushes for 0.2 to 0.6 ms, about 2 clean taps in 1,000 weren't measured on boards of 1.2 to 6.1 m. On wood of under 3,000 m/s, about 7 in 1,000 were lost or read over 1% off. If a board keeps coming back to be retested, try these.
+
+- **Switch the low-cut filter off.** It adds a slow swing to each hit, which can pass for a bounce. With cutoffs up to 150 Hz, about 8 clean taps in 1,000 were discarded, and 4% on boards that ring under 400 Hz. Two poles at 200 Hz made double hits of 14%. Steeper filters haven't been tried.
+- **Use a harder hammer.** One that pushes for most of a cycle leaves too few harmonics, so up to a sixth of such taps were unclear on boards of 0.5 to 1.2 m. Behind a low-cut filter, about a quarter of taps that push for 1.5 to 2.6 ms were counted as double hits.
+- **Strike the end squarely.** A tap that mostly bends the board is usually unclear, but is sometimes misread, mostly too low. With each bending tone at up to 3% of the fundamental's amplitude, 5% of taps were unclear and 4% were counted as double hits. A board bends at the same pitches each time, so a retest may not help.
+- **Move away from walls and hard floors.** From about 12% as loud as its tap, an early echo can count as a double hit. One of 12% within 10 ms also made about 5% of taps unclear, and sharp taps fare worse, at up to a quarter.
+- **Stop any motor nearby.** A steady whine near the board's pitch may give double hits. A faint one did so for about 6% of taps.
+- **Record at 44.1 or 48 kHz.** About one clean tap in 5,000 is called clipped, but at 192 kHz it's about 4 in 1,000.
+- **Tap a few more times.** Up to 0.5% of clean taps with many loud tones were counted as double hits, and about a tenth on wood of under 2,000 m/s. Hiss that begins after digital silence also counts as an unclear tap, which does no harm.
+
+## Working on the program
+
+SPEC.md is the owner's brief, and NOTES.md has the rules that a change has to keep. A change has to pass both of these commands.
+
+    stet prove --thorough
+    stet test --thorough --scripts
+
+The modules are in src/, and main.stet calls them in this order:
+1. `sheet` and `orders` read the two CSV files.
+2. `yard` reads each board's recordings, and `ring` gives a reading for each tap. For that, `taps` finds the taps, `thinning` and `prony` fit their tones, `bounce` looks for a hidden second hit, and `lengthwise` picks out the pitch.
+3. `verdict` turns the readings into a bin or a reason to retest, which goes in the board's `Outcome`.
+4. `picking` shares the sorted boards among the orders.
+5. `report`, `pick_list` and `warnings` write the text.
+
+A module's tests are beside it. Those that run the whole command are in src/main.tests and src/end_to_end/, and the scripts in test/ try the built program. The tests get their sounds from synthetic.tests, their random boards from benches.tests, and their judged boards from studs.tests.
