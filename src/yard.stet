@@ -9,8 +9,7 @@ import ./sheet { Entry }
 import ./verdict { Tally, Verdict }
 import ./wav
 
-// A hash of a recording's samples, which is the same for a copy with another name, tags or
-// encoding.
+// A hash of a recording's samples, whatever its name or tags, and however they're encoded.
 type Digest = [u8; 32]
 
 data Recording { name: Text, digest: Digest, readings: List<Reading> }
